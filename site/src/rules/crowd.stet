@@ -1,0 +1,82 @@
+// The crowd stands in front of everything that flies, and fills the card from its line downward.
+import ./space { Spot, card_height, card_width }
+
+pub const column_width = 20
+pub const column_count = card_width / column_width
+
+// A line that stops this close to a side of the card is taken to reach it.
+const snap_distance = 250
+
+// Beyond the ends of its line, the crowd falls away by this much for each unit across.
+const flank_slope = 2
+
+// `tops` has the y of the crowd's upper edge in each column, which is `card_height` where there's
+// nobody. Things are thrown from between `left` and `right`.
+pub type Crowd { pub readonly tops: List<Int>, pub readonly left: Int, pub readonly right: Int }
+  claim @tops.size == column_count
+
+// With no line there's no crowd, and things are thrown from below the card.
+pub fn Crowd.along(line: [Spot]) -> Crowd {
+  leftmost = line.min_by(spot => spot.x) else return nobody()
+  rightmost = line.max_by(spot => spot.x) else return nobody()
+  left = if leftmost.x < snap_distance { 0 } else { min(leftmost.x, card_width) }
+  right = if rightmost.x > card_width - snap_distance { card_width } else { max(rightmost.x, 0) }
+
+  tops = List.filled_by(column_count, column => {
+    x = column * column_width + column_width / 2
+    top = if x <= leftmost.x {
+      leftmost.y + max(left - x, 0) * flank_slope
+    } else if x >= rightmost.x {
+      rightmost.y + max(x - right, 0) * flank_slope
+    } else {
+      highest_crossing(line, x)
+    }
+
+    top.clamp(0, card_height)
+  })
+
+  Crowd { tops, left, right }
+}
+
+fn nobody() -> Crowd {
+  Crowd { tops: List.filled(column_count, card_height), left: 0, right: card_width }
+}
+
+// A line that doubles back crosses the same x more than once.
+fn highest_crossing(line: [Spot], x: Int) -> Int {
+  var highest = card_height
+  for i in 1..line.size {
+    (from, to) = (line[i - 1], line[i])
+    if from.x != to.x and min(from.x, to.x) <= x <= max(from.x, to.x) {
+      highest = min(highest, from.y + (to.y - from.y) * (x - from.x) / (to.x - from.x))
+    }
+  }
+
+  highest
+}
+
+pub fn Crowd.top_at(self, x: Int) -> Int { @tops[x.clamp(0, card_width - 1) / column_width] }
+
+// A thing is painted within `reach` of its center. It's out of sight if each part of that square
+// is either off the card or behind the crowd.
+pub spec fn is_out_of_sight(crowd: Crowd, center: Spot, reach: Int) -> Bool {
+  every x in 0..card_width {
+    every y in 0..card_height {
+      (x - center.x).abs() > reach
+        or (y - center.y).abs() > reach
+        or y >= crowd.tops[x / column_width]
+    }
+  }
+}
+
+pub fn Crowd.hides(self, center: Spot, reach: Size) -> Bool {
+  claim if result { is_out_of_sight(self, center, reach) }
+  claim if center.y - reach >= card_height { result }
+
+  if center.y + reach < 0 or center.y - reach >= card_height { return true }
+  if center.x + reach < 0 or center.x - reach >= card_width { return true }
+
+  first = max(center.x - reach, 0) / column_width
+  last = min(center.x + reach, card_width - 1) / column_width
+  @tops[first..=last].all(top => top <= max(center.y - reach, 0))
+}
