@@ -1,0 +1,101 @@
+// A show is the card's whole animation. Each flight is launched again in every loop, as it has been
+// forever, so the first frame already has the copies that earlier loops left in the air.
+import ./crowd { Crowd, is_out_of_sight }
+import ./space { Spot }
+import ./track { Track, has_hidden_ends, is_one_stride }
+
+pub const frames_a_second = 60
+
+pub data Flight { launch: Int, track: Track }
+
+// One copy in one frame: the index of its flight, and the frames since it was launched. A flight
+// that outlasts the loop has several copies in the air at once.
+pub data Sighting { flight: Int, age: Int }
+
+// `length` is the number of frames in the loop.
+pub type Show {
+  pub readonly crowd: Crowd,
+  pub readonly length: Size,
+  pub readonly flights: List<Flight>,
+}
+  claim @length > 0
+  claim every flight in @flights { has_hidden_ends(flight.track, @crowd) }
+
+pub fn Show.new(take crowd: Crowd, length: Size) -> Show {
+  require length > 0
+
+  Show { crowd, length, flights: [] }
+}
+
+pub fn Show.add(edit self, take flight: Flight) {
+  proved require has_hidden_ends(flight.track, @crowd)
+
+  @flights.push(flight)
+}
+
+// Whether an endless show would have this copy in the air at this frame.
+spec fn is_in_flight(show: Show, seen: Sighting, frame: Int) -> Bool {
+  0 <= seen.flight < show.flights.size
+    and 0 <= seen.age < show.flights[seen.flight].track.spots.size
+    and (frame - seen.age - show.flights[seen.flight].launch).floor_mod(show.length) == 0
+}
+
+// The copies that are in flight at a frame, which may be any whole number.
+pub fn Show.frame(self, frame: Int) -> List<Sighting> {
+  claim every seen: Sighting { result.has(seen) == is_in_flight(self, seen, frame) }
+
+  @sightings(frame.floor_mod(@length))
+}
+
+fn Show.sightings(self, frame: Int) -> List<Sighting> {
+  claim every seen: Sighting { result.has(seen) == is_in_flight(self, seen, frame) }
+
+  var sightings = List<Sighting>()
+  for index, flight in @flights {
+    invariant every seen: Sighting {
+      sightings.has(seen) == (is_in_flight(self, seen, frame) and seen.flight < index)
+    }
+
+    var age = (frame - flight.launch).floor_mod(@length)
+    while age < flight.track.spots.size {
+      invariant age >= 0 and (frame - age - flight.launch).floor_mod(@length) == 0
+      invariant every seen: Sighting {
+        sightings.has(seen)
+          == (is_in_flight(self, seen, frame)
+            and (seen.flight < index or (seen.flight == index and seen.age < age)))
+      }
+
+      sightings.push(Sighting { flight: index, age })
+      age += @length
+    }
+  }
+
+  sightings
+}
+
+pub fn Show.spot_of(self, seen: Sighting) -> Spot { @flights[seen.flight].track.spots[seen.age] }
+
+spec fn is_hidden(show: Show, seen: Sighting) -> Bool {
+  is_out_of_sight(show.crowd, show.spot_of(seen), show.flights[seen.flight].track.reach)
+}
+
+pub proof fn the_frame_after_the_last_is_the_first(show: Show) {
+  claim show.frame(show.length) == show.frame(0)
+  claim show.frame(show.length).size == show.frame(0).size
+}
+
+// That alone would hold of any film that's cut off and started again. This says that there's no
+// cut: from each frame that's played to the next, even from the last to the first, every copy just
+// moves on a stride, unless it's out of sight.
+pub proof fn copies_come_and_go_out_of_sight(show: Show, frame: Size, flight: Size, age: Size) {
+  require frame < show.length
+
+  spec before = show.frame(frame)
+  spec after = show.frame((frame + 1) % show.length)
+  spec seen = Sighting { flight, age }
+  spec older = Sighting { flight, age: age + 1 }
+  claim if before.has(seen) and not after.has(older) { is_hidden(show, seen) }
+  claim if after.has(older) { before.has(seen) }
+  claim if after.has(older) { is_one_stride(show.spot_of(seen), show.spot_of(older)) }
+  claim if after.has(seen) and age == 0 { is_hidden(show, seen) }
+}
