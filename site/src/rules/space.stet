@@ -19,6 +19,14 @@ pub fn nearest_spot(at: Point) -> Spot {
   Spot { x: at.x.round().to_int_clamped(), y: at.y.round().to_int_clamped() }
 }
 
+// A drag may run off the card, and is followed for this far beyond its edges.
+pub const card_margin = 600
+
+pub fn is_near_card(spot: Spot) -> Bool {
+  -card_margin <= spot.x <= card_width + card_margin
+    and -card_margin <= spot.y <= card_height + card_margin
+}
+
 pub fn distance(a: Point, b: Point) -> F64 { (a - b).length() }
 
 expect nearest_spot(point(1.6, -2.6)) == Spot { x: 2, y: -3 }
