@@ -1,0 +1,79 @@
+// Makes a new throw, at any place, out of the drawn throws that start nearest to it.
+import ./crowd { Crowd }
+import ./gesture { Gesture, point_along, seconds_of }
+import ./space { Point, card_height, card_width, point }
+import ./streams { Source }
+
+const most_blended = 3
+
+// Copies that come from a side spread this far above and below the throws that were drawn there.
+const side_spread = 320
+
+// A place is a position along a source: an x for the crowd or the top, and a y for a side.
+pub fn place_of(throw: Gesture, source: Source) -> Int {
+  if source is :crowd | :top { throw[0].x } else { throw[0].y }
+}
+
+// The first and last places that a stream launches from.
+pub fn launch_range(throws: [Gesture], source: Source, crowd: Crowd) -> (Int, Int) {
+  match source {
+    :crowd => (crowd.left, crowd.right)
+    :top => (0, card_width)
+    :left | :right => {
+      places = throws.map(throw => place_of(throw, source))
+      ((places.min() else 0) - side_spread, (places.max() else card_height) + side_spread)
+    }
+  }
+}
+
+// `throw` is an index, and the weights of a blend's shares add up to 1.
+pub data Share { throw: Int, weight: F64 }
+
+// Weighs the nearest throws by the inverse square of their distances, so a copy that starts where a
+// throw did follows that throw.
+pub fn nearest_shares(distances: [F64]) -> List<Share> {
+  var shares = List.filled_by(distances.size, throw => {
+    Share { throw, weight: 1.0 / (1.0 + distances[throw] * distances[throw]) }
+  })
+
+  shares.sort_with((a, b) => a.weight > b.weight)
+  shares.truncate(min(shares.size, most_blended))
+  total = shares.sum(share => share.weight)
+  shares.map(share => Share { ..share, weight: share.weight / total })
+}
+
+pub fn blended_seconds(throws: [Gesture], shares: [Share]) -> F64 {
+  shares.sum(share => seconds_of(throws[share.throw]) * share.weight)
+}
+
+// How far the blend has moved after this fraction of its time. Throws are matched by time and not
+// by distance, so it hurries and lingers where they do.
+pub fn blended_move(throws: [Gesture], shares: [Share], fraction: F64) -> Point {
+  var move = point(0.0, 0.0)
+  for share in shares {
+    throw = throws[share.throw]
+    move += (point_along(throw, fraction) - throw[0].to_point()) * share.weight
+  }
+
+  move
+}
+
+// A copy from the crowd starts as far above the crowd as its throws did, however uneven that is.
+pub fn blended_start(
+  throws: [Gesture],
+  shares: [Share],
+  source: Source,
+  place: Int,
+  crowd: Crowd,
+) -> Point {
+  depth = shares.sum(share => {
+    start = throws[share.throw][0]
+    share.weight * F64(match source {
+      :crowd => start.y - crowd.top_at(start.x) + crowd.top_at(place)
+      :top => start.y
+      :left | :right => start.x
+    })
+  })
+
+  if source is :crowd | :top { point(F64(place), depth) } else { point(depth, F64(place)) }
+}
