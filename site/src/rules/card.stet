@@ -1,0 +1,64 @@
+// Everything that a person makes. The limits are on the types, so a card that's read from storage
+// or from a link is held to them too.
+import bytes { Bytes }
+import json { Json }
+import ./drawing { Drawing, is_on_pad }
+import ./gesture { Gesture }
+import ./space { Spot, is_near_card }
+
+pub const most_fountains = 5
+pub const most_throws = 8
+pub const most_crowd_spots = 120
+pub const longest_name = 16
+pub const longest_words = 60
+
+// How a thing turns in the air, and what it does once its throw has run out.
+pub table Motion | label: Str | hint: Str {
+  tumble         | "Tumble"   | "Spins on the way up, and then rocks as it falls."
+  twirl          | "Twirl"    | "Flips over and over, and sinks slowly."
+  fly            | "Fly"      | "Flaps, and keeps going. Draw it facing right."
+  float          | "Float"    | "Stays upright, and rises away."
+}
+
+pub fn Motion.falls(self) -> Bool { self is :tumble | :twirl }
+
+pub type Sky = noon | sunset | blossom | night
+
+pub type Name = Text where it.char_count() <= longest_name
+pub type Words = Text where it.char_count() <= longest_words
+pub type Throws = List<Gesture> where it.size <= most_throws
+pub type Scribble = Gesture where it.all(is_on_pad)
+pub type CrowdLine = List<Spot> where it.size <= most_crowd_spots and it.all(is_near_card)
+pub type Rate = Int where 1 <= it <= 30
+pub type Reach = Int where 20 <= it <= 320
+pub type Speed = Int where 30 <= it <= 150
+pub type Percent = Int where 0 <= it <= 100
+pub type Seconds = Int where 2 <= it <= 8
+
+// One thing, and all the ways that it's thrown. `rate` is in copies a second, `reach` is half the
+// size of the largest copy, and `speed` is a percentage of the hand's.
+pub data Fountain {
+  name: Name,
+  drawing: Drawing = [],
+  throws: Throws = [],
+  flutter: Scribble? = none,
+  motion: Motion = :tumble,
+  rate: Rate = 6,
+  reach: Reach = 170,
+  speed: Speed = 70,
+  variety: Percent = 40,
+}
+
+pub type Fountains = List<Fountain> where 1 <= it.size <= most_fountains
+
+// Earlier fountains fly in front of later ones.
+pub data Card {
+  greeting: Words = "",
+  message: Words = "",
+  sky: Sky = :sunset,
+  seconds: Seconds = 5,
+  crowd_line: CrowdLine = [],
+  fountains: Fountains,
+}
+
+pub Card is Json, Bytes

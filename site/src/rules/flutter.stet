@@ -1,0 +1,48 @@
+// Turns a scribble into a wiggle that can be repeated for as long as a flight lasts.
+import ./gesture { Gesture, length_of, point_along, seconds_of }
+import ./show { frames_a_second }
+import ./space { Point, distance, point }
+
+// The card's units for each of the pad's.
+const flutter_scale = 0.42
+
+// A flutter takes this many frames to grow to its full size.
+const easing_frames = 24
+
+// One lap of the scribble on the pad, with a point for each frame. It glides from the scribble's
+// end back to its start at the hand's usual pace, so the laps join up.
+pub fn lap_of(scribble: Gesture) -> List<Point> {
+  frames = (seconds_of(scribble) * F64(frames_a_second)).round().to_int_clamped(1, 1000)
+  var lap = List.filled_by(frames + 1, i => point_along(scribble, F64(i) / F64(frames)))
+  (start, end) = (lap[0], lap[frames])
+  pace = max(length_of(lap) / F64(frames), 1.0)
+  steps = (distance(end, start) / pace).round().to_int_clamped(0, frames)
+  for step in 1..=steps { lap.push(end.mix(start, F64(step) / F64(steps))) }
+
+  // The last point is the first one again.
+  lap.truncate(lap.size - 1)
+  lap
+}
+
+// `offsets` are from the flight's own path, and none is longer than `reach`.
+pub type Flutter { offsets: List<Point>, pub readonly reach: F64 }
+
+pub fn Flutter.new(scribble: Gesture?) -> Flutter {
+  lap = if scribble is some(drawn) { lap_of(drawn) } else { [point(0.0, 0.0)] }
+  var middle = point(0.0, 0.0)
+  for at in lap { middle += at / F64(lap.size) }
+
+  offsets = lap.map(at => (at - middle) * flutter_scale)
+  Flutter { offsets, reach: offsets.map(offset => offset.length()).max() else 0.0 }
+}
+
+// Adds the flutter to a path from the frame `from` on. `phase` is the fraction of a lap at which
+// this copy begins, so that the copies aren't all in step.
+pub fn Flutter.apply(self, edit path: [Point], from: Size, phase: F64) {
+  first = (phase * F64(@offsets.size)).floor().to_int_clamped(0, @offsets.size)
+  for frame in from..path.size {
+    grown = min(F64(frame - from) / F64(easing_frames), 1.0)
+    eased = grown * grown * (3.0 - 2.0 * grown)
+    path[frame] += @offsets[(first + frame - from) % @offsets.size] * eased
+  }
+}
