@@ -1,12 +1,13 @@
 // A show is the card's whole animation. Each flight is launched again in every loop, as it has been
 // forever, so the first frame already has the copies that earlier loops left in the air.
 import ./crowd { Crowd, is_out_of_sight }
+import ./pose { Look }
 import ./space { Spot }
 import ./track { Track, has_hidden_ends, is_one_stride }
 
 pub const frames_a_second = 60
 
-pub data Flight { launch: Int, track: Track }
+pub data Flight { launch: Int, track: Track, look: Look = Look {} }
 
 // One copy in one frame: the index of its flight, and the frames since it was launched. A flight
 // that outlasts the loop has several copies in the air at once.
