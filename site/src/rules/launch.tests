@@ -1,0 +1,115 @@
+import ./card { Motion, Percent, Seconds, Speed }
+import ./drawing { Stroke }
+import ./space { Spot }
+
+fn level_line(from: Int, to: Int) -> List<Spot> {
+  [Spot { x: from, y: 2400 }, Spot { x: to, y: 2400 }]
+}
+
+// A parabola from the crowd's line and back to it, which takes `beats` thirtieths of a second.
+fn arc(x: Int, drift: Int, height: Int, beats: Size) -> Gesture {
+  List.filled_by(beats + 1, i => Spot {
+    x: x + drift * i / beats,
+    y: 2400 - 4 * height * i * (beats - i) / (beats * beats),
+  })
+}
+
+// Ten dots a second that follow these throws exactly.
+fn dots(throws: List<Gesture>) -> Fountain {
+  dot = Stroke { ink: :black, nib: :pen, outline: [Spot { x: 500, y: 500 }] }
+  Fountain { name: "Dots", drawing: [dot], throws, rate: 10, reach: 100, speed: 100, variety: 0 }
+}
+
+fn flights_of(fountain: Fountain) -> List<Flight> {
+  show_of(Card { crowd_line: level_line(0, 4800), fountains: [fountain] }).flights
+}
+
+fn Flight.first(self) -> Spot { @track.spots[0] }
+fn Flight.last(self) -> Spot { @track.spots[@track.spots.size - 1] }
+fn Flight.height(self) -> Int { 2400 - @track.spots[@look.apex].y }
+
+test "copies are launched steadily, and all along the crowd" {
+  flights = show_of(Card {
+    crowd_line: level_line(1000, 3000),
+    fountains: [dots([arc(1500, 0, 1500, 60)])],
+  }).flights
+
+  expect flights.map(flight => flight.launch) == List.filled_by(50, i => 3 + 6 * i)
+  expect flights.all(flight => 1000 <= flight.first().x <= 3000)
+  for x in 1000..3000 by 100 {
+    expect flights.any(flight => x <= flight.first().x < x + 100)
+  }
+}
+
+test "each copy takes after the throws that are nearest to it" {
+  flights = flights_of(dots([arc(1000, 0, 600, 30), arc(3800, 0, 1800, 90)]))
+  for flight in flights {
+    (near, far) = (F64(flight.first().x - 1000).powi(2), F64(flight.first().x - 3800).powi(2))
+    high_share = near / (near + far)
+    frames_above_crowd = flight.track.spots.count(spot => spot.y < 2400)
+    expect F64(flight.height()).is_near(600.0 + 1200.0 * high_share, 3.0)
+    expect F64(frames_above_crowd).is_near(59.0 + 120.0 * high_share, 1.0)
+  }
+}
+
+test "opposing throws never cancel each other out" {
+  flights = flights_of(dots([arc(1000, 900, 1500, 60), arc(3800, -900, 1500, 60)]))
+  drifts = flights.map(flight => flight.last().x - flight.first().x)
+  expect drifts.count(drift => drift >= 900) == 25 and drifts.count(drift => drift <= -900) == 25
+}
+
+test "every cap flutters on its way down, and not on its way up" {
+  sideways: Gesture = List.filled_by(11, i => Spot { x: 250 + 50 * i, y: 500 })
+  for flight in flights_of(Fountain { ..dots([arc(1000, 0, 1500, 90)]), flutter: sideways }) {
+    sways = flight.track.spots.map(spot => spot.x - flight.first().x)
+    expect sways[..=flight.look.apex].all(sway => sway == 0)
+    expect sways.min() == -105 and sways.max() == 105
+  }
+}
+
+test "half the speed takes twice as long" {
+  flight = flights_of(Fountain { ..dots([arc(1000, 0, 1500, 60)]), speed: 50 })[0]
+  expect flight.track.spots.count(spot => spot.y < 2400) == 239
+}
+
+test "nothing flies until there's both a drawing and a throw" {
+  expect flights_of(dots([])).is_empty()
+  expect flights_of(Fountain { ..dots([arc(1000, 0, 1500, 60)]), drawing: [] }).is_empty()
+}
+
+type Across = Int where -600 <= it <= 5400
+type Down = Int where -600 <= it <= 3600
+data Corner { x: Across, y: Down }
+type Corners = List<Corner> where it.size <= 5
+type WildThrows = List<(Corner, Corner, Corners)> where it.size <= 4
+
+fn spots_of(corners: [Corner]) -> List<Spot> {
+  corners.map(corner => Spot { x: corner.x, y: corner.y })
+}
+
+// Looks at the edges of a copy's square, without the help of `Crowd.hides`.
+fn is_showing(show: Show, flight: Flight, at: Spot) -> Bool {
+  reach = flight.track.reach
+  for x in max(at.x - reach, 0)..=min(at.x + reach, 4799) {
+    if max(at.y - reach, 0) < show.crowd.top_at(x) and at.y + reach >= 0 { return true }
+  }
+
+  false
+}
+
+test "however wild the throws and the crowd, flights end soon and out of sight" (
+  line: Corners,
+  wild: WildThrows,
+  motion: Motion,
+  speed: Speed,
+  variety: Percent,
+) {
+  throws: List<Gesture> = wild.map(((from, to, between)) => spots_of([from][..] + between + [to]))
+  fountain = Fountain { ..dots(throws), rate: 2, motion, speed, variety }
+  show = show_of(Card { seconds: 2, crowd_line: spots_of(line), fountains: [fountain] })
+  for flight in show.flights {
+    expect not is_showing(show, flight, flight.first())
+      and not is_showing(show, flight, flight.last())
+    expect flight.track.spots.size < 70 * 60
+  }
+}
