@@ -43,8 +43,8 @@ pub data Fountain {
   throws: Throws = [],
   flutter: Scribble? = none,
   motion: Motion = :tumble,
-  rate: Rate = 6,
-  reach: Reach = 170,
+  rate: Rate = 8,
+  reach: Reach = 150,
   speed: Speed = 70,
   variety: Percent = 40,
 }

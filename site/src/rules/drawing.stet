@@ -1,5 +1,5 @@
 // The picture of the thing that's thrown, as it was drawn on a square pad.
-import ./space { Point, Spot, distance, nearest_spot, point }
+import ./space { Point, Spot, distance, nearest_spot, path_through, point }
 
 pub const pad_size = 1000
 pub const most_strokes = 60
@@ -35,6 +35,11 @@ pub fn is_on_pad(spot: Spot) -> Bool { 0 <= spot.x <= pad_size and 0 <= spot.y <
 pub type Outline = List<Spot> where 1 <= it.size <= most_spots and it.all(is_on_pad)
 pub data Stroke { ink: Ink, nib: Nib, outline: Outline }
 pub type Drawing = List<Stroke> where it.size <= most_strokes
+
+// The stroke in SVG's path syntax, which a canvas reads too.
+pub fn Stroke.path(self) -> Text {
+  if @nib == :shape { "{path_through(@outline)}Z" } else { path_through(@outline) }
+}
 
 // Keeps a drag's first and last points, and enough between them to be `spacing` apart. A drag that
 // would still have more than `most` is thinned further.

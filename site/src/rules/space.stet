@@ -29,4 +29,11 @@ pub fn is_near_card(spot: Spot) -> Bool {
 
 pub fn distance(a: Point, b: Point) -> F64 { (a - b).length() }
 
+// A line in SVG's path syntax. It begins with a tiny step, so that a single spot shows as a dot.
+pub fn path_through(spots: [Spot]) -> Text {
+  first = spots.first() else return ""
+  "M{first.x} {first.y}h.01" + spots[1..].map(spot => "L{spot.x} {spot.y}").join("")
+}
+
+expect path_through([Spot { x: 1, y: 2 }, Spot { x: 3, y: -4 }]) == "M1 2h.01L3 -4"
 expect nearest_spot(point(1.6, -2.6)) == Spot { x: 2, y: -3 }

@@ -1,0 +1,107 @@
+// Paints whole frames of a card. What's the same in every frame is painted once, on spare canvases.
+import browser
+import ../rules/card { Card, Fountain }
+import ../rules/drawing { Stroke, bounds_of, party_colors }
+import ../rules/pose { pose_at }
+import ../rules/show { Show, Sighting }
+import ../rules/space { card_height, card_width }
+import ./backdrop { paint_backdrop }
+import ./people { People }
+import ./skies { Colors, colors_of }
+
+// `stamps` has a picture of each fountain's thing in each party color.
+pub type Painter {
+  pub readonly width: Int,
+  pub readonly height: Int,
+  show: Frozen<Show>,
+  backdrop: HTMLCanvasElement,
+  stamps: List<List<HTMLCanvasElement>>,
+  people: People,
+  colors: Colors,
+}
+
+// `width` is in pixels.
+pub fn Painter.new(card: Card, show: Frozen<Show>, width: Int) -> Painter {
+  height = (width * card_height).ceil_div(card_width)
+  pen = spare_canvas(width, height)
+  pen.scale(F64(width) / F64(card_width), F64(height) / F64(card_height))
+  paint_backdrop(pen, card)
+  stamps = card.fountains.map(fountain => {
+    List.filled_by(party_colors.size, tint => stamp_of(fountain, tint, width))
+  })
+
+  Painter {
+    width,
+    height,
+    show,
+    backdrop: pen.canvas,
+    stamps,
+    people: People(show.crowd),
+    colors: colors_of(card.sky),
+  }
+}
+
+pub fn spare_canvas(width: Int, height: Int) -> CanvasRenderingContext2D {
+  canvas = document.create_element("canvas")
+  canvas.width = width
+  canvas.height = height
+  canvas.get_context("2d") else panic("a new canvas has a 2D context")
+}
+
+// The ink lies within the circle that fits the stamp, so it stays in reach however it's turned.
+fn stamp_of(fountain: Fountain, tint: Int, card_pixels: Int) -> HTMLCanvasElement {
+  size = max(3 * fountain.reach * card_pixels / card_width, 12)
+  pen = spare_canvas(size, size)
+  bounds = bounds_of(fountain.drawing) else return pen.canvas
+  scale = (F64(size) / 2.0 - 1.0) / bounds.radius
+  pen.set_transform(scale, 0, 0, scale, F64(size) / 2.0, F64(size) / 2.0)
+  pen.translate(-bounds.center.x, -bounds.center.y)
+  pen.line_cap = :round
+  pen.line_join = :round
+  for stroke in fountain.drawing { paint_stroke(pen, stroke, tint) }
+
+  pen.canvas
+}
+
+fn paint_stroke(pen: CanvasRenderingContext2D, stroke: Stroke, tint: Int) {
+  path = Path2D(stroke.path())
+  pen.fill_style = stroke.ink.color_for(tint)
+  pen.stroke_style = stroke.ink.color_for(tint)
+  pen.line_width = stroke.nib.width
+  if stroke.nib == :shape { pen.fill(path) }
+  pen.stroke(path)
+}
+
+// The crowd goes last, since it has to cover the copies that are coming and going.
+pub fn Painter.paint(self, pen: CanvasRenderingContext2D, frame: Int) {
+  if pen.canvas.width != @width or pen.canvas.height != @height {
+    pen.canvas.width = @width
+    pen.canvas.height = @height
+  }
+
+  pen.draw_image(@backdrop, 0, 0)
+  pen.save()
+  pen.scale(F64(@width) / F64(card_width), F64(@height) / F64(card_height))
+  for seen in @show.frame(frame) { @paint_copy(pen, seen) }
+
+  @people.paint(pen, @show, frame, @colors)
+  pen.restore()
+}
+
+fn Painter.paint_copy(self, pen: CanvasRenderingContext2D, seen: Sighting) {
+  flight = @show.flights[seen.flight]
+  (at, reach) = (@show.spot_of(seen), flight.track.reach)
+  pose = pose_at(flight.look, flight.track.spots, seen.age)
+  pen.save()
+  pen.translate(at.x, at.y)
+  pen.rotate(pose.angle)
+  pen.scale(pose.width, pose.height)
+  pen.draw_image(
+    @stamps[flight.look.fountain][flight.look.tint],
+    -reach,
+    -reach,
+    2 * reach,
+    2 * reach,
+  )
+  pen.restore()
+}

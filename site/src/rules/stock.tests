@@ -1,0 +1,18 @@
+import ./launch { show_of }
+import ./streams { streams_of }
+
+test "the sample's caps are two streams, and its sky is never empty" {
+  card = sample_card()
+  show = show_of(card)
+  expect streams_of(card.fountains[0].throws, show.crowd).map(stream => stream.members)
+    == [[0, 1], [2]]
+  for frame in 0..show.length { expect show.frame(frame).size > 50 }
+}
+
+test "every stock fountain flies over any crowd, or none" {
+  stock = each(Stock.caps, Stock.confetti, Stock.birds, Stock.balloons, Stock.stars)
+  y = each(-600, 0, 1200, 3600)
+  crowd_line: CrowdLine = [Spot { x: 1500, y }, Spot { x: 3000, y }]
+  fountain = stock.fountain(Crowd.along(crowd_line))
+  expect not show_of(Card { seconds: 2, crowd_line, fountains: [fountain] }).flights.is_empty()
+}
