@@ -1,15 +1,149 @@
 @import "stet/look";
 
-@palette { color: #f0b429; gray: cool }
+@palette { color: #ffc53d; gray: cool }
+
+:root {
+  --radius: 10px;
+  --font-size: 14px;
+  --font-heading: "Iowan Old Style", "Palatino Linotype", Palatino, Georgia, "Liberation Serif", serif;
+  --room: #14131f;
+  --panel: #1d1c2c;
+  --line: #312f47;
+  --ink: #1b1b2f;
+}
+
+body { background: var(--room) }
+
+/* The editor's frame. */
+
+.editor {
+  display: grid;
+  grid-template: "top top" auto "workbench panel" minmax(0, 1fr) / minmax(0, 1fr) 400px;
+  height: 100dvh;
+}
+
+.top {
+  grid-area: top;
+  display: flex;
+  align-items: center;
+  justify-content: space-between;
+  gap: 8px 16px;
+  padding: 10px 20px;
+  border-bottom: 1px solid var(--line);
+
+  h1 { display: flex; align-items: center; gap: 10px; font-size: 21px }
+  h1 svg { flex: none; width: 28px; height: 28px; color: var(--primary) }
+  .row { --gap: 6px }
+}
+
+/* The workbench is as wide as it can be while the whole card, and what's under it, still fit. */
+.workbench {
+  grid-area: workbench;
+  display: grid;
+  grid-template-columns: min(100%, max(560px, (100dvh - 280px) * 1.6));
+  place-content: safe center;
+  gap: 10px;
+  padding: 12px 20px;
+  overflow-y: auto;
+}
+
+.panel {
+  grid-area: panel;
+  overflow-y: auto;
+  background: var(--panel);
+  border-left: 1px solid var(--line);
+
+  section { display: grid; gap: 8px; padding: 12px 18px; outline: none }
+  section + section { border-top: 1px solid var(--line) }
+  header { display: flex; align-items: baseline; gap: 10px }
+  header p { font-size: 12px; color: var(--muted-foreground) }
+  h2 { font-size: 17px }
+}
+
+/* The card, and what's drawn over it. */
+
+.toolbar {
+  display: flex;
+  align-items: center;
+  gap: 8px 16px;
+
+  .segmented { flex: none }
+  .hint { flex: 1; color: var(--muted-foreground); line-height: 1.25 }
+}
 
 .stage {
   position: relative;
   aspect-ratio: 8 / 5;
+  overflow: hidden;
+  border-radius: 14px;
+  box-shadow: 0 12px 40px #0008;
+
+  > * { position: absolute; inset: 0; width: 100%; height: 100% }
 }
 
-.screen {
-  position: absolute;
-  inset: 0;
-  width: 100%;
-  height: 100%;
+.surface {
+  cursor: crosshair;
+  touch-action: none;
+  user-select: none;
+  stroke-linecap: round;
+  stroke-linejoin: round;
+
+  * { pointer-events: none }
+}
+
+.trail { fill: none; stroke: #fff; stroke-width: 22 }
+.crowd-line { fill: none; stroke: #fff; stroke-width: 16; stroke-dasharray: 50 50 }
+
+.stream-0 { --stream: #ffffff }
+.stream-1 { --stream: #7ff0dc }
+.stream-2 { --stream: #ffe27a }
+.stream-3 { --stream: #ffb3d1 }
+
+.guide {
+  fill: var(--stream);
+  stroke: #1b1b2f66;
+  stroke-width: 5;
+
+  path { fill: none; stroke: var(--stream); stroke-width: 8; opacity: 0.6 }
+  text { fill: var(--ink); stroke: none; font-size: 78px; font-weight: 700; text-anchor: middle }
+}
+
+.transport {
+  display: flex;
+  align-items: center;
+  gap: 2px;
+  font-variant-numeric: tabular-nums;
+  color: var(--muted-foreground);
+
+  input { flex: 1; min-width: 0; margin-inline: 10px }
+  span { flex: none; text-align: right; white-space: nowrap }
+  .frame-number { min-width: 8.6em }
+  .in-flight { min-width: 6.6em; color: var(--foreground) }
+}
+
+/* The list of throws. */
+
+.streams {
+  display: grid;
+  gap: 6px;
+  padding: 0;
+  list-style: none;
+
+  li { display: flex; flex-wrap: wrap; align-items: center; gap: 6px }
+  .course { margin-right: auto }
+}
+
+.throw {
+  display: inline-flex;
+  align-items: center;
+  gap: 5px;
+  width: auto;
+  padding: 3px 7px 3px 3px;
+  border-radius: 99px;
+  background: var(--line);
+  font-size: 12px;
+
+  b { width: 20px; line-height: 20px; border-radius: 50%; background: var(--stream); color: var(--ink); text-align: center }
+  svg { width: 13px; height: 13px; opacity: 0.6 }
+  &:hover svg { opacity: 1 }
 }

@@ -1,13 +1,11 @@
-import ./player
-import ./rules/launch { show_of }
-import ./rules/stock { sample_card }
-
-var card = sample_card()
-live show = Frozen.of(show_of(@card))
+import widgets/toasts
+import widgets/tooltips
+import ./editor/editor { Editor }
 
 view Page() {
-  <main class="workbench">
-    <div class="stage"><player.Screen card={@card} show={@show}/></div>
-    <player.Transport show={@show}/>
-  </main>
+  <div class="dark">
+    <Editor/>
+    <toasts.ToastList/>
+    <tooltips.Tooltips/>
+  </div>
 }

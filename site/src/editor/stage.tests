@@ -1,0 +1,101 @@
+import test_tabs { css, role }
+import ../helpers { begin_drag, drag, has_toast, open_card, saved_card, streams, throw }
+import ../rules/crowd { Crowd }
+import ../rules/stock { sample_card }
+
+with test_tabs
+
+const sample_streams: List<Text> = [
+  "Rightward from the crowd 1 1.8 s 2 2.4 s",
+  "Leftward from the crowd 3 2.0 s",
+]
+
+test "a throw joins the stream that heads its way, and keeps the hand's timing" {
+  tab = open_card()
+  expect streams(tab) == sample_streams
+  throw(tab, 3000, 2000)
+  expect streams(tab) == [sample_streams[0], "Leftward from the crowd 3 2.0 s 4 0.6 s"]
+  expect tab.texts(css(".guide.stream-1 text")) == ["3", "4"]
+  expect not has_toast(tab, "a stream of its own")
+
+  added = saved_card(tab).fountains[0].throws[3]
+  expect (added[0].x - 3000).abs() < 10 and (added[added.size - 1].x - 2000).abs() < 10
+}
+
+test "an opposing throw starts a stream of its own" {
+  tab = open_card()
+  tab.click("Remove throw 3")
+  expect streams(tab) == [sample_streams[0]]
+  throw(tab, 3000, 2000)
+  expect streams(tab) == [sample_streams[0], "Leftward from the crowd 3 0.6 s"]
+  expect has_toast(tab, "a stream of its own")
+}
+
+test "a click isn't a throw, and nor is a ninth drag" {
+  tab = open_card()
+  drag(tab, "The card", [(2000, 1000)])
+  expect has_toast(tab, "hold and sweep") and tab.is_disabled("Undo")
+  for _ in 0..6 { drag(tab, "The card", [(1000, 2450), (1500, 1000)]) }
+
+  expect has_toast(tab, "There's room for 8 throws") and tab.count(css(".guide")) == 8
+}
+
+test "Escape abandons a drag" {
+  tab = open_card()
+  begin_drag(tab, "The card", [(1000, 2400), (1500, 1000)])
+  expect tab.count(css(".trail")) == 1
+  tab.press("escape")
+  expect tab.count(css(".trail")) == 0
+  tab.pointer_up()
+  expect streams(tab) == sample_streams
+}
+
+test "a second finger is ignored, and an interrupted touch throws nothing" {
+  tab = open_card()
+  surface = role(:img, "The card")
+  tab.finger_down(surface, 1000.0, 2450.0)
+  tab.finger_down(surface, 4000.0, 2450.0, finger: 2)
+  tab.finger_move(surface, 3000.0, 500.0, finger: 2)
+  tab.finger_up(finger: 2)
+  tab.finger_move(surface, 2000.0, 1000.0)
+  tab.finger_up()
+  expect tab.texts(css(".guide.stream-0 text")) == ["1", "2", "4"]
+
+  tab.finger_down(surface, 1000.0, 2450.0)
+  tab.finger_move(surface, 2000.0, 1000.0)
+  tab.cancel_touch()
+  expect tab.count(css(".guide")) == 4 and tab.count(css(".trail")) == 0
+}
+
+test "a throw may run off the card" {
+  tab = open_card()
+  drag(tab, "The card", [(4000, 2450), (4600, 1500), (6000, 900)])
+  expect saved_card(tab).fountains[0].throws[3].last()?.x == 5400
+}
+
+test "the crowd moves to a new line, and then a drag throws again" {
+  tab = open_card()
+  tab.click("Crowd line")
+  drag(tab, "The card", [(2000, 1000), (2050, 2500)])
+  expect has_toast(tab, "from side to side") and tab.is_disabled("Undo")
+  drag(tab, "The card", [(1000, 2000), (3000, 2600)])
+  expect (Crowd.along(saved_card(tab).crowd_line).top_at(2000) - 2300).abs() < 15
+  expect tab.attribute("Throw", "aria-pressed") == "true"
+}
+
+test "the guides can be hidden" {
+  tab = open_card()
+  expect tab.count(css(".guide")) == 3
+  tab.click("Guides")
+  expect tab.count(css(".guide")) == 0
+}
+
+test "a change can be undone and redone, and outlasts a reload" {
+  tab = open_card()
+  tab.click("Remove throw 1")
+  tab.click("Undo")
+  expect saved_card(tab) == sample_card() and tab.is_disabled("Undo")
+  tab.click("Redo")
+  tab.reload()
+  expect streams(tab) == ["Rightward from the crowd 1 2.4 s", "Leftward from the crowd 2 2.0 s"]
+}

@@ -1,0 +1,103 @@
+// The card that's being made, and every change to it. Each change is saved, and can be undone.
+import storage
+import extra/undo
+import widgets/toasts
+import ../rules/card { Card, CrowdLine, Fountain, most_crowd_spots, most_throws }
+import ../rules/drawing { thinned }
+import ../rules/gesture { Sample, record }
+import ../rules/launch { show_of }
+import ../rules/space { card_width }
+import ../rules/stock { sample_card }
+import ../rules/streams { streams_of }
+
+const shortest_throw = 200.0
+const narrowest_crowd = 300
+
+// What a drag on the card draws.
+pub table Tool | label: Str {
+  throw        | "Throw"
+  crowd        | "Crowd line"
+}
+
+live saved = storage.slot("card", sample_card(), on.outside_change: forget_history())
+var history = undo.History<Card>.new(max_steps: 200)
+var chosen = 0
+
+pub var tool = Tool.throw
+
+pub live card = @saved.value
+pub live show = Frozen.of(show_of(@card))
+
+// Undo may take away the fountain that was chosen.
+pub live selected = min(@chosen, @card.fountains.size - 1)
+pub live fountain = @card.fountains[@selected]
+pub live streams = streams_of(@fountain.throws, @show.crowd)
+pub live can_undo = @history.can_undo()
+pub live can_redo = @history.can_redo()
+
+pub fn change(make_change: fn(edit Card)) {
+  var changed = copy @card
+  make_change(edit changed)
+  if changed == @card { return }
+  @history.record(@card)
+  @saved.set(changed)
+}
+
+pub fn change_fountain(make_change: fn(edit Fountain)) {
+  index = @selected
+  change(it => make_change(edit it.fountains[index]))
+}
+
+pub fn undo_change() {
+  var earlier = copy @card
+  if @history.undo(edit earlier) { @saved.set(earlier) }
+}
+
+pub fn redo_change() {
+  var later = copy @card
+  if @history.redo(edit later) { @saved.set(later) }
+}
+
+// Another tab has changed the card, and Undo mustn't erase its work.
+fn forget_history() { @history.clear() }
+
+pub fn pick_tool(picked: Tool) { @tool = picked }
+
+pub fn finish_drag(samples: [Sample]) {
+  match @tool {
+    :throw => add_throw(samples)
+    :crowd => draw_crowd(samples)
+  }
+}
+
+fn add_throw(samples: [Sample]) {
+  throw = record(samples, shortest_throw)
+    else return toasts.show("To throw, hold and sweep across the card.")
+  if @fountain.throws.size == most_throws {
+    return toasts.show("There's room for {most_throws} throws. Remove one to add another.")
+  }
+
+  streams_before = @streams.size
+  change_fountain(it => it.throws.push(throw))
+  if 0 < streams_before < @streams.size {
+    toasts.show("That throw heads another way, so it has a stream of its own.")
+  }
+}
+
+pub fn remove_throw(index: Int) { change_fountain(it => _ = it.throws.remove(index)) }
+
+fn draw_crowd(samples: [Sample]) {
+  line: CrowdLine = thinned(samples.map(sample => sample.at), 80.0, most_crowd_spots)
+  if not is_wide_enough(line) {
+    return toasts.show("Draw the crowd's line from side to side.")
+  }
+
+  change(it => it.crowd_line = line)
+  @tool = :throw
+}
+
+// Only the part that's on the card counts.
+fn is_wide_enough(line: CrowdLine) -> Bool {
+  xs = line.map(spot => spot.x.clamp(0, card_width))
+  (xs.max() else 0) - (xs.min() else 0) >= narrowest_crowd
+}

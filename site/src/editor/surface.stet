@@ -1,0 +1,68 @@
+// An <svg> that follows one drag at a time, for the card and both pads.
+import ../rules/gesture { Sample }
+import ../rules/space { Spot, nearest_spot, point }
+
+data Drag { pointer: Int, samples: List<Sample> }
+
+// `width` and `height` are in the drawing's own units, and a drag is followed up to `margin` beyond
+// them. `trail` draws a drag that's under way. One that's interrupted is never sent.
+pub view Surface(
+  width: Int,
+  height: Int,
+  margin: Int = 0,
+  children: view(),
+  trail: view(List<Spot>),
+  on.finish: List<Sample>,
+  ...svg,
+) {
+  var drag: Drag? = none
+
+  fn sample_of(event: PointerEvent) -> Sample {
+    x = (event.x / event.width * F64(width)).clamp(F64(-margin), F64(width + margin))
+    y = (event.y / event.height * F64(height)).clamp(F64(-margin), F64(height + margin))
+    Sample { at: point(x, y), time: event.time_stamp }
+  }
+
+  fn begin(event: PointerEvent) {
+    if event.button != 0 or (@drag is some(held) and held.pointer != event.id) { return }
+    @drag = Drag { pointer: event.id, samples: [sample_of(event)] }
+  }
+
+  fn follow(event: PointerEvent) {
+    if edit @drag is some(held) and held.pointer == event.id { held.samples.push(sample_of(event)) }
+  }
+
+  fn finish(event: PointerEvent) {
+    if @drag?.pointer != event.id { return }
+    if @drag.take() is some(held) { on.finish(held.samples) }
+  }
+
+  task cancel_on_escape {
+    run while @drag is not none
+
+    await Window.wait_for_key("Escape")
+    @drag = none
+  }
+
+  // A button that's let go in another window may never be reported.
+  task cancel_on_leaving {
+    run while @drag is not none
+
+    await Window.wait_for(["blur"])
+    @drag = none
+  }
+
+  <svg
+    viewBox="0 0 {width} {height}"
+    role="img"
+    class.surface={true}
+    on.pointerdown={begin(event)}
+    on.pointermove={follow(event)}
+    on.pointerup={finish(event)}
+    on.pointercancel={if @drag?.pointer == event.id { @drag = none }}
+    ...
+  >
+    children()
+    if @drag is some(held) { trail(held.samples.map(sample => nearest_spot(sample.at))) }
+  </svg>
+}

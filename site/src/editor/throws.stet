@@ -1,0 +1,33 @@
+// Lists the chosen fountain's throws, by stream.
+import icons { Icon }
+import ../rules/gesture { seconds_of }
+import ./studio
+
+pub view ThrowList() {
+  <section aria-label="Throws" tabindex="-1">
+    <header><h2>"Throws"</h2><p>"Each copy blends the nearest in its stream"</p></header>
+    if studio.streams.is_empty() {
+      <p class="muted">"None yet. Drag on the card to add one."</p>
+    }
+    <ul class="streams">
+      for number, stream in studio.streams key number {
+        <li class="stream-{number % 4}">
+          <span class="course">{stream.course.description()}</span>
+          for member in stream.members {
+            throw = studio.fountain.throws.get(member) else continue
+            <button
+              class="plain throw"
+              aria-label="Remove throw {member + 1}"
+              data-tip="Remove this throw"
+              on.click={studio.remove_throw(member)}
+            >
+              <b>"{member + 1}"</b>
+              " {seconds_of(throw).to_fixed(1)} s"
+              <Icon name={icons.x}/>
+            </button>
+          }
+        </li>
+      }
+    </ul>
+  </section>
+}

@@ -1,0 +1,43 @@
+// What the page tests share.
+import json
+import test_tabs { BrowserTab, css, open_blank_tab, role, wait }
+import ./rules/card { Card }
+
+// Opens the page paused, and with few frames a second, which makes a test much quicker.
+pub fn open_card(card: Card? = none) -> BrowserTab {
+  tab = open_blank_tab()
+  tab.set_reduced_motion(true)
+  if card is some(given) { tab.store(:local, "card", json.encode(given)) }
+  tab.visit("/")
+  tab.set_frame_rate(10)
+  tab
+}
+
+pub fn saved_card(tab: BrowserTab) -> Card {
+  json.decode<Card>(tab.stored(:local, "card") else panic("no card has been saved"))
+}
+
+// Presses at the first corner of a surface, and moves to each of the others a tenth of a second
+// after the one before. The pointer stays down.
+pub fn begin_drag(tab: BrowserTab, surface: Str, corners: [(Int, Int)]) {
+  for i, (x, y) in corners {
+    if i > 0 { wait(100ms) }
+    tab.point_at(role(:img, surface), F64(x), F64(y))
+    if i == 0 { tab.pointer_down() }
+  }
+}
+
+pub fn drag(tab: BrowserTab, surface: Str, corners: [(Int, Int)]) {
+  begin_drag(tab, surface, corners)
+  tab.pointer_up()
+}
+
+// Throws in an arc that takes 0.6 seconds.
+pub fn throw(tab: BrowserTab, from: Int, to: Int) {
+  heights = [2450, 1700, 1200, 1000, 1200, 1700, 2450]
+  drag(tab, "The card", List.filled_by(7, i => (from + (to - from) * i / 6, heights[i])))
+}
+
+pub fn streams(tab: BrowserTab) -> List<Text> { tab.texts(css(".streams li")) }
+
+pub fn has_toast(tab: BrowserTab, text: Str) -> Bool { tab.count(css(".toast"), showing: text) > 0 }
