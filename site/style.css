@@ -10,9 +10,10 @@
   --panel: #1d1c2c;
   --line: #312f47;
   --ink: #1b1b2f;
+  --paper: #d9d6ea;
 }
 
-body { background: var(--room) }
+h1, h2, p, ul { margin: 0 }
 
 /* The editor's frame. */
 
@@ -20,6 +21,7 @@ body { background: var(--room) }
   display: grid;
   grid-template: "top top" auto "workbench panel" minmax(0, 1fr) / minmax(0, 1fr) 400px;
   height: 100dvh;
+  background: var(--room);
 }
 
 .top {
@@ -147,3 +149,53 @@ body { background: var(--room) }
   svg { width: 13px; height: 13px; opacity: 0.6 }
   &:hover svg { opacity: 1 }
 }
+
+/* The pads. */
+
+.panel .with-pad { grid-template-columns: auto minmax(0, 1fr); gap: 14px }
+
+.pad {
+  width: 184px;
+  border-radius: var(--radius);
+  background: radial-gradient(#0002 1px, #0000 1.5px) center / 16px 16px, var(--paper);
+
+  text { fill: #5c5878; font-size: 76px; text-anchor: middle }
+}
+
+.pad.flutter {
+  width: 116px;
+
+  text { font-size: 124px }
+  circle { fill: #e5484d }
+  .scribble { fill: none; stroke: #46479e; stroke-width: 22 }
+  .rehearsal:has(+ .scribble) { display: none }
+}
+
+.beside-pad {
+  display: flex;
+  flex-direction: column;
+  justify-content: space-between;
+  gap: 6px;
+
+  > button { align-self: start }
+}
+
+.panel .segmented {
+  display: flex;
+
+  button { flex: 1; min-width: 0; padding-inline: 4px; font-size: 13px }
+}
+
+.inks { display: grid; grid-template-columns: repeat(4, 1fr); gap: 7px }
+
+.swatch {
+  height: 24px;
+  min-height: 0;
+  padding: 0;
+  border-radius: 7px;
+  box-shadow: inset 0 0 0 1px #fff4;
+
+  &[aria-pressed="true"] { box-shadow: 0 0 0 2px var(--panel), 0 0 0 4px var(--primary) }
+}
+
+.ink-mixed { background-image: linear-gradient(100deg, #ff5c7a, #ffd23f, #2fd5b4, #55a8ff, #b88cff) }

@@ -14,7 +14,7 @@ const most_pixels = 2400
 pub var is_playing = not Window.matches_media("(prefers-reduced-motion: reduce)")
 
 // This counts on past the end of the loop, and `frame_of` brings it back.
-var frames_played = 0
+pub var frames_played = 0
 
 task play {
   run while @is_playing

@@ -1,6 +1,7 @@
 // The screen on which a card is made.
 import icons { Icon }
 import ../player
+import ./pads { DrawingPad, FlutterPad }
 import ./stage { Stage }
 import ./studio
 import ./throws { ThrowList }
@@ -35,7 +36,9 @@ pub view Editor() {
       <player.Transport show={studio.show}/>
     </main>
     <aside class="panel" aria-label="Things to throw">
+      <DrawingPad/>
       <ThrowList/>
+      <FlutterPad/>
     </aside>
   </div>
 }

@@ -5,7 +5,7 @@ pub const pad_size = 1000
 pub const most_strokes = 60
 const most_spots = 300
 
-// `mixed` has no color of its own, since each copy takes one of the party colors.
+// `mixed` has its own color only on the pad. On the card, each copy takes one of the party colors.
 pub table Ink | label: Str | color: Literal {
   black       | "Black"    | "#1b1b2f"
   slate       | "Slate"    | "#3d4266"
@@ -14,7 +14,7 @@ pub table Ink | label: Str | color: Literal {
   red         | "Red"      | "#e5484d"
   green       | "Green"    | "#30a46c"
   blue        | "Blue"     | "#3e7bfa"
-  mixed       | "Mixed"    | ""
+  mixed       | "Mixed"    | "#ff5c7a"
 }
 
 pub const party_colors = ["#ff5c7a", "#ffd23f", "#2fd5b4", "#55a8ff", "#b88cff", "#ff9447"]
