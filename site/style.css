@@ -10,7 +10,17 @@
   --panel: #1d1c2c;
   --line: #312f47;
   --ink: #1b1b2f;
-  --paper: #d9d6ea;
+  --paper: #bfbbe0;
+}
+
+/* The look's grays are tinted to match the room. */
+.dark {
+  --background: var(--room);
+  --popover: #262539;
+  --muted: #2a2940;
+  --secondary: #312f47;
+  --accent: #3a3855;
+  --border: var(--line);
 }
 
 h1, h2, p, ul { margin: 0 }
@@ -159,7 +169,7 @@ h1, h2, p, ul { margin: 0 }
   border-radius: var(--radius);
   background: radial-gradient(#0002 1px, #0000 1.5px) center / 16px 16px, var(--paper);
 
-  text { fill: #5c5878; font-size: 76px; text-anchor: middle }
+  text { fill: #47436a; font-size: 76px; text-anchor: middle }
 }
 
 .pad.flutter {
@@ -199,3 +209,76 @@ h1, h2, p, ul { margin: 0 }
 }
 
 .ink-mixed { background-image: linear-gradient(100deg, #ff5c7a, #ffd23f, #2fd5b4, #55a8ff, #b88cff) }
+
+/* The tabs and the settings. */
+
+.things {
+  display: flex;
+  align-items: center;
+  gap: 4px;
+  padding: 0 10px 0 12px;
+  border-bottom: 1px solid var(--line);
+
+  [role="tablist"] { flex: 1; min-width: 0; gap: 0; margin: 0; border: 0; box-shadow: none }
+  [role="tab"] { flex: 0 1 auto; gap: 7px; min-width: 0; height: 50px; padding: 0 7px }
+  [role="tab"][aria-selected="true"] { flex-shrink: 0 }
+  [role="tab"] span { overflow: hidden; text-overflow: ellipsis }
+}
+
+.panel [role="tabpanel"] { display: block; margin: 0; padding: 0 }
+
+.thumbnail {
+  display: grid;
+  flex: none;
+  place-items: center;
+  width: 28px;
+  height: 28px;
+  border-radius: 8px;
+  background: #9a95c6;
+  color: var(--ink);
+  stroke-linecap: round;
+  stroke-linejoin: round;
+}
+
+.panel .settings {
+  grid-template-columns: 1fr 1fr;
+  align-items: end;
+  gap: 8px 18px;
+
+  .segmented { grid-column: 1 / -1 }
+  > button { justify-self: end }
+  label:not(.slider) { display: flex; align-items: center; gap: 8px }
+  label:not(.slider) input { min-width: 0 }
+}
+
+.slider {
+  grid-template-columns: auto 1fr;
+  gap: 2px;
+
+  span { grid-area: 1 / 1 }
+  output { grid-area: 1 / 2; text-align: right; font-weight: 400; color: var(--muted-foreground) }
+  input { grid-column: 1 / -1; min-width: 0 }
+}
+
+.dressing {
+  display: grid;
+  grid-template-columns: minmax(0, 2fr) minmax(0, 3fr) auto 110px;
+  gap: 10px 16px;
+  align-items: start;
+
+  .slider input { height: 36px }
+}
+
+.skies {
+  display: grid;
+  grid-template-columns: repeat(4, 30px);
+  gap: 6px 7px;
+
+  span { grid-column: 1 / -1; font-weight: 500 }
+  .swatch { height: 30px }
+}
+
+.sky-noon { background: linear-gradient(#2a78d6, #9bd0f4) }
+.sky-sunset { background: linear-gradient(#46479e, #f68b78, #ffd98f) }
+.sky-blossom { background: linear-gradient(#9fd8d4, #fdc9c4) }
+.sky-night { background: linear-gradient(#232c6b, #5560ad) }

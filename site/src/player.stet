@@ -79,7 +79,7 @@ pub view Screen(card: Card, show: Frozen<Show>) {
 }
 
 fn description(card: Card) -> Text {
-  things = card.fountains.map(fountain => fountain.name).join(", ")
+  things = card.fountains.map(fountain => fountain.title()).join(", ")
   "An animated card with {things}. {card.greeting} {card.message}".trim()
 }
 

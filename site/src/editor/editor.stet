@@ -1,10 +1,10 @@
 // The screen on which a card is made.
 import icons { Icon }
 import ../player
-import ./pads { DrawingPad, FlutterPad }
+import ./dressing { Dressing }
+import ./fountains { FountainPanel }
 import ./stage { Stage }
 import ./studio
-import ./throws { ThrowList }
 
 pub view Editor() {
   <div class="editor">
@@ -34,11 +34,8 @@ pub view Editor() {
     <main class="workbench">
       <Stage/>
       <player.Transport show={studio.show}/>
+      <Dressing/>
     </main>
-    <aside class="panel" aria-label="Things to throw">
-      <DrawingPad/>
-      <ThrowList/>
-      <FlutterPad/>
-    </aside>
+    <FountainPanel/>
   </div>
 }

@@ -2,7 +2,7 @@
 import storage
 import extra/undo
 import widgets/toasts
-import ../rules/card { Card, CrowdLine, Fountain, most_crowd_spots, most_throws }
+import ../rules/card { Card, CrowdLine, Fountain, most_crowd_spots, most_fountains, most_throws }
 import ../rules/drawing { thinned }
 import ../rules/gesture { Sample, record }
 import ../rules/launch { show_of }
@@ -23,6 +23,10 @@ live saved = storage.slot("card", sample_card(), on.outside_change: forget_histo
 var history = undo.History<Card>.new(max_steps: 200)
 var chosen = 0
 
+// The field whose changes are being gathered into one step, and the field that's making this one.
+var open_step: Text? = none
+var changing_field: Text? = none
+
 pub var tool = Tool.throw
 
 pub live card = @saved.value
@@ -39,9 +43,19 @@ pub fn change(make_change: fn(edit Card)) {
   var changed = copy @card
   make_change(edit changed)
   if changed == @card { return }
-  @history.record(@card)
+  if @changing_field is none or @changing_field != @open_step { @history.record(@card) }
+  @open_step = @changing_field
   @saved.set(changed)
 }
+
+// Runs a field's handler. Its change joins the last step, if that came from the same field.
+pub fn from_field(field: Str, handle: fn()) {
+  @changing_field = field
+  handle()
+  @changing_field = none
+}
+
+pub fn end_step() { @open_step = none }
 
 pub fn change_fountain(make_change: fn(edit Fountain)) {
   index = @selected
@@ -49,17 +63,38 @@ pub fn change_fountain(make_change: fn(edit Fountain)) {
 }
 
 pub fn undo_change() {
+  end_step()
   var earlier = copy @card
   if @history.undo(edit earlier) { @saved.set(earlier) }
 }
 
 pub fn redo_change() {
+  end_step()
   var later = copy @card
   if @history.redo(edit later) { @saved.set(later) }
 }
 
 // Another tab has changed the card, and Undo mustn't erase its work.
-fn forget_history() { @history.clear() }
+fn forget_history() {
+  end_step()
+  @history.clear()
+}
+
+pub fn select(index: Int) {
+  end_step()
+  @chosen = index
+}
+
+pub fn add_fountain(added: Fountain) {
+  if @card.fountains.size == most_fountains { return }
+  change(it => it.fountains.push(added))
+  select(@card.fountains.size - 1)
+}
+
+pub fn remove_fountain() {
+  index = @selected
+  if @card.fountains.size > 1 { change(it => _ = it.fountains.remove(index)) }
+}
 
 pub fn pick_tool(picked: Tool) { @tool = picked }
 

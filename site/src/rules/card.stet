@@ -49,6 +49,8 @@ pub data Fountain {
   variety: Percent = 40,
 }
 
+pub fn Fountain.title(self) -> Text { if @name.is_blank() { "Unnamed" } else { @name } }
+
 pub type Fountains = List<Fountain> where 1 <= it.size <= most_fountains
 
 // Earlier fountains fly in front of later ones.

@@ -1,0 +1,76 @@
+import test_tabs { BrowserTab, css, role }
+import ../helpers { drag, open_card, saved_card, streams, throw }
+
+with test_tabs
+
+fn add(tab: BrowserTab, thing: Str) {
+  tab.click("Add")
+  tab.click(role(:menuitem, thing))
+}
+
+test "birds come with their own stream, and a throw goes to the chosen thing" {
+  tab = open_card()
+  add(tab, "Birds")
+  expect tab.texts(role(:tab)) == ["Caps", "Confetti", "Birds"]
+  expect streams(tab) == ["Rightward from the left 1 5.0 s 2 5.7 s"]
+  drag(tab, "The card", [(4600, 700), (3600, 600), (2600, 700)])
+  expect streams(tab)[1] == "Leftward from the right 3 0.3 s"
+  expect saved_card(tab).fountains.map(fountain => fountain.throws.size) == [3, 2, 3]
+}
+
+test "there's room for five things, and the last can't be removed" {
+  tab = open_card()
+  for thing in ["Stars", "Balloons", "Draw my own"] { add(tab, thing) }
+
+  expect not tab.is_visible("Add")
+  tab.click(role(:tab, "Confetti"))
+  for name in ["Confetti", "Stars", "Balloons", "My thing"] { tab.click("Remove {name}") }
+
+  expect tab.texts(role(:tab)) == ["Caps"] and tab.is_disabled("Remove Caps")
+}
+
+test "undoing an added thing leaves another one chosen" {
+  tab = open_card()
+  add(tab, "Birds")
+  tab.click("Undo")
+  expect tab.texts(css("[role=tab][aria-selected=true]")) == ["Confetti"]
+}
+
+test "each setting changes its own part of the chosen thing" {
+  tab = open_card()
+  tab.click(role(:tab, "Confetti"))
+  tab.click("Float")
+  for (label, value) in [("How many", "30"), ("Size", "20"), ("Speed", "150"), ("Variety", "0")] {
+    tab.type(label, value)
+  }
+
+  tab.type("Name", "")
+  expect tab.texts(css(".settings output")) == ["30 a second", "20", "150%", "0%"]
+  expect tab.texts(role(:tab)) == ["Caps", "Unnamed"]
+  [caps, other] = saved_card(tab).fountains else panic("there should be two fountains")
+  expect (other.motion, other.rate, other.reach, other.speed, other.variety)
+    == (:float, 30, 20, 150, 0)
+  expect caps.rate == 8
+}
+
+test "a run of typing is one step, and doesn't swallow the next change" {
+  tab = open_card()
+  tab.type("Name", "Hats")
+  throw(tab, 1000, 2000)
+  tab.click("Undo")
+  expect tab.value("Name") == "Hats" and tab.count(css(".guide")) == 3
+  tab.click("Undo")
+  expect tab.value("Name") == "Caps" and tab.is_disabled("Undo")
+}
+
+test "the card's words, sky and loop can be changed" {
+  tab = open_card()
+  tab.type("Greeting", "Bravo, Zoë")
+  tab.type("Message", "Love, Gran")
+  tab.click("Night")
+  tab.type("Frame", "299")
+  tab.type("Loop", "2")
+  expect tab.name_of(css("canvas")) == "An animated card with Caps, Confetti. Bravo, Zoë Love, Gran"
+  expect tab.texts(css(".frame-number")) == ["Frame 60 of 120"]
+  expect saved_card(tab).sky == :night
+}
