@@ -282,3 +282,19 @@ h1, h2, p, ul { margin: 0 }
 .sky-sunset { background: linear-gradient(#46479e, #f68b78, #ffd98f) }
 .sky-blossom { background: linear-gradient(#9fd8d4, #fdc9c4) }
 .sky-night { background: linear-gradient(#232c6b, #5560ad) }
+
+/* A card by itself. */
+
+.viewer {
+  display: flex;
+  flex-direction: column;
+  align-items: center;
+  justify-content: center;
+  gap: 12px;
+  min-height: 100dvh;
+  padding: 16px;
+  background: radial-gradient(circle at 50% 40%, #2a2745, var(--room) 75%);
+  text-align: center;
+
+  .stage { width: min(100%, (100dvh - 100px) * 1.6) }
+}

@@ -32,7 +32,9 @@ task play {
   }
 }
 
-pub fn toggle() { @is_playing = not @is_playing }
+pub fn start() { @is_playing = true }
+
+fn toggle() { @is_playing = not @is_playing }
 
 fn stop_at(frame: Int) {
   @is_playing = false

@@ -1,33 +1,25 @@
 // The screen on which a card is made.
 import icons { Icon }
+import widgets/menus
 import ../player
+import ../rules/stock { blank_card, sample_card }
 import ./dressing { Dressing }
 import ./fountains { FountainPanel }
+import ./sharing { LinkButton }
 import ./stage { Stage }
 import ./studio
 
-pub view Editor() {
+pub view Editor(on.preview) {
   <div class="editor">
     <header class="top">
       <h1><Icon name={icons.graduation_cap}/>"Graduation Cap Fountain"</h1>
       <div class="row">
-        <button
-          class="icon ghost"
-          aria-label="Undo"
-          data-tip="Undo"
-          disabled={not studio.can_undo}
-          on.click={studio.undo_change()}
-        >
-          <Icon name={icons.undo_2}/>
-        </button>
-        <button
-          class="icon ghost"
-          aria-label="Redo"
-          data-tip="Redo"
-          disabled={not studio.can_redo}
-          on.click={studio.redo_change()}
-        >
-          <Icon name={icons.redo_2}/>
+        <UndoButtons/>
+        <NewMenu/>
+        <LinkButton/>
+        <button class="primary" aria-label="Play card" on.click={on.preview()}>
+          <Icon name={icons.party_popper}/>
+          <span class="wide-only">"Play card"</span>
         </button>
       </div>
     </header>
@@ -38,4 +30,21 @@ pub view Editor() {
     </main>
     <FountainPanel/>
   </div>
+}
+
+view UndoButtons() {
+  <button class="icon ghost" aria-label="Undo" data-tip="Undo" disabled={not studio.can_undo} on.click={studio.undo_change()}>
+    <Icon name={icons.undo_2}/>
+  </button>
+  <button class="icon ghost" aria-label="Redo" data-tip="Redo" disabled={not studio.can_redo} on.click={studio.redo_change()}>
+    <Icon name={icons.redo_2}/>
+  </button>
+}
+
+view NewMenu() {
+  <menus.Menu class="ghost">
+    view label() { "New" <Icon name={icons.chevron_down}/> }
+    <menus.MenuItem on.click={studio.start_from(blank_card())}>"Blank card"</menus.MenuItem>
+    <menus.MenuItem on.click={studio.start_from(sample_card())}>"Sample card"</menus.MenuItem>
+  </menus.Menu>
 }

@@ -21,8 +21,6 @@ live hint = if studio.fountain.drawing.is_empty() {
   "Drag on the card to throw. Your speed counts too."
 }
 
-pub fn toggle_guides() { @shows_guides = not @shows_guides }
-
 pub view Stage() {
   <div class="toolbar">
     <div class="segmented" role="group" aria-label="What a drag draws">

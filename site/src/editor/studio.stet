@@ -80,6 +80,16 @@ fn forget_history() {
   @history.clear()
 }
 
+pub fn start_from(fresh: Card) {
+  if @saved.found is some(old_card) and old_card != fresh {
+    toasts.show("Undo brings back the card that you had.")
+  }
+
+  change(it => it = fresh)
+  select(0)
+  @tool = if fresh.crowd_line.is_empty() { :crowd } else { :throw }
+}
+
 pub fn select(index: Int) {
   end_step()
   @chosen = index

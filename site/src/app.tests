@@ -1,0 +1,88 @@
+import test_tabs { css, open_tab, role, wait }
+import ./helpers { drag, has_toast, open_card, saved_card, streams, throw }
+import ./rules/card { Card }
+import ./rules/link
+import ./rules/stock { sample_card }
+
+with test_tabs
+
+fn greeting(words: Str) -> Card { Card { ..sample_card(), greeting: words, message: "" } }
+
+test "the hints lead from a blank card to a finished one" {
+  tab = open_card()
+  tab.click("New")
+  tab.click("Blank card")
+  expect tab.is_visible("Begin by drawing one thing on the pad.") and tab.is_visible("0 in flight")
+  drag(tab, "Drawing pad", [(100, 500), (500, 300), (900, 500), (500, 700)])
+  expect tab.has_text(css(".hint"), "Draw a line across the card")
+  drag(tab, "The card", [(100, 2400), (4700, 2500)])
+  expect tab.has_text(css(".hint"), "Now throw it") and tab.is_visible("0 in flight")
+  for x in [500, 2000, 3500] { throw(tab, x, x + 800) }
+
+  expect streams(tab) == ["Rightward from the crowd 1 0.6 s 2 0.6 s 3 0.6 s"]
+  expect tab.has_text(css(".hint"), "scribble a flutter") and not tab.is_visible("0 in flight")
+  drag(tab, "Flutter pad", [(200, 500), (800, 500), (200, 500)])
+  expect tab.has_text(css(".hint"), "Drag on the card to throw")
+}
+
+test "a copied link plays the same card in another browser" {
+  tab = open_card(greeting("Bravo, Zoë"))
+  tab.click("Copy link")
+  (_, some(fragment)) = (tab.copied() else "").cut('#') else panic("no link was copied")
+  friend = open_tab("/#{fragment}", browser: "friend")
+  expect friend.name_of(css("canvas")) == "An animated card with Caps, Confetti. Bravo, Zoë"
+  expect friend.title() == "Bravo, Zoë" and not friend.is_visible("Undo")
+  friend.click("Edit a copy")
+  expect saved_card(friend) == greeting("Bravo, Zoë") and friend.value("Greeting") == "Bravo, Zoë"
+}
+
+test "opening a link leaves one's own card alone, and editing a copy can be undone" {
+  tab = open_card(greeting("Mine"))
+  tab.visit("/#{link.fragment_for(greeting("Theirs"))}")
+  tab.click("Make your own")
+  expect tab.value("Greeting") == "Mine"
+  tab.back()
+  tab.click("Edit a copy")
+  expect tab.value("Greeting") == "Theirs" and has_toast(tab, "Undo brings back")
+  tab.press("ctrl+z")
+  expect tab.value("Greeting") == "Mine"
+  tab.press("ctrl+shift+z")
+  expect tab.value("Greeting") == "Theirs"
+}
+
+test "a damaged link says so" {
+  tab = open_tab("/#{link.fragment_for(sample_card())[..200]}")
+  expect tab.is_visible("This card didn't arrive in one piece")
+  tab.click("Make your own")
+  expect tab.value("Greeting") == "Congratulations!"
+}
+
+test "a preview plays the card, and can't change it" {
+  tab = open_card()
+  tab.click("Remove throw 1")
+  tab.click("Play card")
+  expect tab.is_visible("Pause") and tab.count(css(".guide")) == 0
+  tab.press("ctrl+z")
+  tab.press("escape")
+  expect tab.count(css(".guide")) == 2
+}
+
+test "two tabs share the card, and Undo in one doesn't erase the other's work" {
+  first = open_card()
+  second = open_tab("/")
+  first.click("Remove throw 1")
+  second.click("Night")
+  expect first.is_disabled("Undo")
+  first.click("Remove throw 1")
+  expect saved_card(second).sky == :night and streams(second) == ["Leftward from the crowd 1 2.0 s"]
+}
+
+test "the page still works if its storage is damaged or full" {
+  tab = open_card()
+  tab.store(:local, "card", `{"fountains":[]}`)
+  tab.reload()
+  expect tab.value("Greeting") == "Congratulations!"
+  tab.set_storage_full(true)
+  tab.click("Remove throw 1")
+  expect tab.count(css(".guide")) == 2
+}
