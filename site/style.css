@@ -46,6 +46,7 @@ h1, h2, p, ul { margin: 0 }
   h1 { display: flex; align-items: center; gap: 10px; font-size: 21px }
   h1 svg { flex: none; width: 28px; height: 28px; color: var(--primary) }
   .row { --gap: 6px }
+  .gif { min-width: 108px; font-variant-numeric: tabular-nums }
 }
 
 /* The workbench is as wide as it can be while the whole card, and what's under it, still fit. */

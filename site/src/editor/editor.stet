@@ -5,7 +5,7 @@ import ../player
 import ../rules/stock { blank_card, sample_card }
 import ./dressing { Dressing }
 import ./fountains { FountainPanel }
-import ./sharing { LinkButton }
+import ./sharing { GifButton, LinkButton }
 import ./stage { Stage }
 import ./studio
 
@@ -17,6 +17,7 @@ pub view Editor(on.preview) {
         <UndoButtons/>
         <NewMenu/>
         <LinkButton/>
+        <GifButton/>
         <button class="primary" aria-label="Play card" on.click={on.preview()}>
           <Icon name={icons.party_popper}/>
           <span class="wide-only">"Play card"</span>

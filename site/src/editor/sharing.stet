@@ -3,7 +3,10 @@ import browser
 import icons { Icon }
 import widgets/dialog
 import widgets/toasts
+import ../gif/filming { film }
+import ../rules/card { Card }
 import ../rules/link
+import ../rules/show { Show }
 import ./studio
 
 fn address() -> Text {
@@ -36,5 +39,29 @@ pub view LinkButton() {
       </label>
       <button on.click={@uncopied = none}>"Done"</button>
     </dialog.Dialog>
+  }
+}
+
+var percent_filmed = 0
+
+// It films the card as it was when this began, whatever is changed meanwhile.
+action save_gif(card: Card, show: Frozen<Show>) {
+  skip if running
+
+  bytes = await film(card, show, percent => @percent_filmed = percent)
+  Files.download(Files.from_bytes("graduation-card.gif", "image/gif", bytes))
+}
+
+pub view GifButton() {
+  if save_gif.running {
+    <button class="gif" aria-label="Cancel the GIF" on.click={save_gif.stop()}>
+      <Icon name={icons.x}/>
+      "{@percent_filmed}%"
+    </button>
+  } else {
+    <button class="gif" aria-label="Save GIF" on.click={save_gif(studio.card, studio.show)}>
+      <Icon name={icons.download}/>
+      <span class="wide-only">"Save GIF"</span>
+    </button>
   }
 }

@@ -1,0 +1,38 @@
+// Films one loop of a card as a GIF.
+import browser
+import ../paint/painter { Painter, spare_canvas }
+import ../rules/card { Card }
+import ../rules/show { Show, frames_a_second }
+import ./gif { Gif }
+import ./palette { Palette }
+
+const gif_width = 720
+
+// A GIF can't go as fast as the card, so it has every second frame. That divides any loop exactly.
+const frame_step = 2
+
+// `report` hears the percentage that's done. The page stays usable meanwhile.
+pub fn film(card: Card, show: Frozen<Show>, report: fn(Int)) -> List<u8> {
+  painter = Painter(card, show, gif_width)
+  pen = spare_canvas(painter.width, painter.height)
+  var samples = List<u8>()
+  for third in 0..3 { samples.extend(snapshot(painter, pen, show.length * third / 3)) }
+
+  var gif = Gif(u16(painter.width), u16(painter.height), Palette(samples))
+  for frame in 0..show.length by frame_step {
+    report(100 * frame / show.length)
+    await sleep(1ms)
+    gif.add_frame(snapshot(painter, pen, frame), u16(hundredths(frame + frame_step) - hundredths(frame)))
+  }
+
+  gif.finish()
+}
+
+// A GIF's delays are whole hundredths of a second. Rounding each frame's time, and not its delay,
+// keeps the loop its true length.
+fn hundredths(frame: Int) -> Int { frame * 100 / frames_a_second }
+
+fn snapshot(painter: Painter, pen: CanvasRenderingContext2D, frame: Int) -> List<u8> {
+  painter.paint(pen, frame)
+  pen.get_image_data(0, 0, painter.width, painter.height).data.list()
+}
