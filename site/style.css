@@ -3,6 +3,7 @@
 @palette { color: #ffc53d; gray: cool }
 
 :root {
+  background: var(--room);
   --radius: 10px;
   --font-size: 14px;
   --font-heading: "Iowan Old Style", "Palatino Linotype", Palatino, Georgia, "Liberation Serif", serif;
@@ -29,7 +30,7 @@ h1, h2, p, ul { margin: 0 }
 
 .editor {
   display: grid;
-  grid-template: "top top" auto "workbench panel" minmax(0, 1fr) / minmax(0, 1fr) 400px;
+  grid-template: "top top" auto "workbench panel" minmax(0, 1fr) / minmax(0, 1fr) clamp(400px, 28vw, 520px);
   height: 100dvh;
   background: var(--room);
 }
@@ -166,7 +167,7 @@ h1, h2, p, ul { margin: 0 }
 .panel .with-pad { grid-template-columns: auto minmax(0, 1fr); gap: 14px }
 
 .pad {
-  width: 184px;
+  width: clamp(184px, 28vw - 216px, 300px);
   border-radius: var(--radius);
   background: radial-gradient(#0002 1px, #0000 1.5px) center / 16px 16px, var(--paper);
 
@@ -174,7 +175,7 @@ h1, h2, p, ul { margin: 0 }
 }
 
 .pad.flutter {
-  width: 116px;
+  width: clamp(116px, 10vw - 20px, 170px);
 
   text { font-size: 124px }
   circle { fill: #e5484d }
@@ -221,9 +222,12 @@ h1, h2, p, ul { margin: 0 }
   border-bottom: 1px solid var(--line);
 
   [role="tablist"] { flex: 1; min-width: 0; gap: 0; margin: 0; border: 0; box-shadow: none }
-  [role="tab"] { flex: 0 1 auto; gap: 7px; min-width: 0; height: 50px; padding: 0 7px }
+  [role="tab"] { position: relative; flex: 0 1 auto; gap: 7px; min-width: 0; height: 50px; padding: 0 7px }
   [role="tab"][aria-selected="true"] { flex-shrink: 0 }
   [role="tab"] span { overflow: hidden; text-overflow: ellipsis }
+
+  /* With four tabs or more, there's only room for the chosen one's name. */
+  &:has([role="tab"]:nth-child(4)) [aria-selected="false"] span { position: absolute; width: 1px; opacity: 0 }
 }
 
 .panel [role="tabpanel"] { display: block; margin: 0; padding: 0 }
@@ -298,4 +302,30 @@ h1, h2, p, ul { margin: 0 }
   text-align: center;
 
   .stage { width: min(100%, (100dvh - 100px) * 1.6) }
+}
+
+/* On a narrow screen the panel goes under the card, and the whole page scrolls. */
+@media (width < 1000px) {
+  .editor { display: block; height: auto; min-height: 100dvh }
+  .workbench { grid-template-columns: 100%; overflow: visible }
+  .panel { overflow: visible; border-top: 1px solid var(--line); border-left: 0 }
+  .panel [role="tabpanel"] { display: grid; grid-template-columns: repeat(auto-fit, minmax(min(100%, 360px), 1fr)) }
+  .panel [role="tabpanel"] > section { align-content: start; border-top: 0; border-bottom: 1px solid var(--line) }
+  .top { flex-wrap: wrap }
+}
+
+@media (width < 640px) {
+  .top, .workbench { padding-inline: 12px }
+  .top .row { flex: 1 0 100%; justify-content: space-between }
+  .top .gif { min-width: 0 }
+  .toolbar { flex-wrap: wrap; justify-content: space-between }
+
+  /* The hint always has room for two lines, so the card doesn't move when it changes. */
+  .toolbar .hint { flex-basis: 100%; order: 1; min-height: 2.5em }
+  .transport { flex-wrap: wrap; justify-content: space-between }
+  .transport input { flex-basis: 50% }
+  .transport .frame-number { text-align: left }
+  .dressing { grid-template-columns: 1fr 1fr }
+  .dressing > label:not(.slider) { grid-column: 1 / -1 }
+  .pad:not(.flutter) { width: min(184px, 44vw) }
 }

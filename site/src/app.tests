@@ -86,3 +86,18 @@ test "the page still works if its storage is damaged or full" {
   tab.click("Remove throw 1")
   expect tab.count(css(".guide")) == 2
 }
+
+test "the editor fits a phone, a tablet and a small laptop" {
+  tab = open_card()
+  for thing in ["Birds", "Balloons"] {
+    tab.click("Add")
+    tab.click(role(:menuitem, thing))
+  }
+
+  for (width, height) in [(360, 700), (820, 1100), (1024, 640)] {
+    tab.resize(width, height)
+    expect not tab.overflows_horizontally(css("html"))
+      and not tab.overflows_horizontally(css(".panel"))
+    expect tab.bounding_box(css(".top")).height < 110.0
+  }
+}

@@ -11,7 +11,7 @@ pub view Mark(stroke: Stroke) {
 }
 
 pub view Thumbnail(drawing: [Stroke]) {
-  <svg class="thumbnail" viewBox="-1.1 -1.1 2.2 2.2" aria-hidden="true">
+  <svg class="thumbnail" viewBox="-1.25 -1.25 2.5 2.5" aria-hidden="true">
     if bounds_of(drawing) is some(bounds) {
       <g transform="scale({1.0 / bounds.radius}) translate({-bounds.center.x} {-bounds.center.y})">
         for i, stroke in drawing key i { <Mark stroke={stroke}/> }
