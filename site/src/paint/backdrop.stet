@@ -1,24 +1,17 @@
-// Paints what stands still behind the flights: the sky, the campus and the greeting.
+// Paints what stands still behind the flights: the sky and the campus.
 import browser
 import math { pi, tau }
 import random
-import ../rules/card { Card }
 import ../rules/space { card_height, card_width }
-import ./skies { Colors, colors_of }
+import ./skies { Colors }
 
 const middle = card_width / 2
-const serif = `"Iowan Old Style", "Palatino Linotype", Palatino, Georgia, "Liberation Serif", serif`
 
-pub fn paint_backdrop(pen: CanvasRenderingContext2D, card: Card) {
-  colors = colors_of(card.sky)
+pub fn paint_backdrop(pen: CanvasRenderingContext2D, colors: Colors) {
   paint_sky(pen, colors)
   if colors.has_stars { paint_stars(pen) }
   paint_clouds(pen, colors)
   paint_campus(pen, colors)
-
-  pen.fill_style = colors.lettering
-  paint_words(pen, card.greeting, "italic bold", 400.0, 600)
-  paint_words(pen, card.message, "normal", 160.0, 890)
 }
 
 fn paint_sky(pen: CanvasRenderingContext2D, colors: Colors) {
@@ -78,7 +71,7 @@ const trees = [
 
 fn paint_campus(pen: CanvasRenderingContext2D, colors: Colors) {
   pen.fill_style = colors.campus
-  pen.fill_rect(0, 2420, card_width, card_height - 2420)
+  pen.fill_rect(0, 2360, card_width, card_height - 2360)
   for (x, half_width, eaves, rise) in halls {
     pen.begin_path()
     pen.rect(x - half_width, eaves - 4, 2 * half_width, 2500 - eaves)
@@ -97,19 +90,29 @@ fn paint_campus(pen: CanvasRenderingContext2D, colors: Colors) {
     paint_disc(pen, x, y, 22)
     pen.fill_rect(x - 22, y, 44, 66)
   }
+
+  paint_clock_hands(pen, colors)
+  paint_lawn(pen, colors)
+}
+
+fn paint_clock_hands(pen: CanvasRenderingContext2D, colors: Colors) {
+  pen.stroke_style = colors.campus
+  pen.line_width = 9
+  pen.stroke(Path2D("M{middle} 1822 v38 l24 14"))
+}
+
+fn paint_lawn(pen: CanvasRenderingContext2D, colors: Colors) {
+  lawn = pen.create_linear_gradient(0, 2440, 0, card_height)
+  lawn.add_color_stop(0, "{colors.crowd[0]}33")
+  lawn.add_color_stop(1, "{colors.crowd[0]}99")
+  pen.fill_style = lawn
+  pen.begin_path()
+  pen.ellipse(middle, 3100, 4200, 660, 0, 0, tau)
+  pen.fill()
 }
 
 fn paint_disc(pen: CanvasRenderingContext2D, x: Int, y: Int, radius: Int) {
   pen.begin_path()
   pen.arc(x, y, radius, 0, tau)
   pen.fill()
-}
-
-// Words that would be too wide at `size` are made smaller.
-fn paint_words(pen: CanvasRenderingContext2D, words: Str, style: Str, size: F64, baseline: Int) {
-  pen.font = "{style} {size}px {serif}"
-  shrinking = min(0.86 * F64(card_width) / max(pen.measure_text(words).width, 1.0), 1.0)
-  pen.font = "{style} {(size * shrinking).floor()}px {serif}"
-  pen.text_align = :center
-  pen.fill_text(words, middle, baseline)
 }

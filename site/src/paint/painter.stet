@@ -6,6 +6,7 @@ import ../rules/pose { pose_at }
 import ../rules/show { Show, Sighting }
 import ../rules/space { card_height, card_width }
 import ./backdrop { paint_backdrop }
+import ./lettering { lettering_height, paint_lettering }
 import ./people { People }
 import ./skies { Colors, colors_of }
 
@@ -15,6 +16,7 @@ pub type Painter {
   pub readonly height: Int,
   show: Frozen<Show>,
   backdrop: HTMLCanvasElement,
+  lettering: HTMLCanvasElement,
   stamps: List<List<HTMLCanvasElement>>,
   people: People,
   colors: Colors,
@@ -22,23 +24,32 @@ pub type Painter {
 
 // `width` is in pixels.
 pub fn Painter.new(card: Card, show: Frozen<Show>, width: Int) -> Painter {
-  height = (width * card_height).ceil_div(card_width)
-  pen = spare_canvas(width, height)
-  pen.scale(F64(width) / F64(card_width), F64(height) / F64(card_height))
-  paint_backdrop(pen, card)
+  colors = colors_of(card.sky)
+  backdrop = layer(width, card_height, pen => paint_backdrop(pen, colors))
+  lettering = layer(width, lettering_height, pen => paint_lettering(pen, card, colors))
   stamps = card.fountains.map(fountain => {
     List.filled_by(party_colors.size, tint => stamp_of(fountain, tint, width))
   })
 
   Painter {
     width,
-    height,
+    height: backdrop.height,
     show,
-    backdrop: pen.canvas,
+    backdrop,
+    lettering,
     stamps,
     people: People(show.crowd),
-    colors: colors_of(card.sky),
+    colors,
   }
+}
+
+// A picture of the card from its top down to `depth`. `paint` works in the card's units.
+fn layer(width: Int, depth: Int, paint: fn(CanvasRenderingContext2D)) -> HTMLCanvasElement {
+  height = (width * depth).ceil_div(card_width)
+  pen = spare_canvas(width, height)
+  pen.scale(F64(width) / F64(card_width), F64(height) / F64(depth))
+  paint(pen)
+  pen.canvas
 }
 
 pub fn spare_canvas(width: Int, height: Int) -> CanvasRenderingContext2D {
@@ -72,7 +83,7 @@ fn paint_stroke(pen: CanvasRenderingContext2D, stroke: Stroke, tint: Int) {
   pen.stroke(path)
 }
 
-// The crowd goes last, since it has to cover the copies that are coming and going.
+// The crowd goes over the flights, since it has to cover the copies that are coming and going.
 pub fn Painter.paint(self, pen: CanvasRenderingContext2D, frame: Int) {
   if pen.canvas.width != @width or pen.canvas.height != @height {
     pen.canvas.width = @width
@@ -86,6 +97,7 @@ pub fn Painter.paint(self, pen: CanvasRenderingContext2D, frame: Int) {
 
   @people.paint(pen, @show, frame, @colors)
   pen.restore()
+  pen.draw_image(@lettering, 0, 0)
 }
 
 fn Painter.paint_copy(self, pen: CanvasRenderingContext2D, seen: Sighting) {
