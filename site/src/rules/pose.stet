@@ -28,7 +28,7 @@ pub fn pose_at(look: Look, spots: [Spot], age: Size) -> Pose {
     :tumble => Pose { angle: spin(look, age) + lean(velocity, 0.035) }
     :twirl => Pose {
       angle: tau * (look.phase + F64(age * look.turns) / 240.0),
-      height: wave(look, age, 44.0),
+      height: never_edge_on(wave(look, age, 44.0)),
     }
     :float => Pose { angle: lean(velocity, 0.03) }
     :fly => {
@@ -56,6 +56,9 @@ fn spin(look: Look, age: Size) -> F64 {
 
 // A copy leans into its sideways movement, which makes a flutter rock it.
 fn lean(velocity: Point, strength: F64) -> F64 { (velocity.x * strength).tanh() * 0.9 }
+
+// A copy that was exactly edge on would vanish in midair for a frame.
+fn never_edge_on(scale: F64) -> F64 { max(scale.abs(), 0.2).copysign(scale) }
 
 fn wave(look: Look, age: Size, period: F64) -> F64 {
   (tau * (look.phase + F64(age) / period)).cos()

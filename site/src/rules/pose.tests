@@ -15,7 +15,12 @@ test "a bird faces where it's going, and is never upside down" {
   expect leftward.width == -1.0 and leftward.angle.is_near(-tau / 8.0, 1e-9)
 }
 
-test "no pose makes a copy larger than its reach" (motion: Motion, age: u8, across: i8, phase: u8) {
+test "no pose makes a copy larger than its reach, or too thin to see" (
+  motion: Motion,
+  age: u8,
+  across: i8,
+  phase: u8,
+) {
   pose = pose_at(Look { motion, phase: F64(phase) / 256.0 }, straight(across, 3), age % 100)
-  expect pose.width.abs() <= 1.0 and pose.height.abs() <= 1.0 and pose.angle.is_finite()
+  expect pose.width.abs() == 1.0 and 0.2 <= pose.height.abs() <= 1.0 and pose.angle.is_finite()
 }
