@@ -52,16 +52,19 @@ action save_gif(card: Card, show: Frozen<Show>) {
   Files.download(Files.from_bytes("graduation-card.gif", "image/gif", bytes))
 }
 
+// The second click of a double click mustn't cancel what the first one began.
+fn press_gif_button(event: PointerEvent) {
+  if event.click_count > 1 { return }
+  if save_gif.running { save_gif.stop() } else { save_gif(studio.card, studio.show) }
+}
+
 pub view GifButton() {
-  if save_gif.running {
-    <button class="gif" aria-label="Cancel the GIF" on.click={save_gif.stop()}>
-      <Icon name={icons.x}/>
-      "{@percent_filmed}%"
-    </button>
-  } else {
-    <button class="gif" aria-label="Save GIF" on.click={save_gif(studio.card, studio.show)}>
-      <Icon name={icons.download}/>
-      <span class="wide-only">"Save GIF"</span>
-    </button>
-  }
+  <button
+    class="gif"
+    aria-label={if save_gif.running { "Cancel the GIF" } else { "Save GIF" }}
+    on.click={press_gif_button(event)}
+  >
+    <Icon name={if save_gif.running { icons.x } else { icons.download }}/>
+    if save_gif.running { "{@percent_filmed}%" } else { <span class="wide-only">"Save GIF"</span> }
+  </button>
 }

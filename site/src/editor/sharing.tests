@@ -46,9 +46,9 @@ test "a GIF has one whole loop, and repeats forever" {
   expect last.size == 720 * 450 and 1000 < last.count(pixel => pixel != 255) < 720 * 450 / 3
 }
 
-test "a GIF that's canceled isn't saved" {
+test "a double click begins a GIF, and one that's canceled isn't saved" {
   tab = open_card()
-  tab.click("Save GIF")
+  tab.double_click("Save GIF")
   tab.click("Cancel the GIF")
   wait(5s)
   expect tab.downloads().is_empty() and tab.is_visible("Save GIF")
