@@ -105,7 +105,7 @@ h1, h2, p, ul { margin: 0 }
   * { pointer-events: none }
 }
 
-.trail { fill: none; stroke: #fff; stroke-width: 22 }
+.trail { fill: none; stroke: #fff; stroke-width: 22; filter: drop-shadow(0 0 8px var(--ink)) }
 .crowd-line { fill: none; stroke: #fff; stroke-width: 16; stroke-dasharray: 50 50 }
 
 .stream-0 { --stream: #ffffff }
@@ -115,10 +115,11 @@ h1, h2, p, ul { margin: 0 }
 
 .guide {
   fill: var(--stream);
-  stroke: #1b1b2f66;
+  stroke: #1b1b2f99;
   stroke-width: 5;
 
-  path { fill: none; stroke: var(--stream); stroke-width: 8; opacity: 0.6 }
+  path { fill: none; stroke: var(--stream); stroke-width: 8; opacity: 0.75 }
+  .edging { stroke: var(--ink); stroke-width: 20; opacity: 0.22 }
   text { fill: var(--ink); stroke: none; font-size: 78px; font-weight: 700; text-anchor: middle }
 }
 
@@ -186,10 +187,9 @@ h1, h2, p, ul { margin: 0 }
 .beside-pad {
   display: flex;
   flex-direction: column;
-  justify-content: space-between;
-  gap: 6px;
+  gap: 10px;
 
-  > button { align-self: start }
+  > button { align-self: start; margin-top: auto }
 }
 
 .panel .segmented {

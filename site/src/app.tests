@@ -101,3 +101,8 @@ test "the editor fits a phone, a tablet and a small laptop" {
     expect tab.bounding_box(css(".top")).height < 110.0
   }
 }
+
+test "random use doesn't break the page" {
+  set_time_limit(120s)
+  open_card().run_random_steps(60)
+}

@@ -1,4 +1,5 @@
-// Fields that change the card as they're used. A whole drag, or a run of typing, is one step for Undo.
+// Fields that change the card as they're used. A whole drag, or a run of typing, is one step for
+// Undo.
 import ./studio
 
 pub view Slider(label: Str, amount: Int, low: Int, high: Int, shown: Str, on.slide: Int) {

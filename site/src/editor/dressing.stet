@@ -8,8 +8,18 @@ pub view Dressing() {
   live card = studio.card
 
   <div class="dressing">
-    <TextField label="Greeting" text={@card.greeting} longest={longest_words} on.write={if Words.of(value) is some(words) { studio.change(it => it.greeting = words) }}/>
-    <TextField label="Message" text={@card.message} longest={longest_words} on.write={if Words.of(value) is some(words) { studio.change(it => it.message = words) }}/>
+    <TextField
+      label="Greeting"
+      text={@card.greeting}
+      longest={longest_words}
+      on.write={if Words.of(value) is some(words) { studio.change(it => it.greeting = words) }}
+    />
+    <TextField
+      label="Message"
+      text={@card.message}
+      longest={longest_words}
+      on.write={if Words.of(value) is some(words) { studio.change(it => it.message = words) }}
+    />
     <div class="skies" role="group" aria-label="Sky">
       <span>"Sky"</span>
       for sky in Sky.all {
@@ -22,6 +32,13 @@ pub view Dressing() {
         ></button>
       }
     </div>
-    <Slider label="Loop" amount={@card.seconds} low={2} high={8} shown="{@card.seconds} s" on.slide={studio.change(it => it.seconds = value)}/>
+    <Slider
+      label="Loop"
+      amount={@card.seconds}
+      low={2}
+      high={8}
+      shown="{@card.seconds} s"
+      on.slide={studio.change(it => it.seconds = value)}
+    />
   </div>
 }

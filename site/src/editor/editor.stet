@@ -34,10 +34,22 @@ pub view Editor(on.preview) {
 }
 
 view UndoButtons() {
-  <button class="icon ghost" aria-label="Undo" data-tip="Undo" disabled={not studio.can_undo} on.click={studio.undo_change()}>
+  <button
+    class="icon ghost"
+    aria-label="Undo"
+    data-tip="Undo"
+    disabled={not studio.can_undo}
+    on.click={studio.undo_change()}
+  >
     <Icon name={icons.undo_2}/>
   </button>
-  <button class="icon ghost" aria-label="Redo" data-tip="Redo" disabled={not studio.can_redo} on.click={studio.redo_change()}>
+  <button
+    class="icon ghost"
+    aria-label="Redo"
+    data-tip="Redo"
+    disabled={not studio.can_redo}
+    on.click={studio.redo_change()}
+  >
     <Icon name={icons.redo_2}/>
   </button>
 }

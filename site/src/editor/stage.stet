@@ -68,6 +68,7 @@ view Guide(throw: Gesture, number: Int, stream: Int) {
   live heading = @end - point_along(throw, 0.9)
 
   <g class="guide stream-{stream % 4}">
+    <path class="edging" d={path_through(throw)}/>
     <path d={path_through(throw)}/>
     for beat in 0..throw.size by 3 { <circle cx={throw[beat].x} cy={throw[beat].y} r="15"/> }
     <polygon

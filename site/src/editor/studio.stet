@@ -32,7 +32,12 @@ pub var tool = Tool.throw
 pub live card = @saved.value
 
 // The words and the sky are left out, so that typing doesn't plan every flight again.
-live moving_parts = Card { seconds: @card.seconds, crowd_line: @card.crowd_line, fountains: @card.fountains }
+live moving_parts = Card {
+  seconds: @card.seconds,
+  crowd_line: @card.crowd_line,
+  fountains: @card.fountains,
+}
+
 pub live show = Frozen.of(show_of(@moving_parts))
 
 // Undo may take away the fountain that was chosen.

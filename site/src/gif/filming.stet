@@ -16,13 +16,18 @@ pub fn film(card: Card, show: Frozen<Show>, report: fn(Int)) -> List<u8> {
   painter = Painter(card, show, gif_width)
   pen = spare_canvas(painter.width, painter.height)
   var samples = List<u8>()
-  for third in 0..3 { samples.extend(snapshot(painter, pen, show.length * third / 3)) }
+  for third in 0..3 {
+    samples.extend(snapshot(painter, pen, show.length * third / 3))
+  }
 
   var gif = Gif(u16(painter.width), u16(painter.height), Palette(samples))
   for frame in 0..show.length by frame_step {
     report(100 * frame / show.length)
     await sleep(1ms)
-    gif.add_frame(snapshot(painter, pen, frame), u16(hundredths(frame + frame_step) - hundredths(frame)))
+    gif.add_frame(
+      snapshot(painter, pen, frame),
+      u16(hundredths(frame + frame_step) - hundredths(frame)),
+    )
   }
 
   gif.finish()

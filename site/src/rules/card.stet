@@ -49,7 +49,9 @@ pub data Fountain {
   variety: Percent = 40,
 }
 
-pub fn Fountain.title(self) -> Text { if @name.is_blank() { "Unnamed" } else { @name } }
+pub fn Fountain.title(self) -> Text {
+  if @name.is_blank() { "Unnamed" } else { @name }
+}
 
 pub type Fountains = List<Fountain> where 1 <= it.size <= most_fountains
 
