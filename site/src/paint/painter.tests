@@ -97,3 +97,13 @@ test "the frame after the last is painted just as the first was" {
   wait(100ms)
   expect cross_section(tab) == first
 }
+
+test "the crowd's cheer repeats each second, so it fits a loop of any length" {
+  tab = open_card(Card { ..squares(), fountains: [Fountain { name: "Nothing" }] })
+  wait(100ms)
+  first = cross_section(tab)
+  go_to(tab, 30)
+  expect cross_section(tab) != first
+  go_to(tab, 60)
+  expect cross_section(tab) == first
+}
