@@ -107,3 +107,40 @@ test "the crowd's cheer repeats each second, so it fits a loop of any length" {
   go_to(tab, 60)
   expect cross_section(tab) == first
 }
+
+fn hex(color: TestColor) -> Text { "#{color.r.hex(2)}{color.g.hex(2)}{color.b.hex(2)}" }
+
+test "there are no gaps between the people, just below the crowd's line" {
+  tab = open_card(squares())
+  wait(100ms)
+
+  // The sky and the campus are far redder than any of the crowd's colors.
+  expect color(tab, 2400, 2000).r > 0x90
+  for x in 20..4800 by 35 { expect color(tab, x, 2410).r <= 0x57 }
+}
+
+test "each copy in mixed ink has its own color, and is turned as its pose says" {
+  var card = squares()
+  card.fountains[0].drawing[0].ink = :mixed
+  tab = open_card(card)
+  flights = copy show_of(card).flights
+  expect flights[0].look.tint != flights[1].look.tint
+  for flight in flights {
+    // When a square is turned by an eighth, a corner reaches where its side didn't.
+    ages = List.filled_by(flight.look.apex - 25, i => i + 25)
+    age = ages.max_by(it => (2.0 * pose_at(flight.look, flight.track.spots, it).angle).sin().abs())
+      else panic("it has no rise")
+    at = flight.track.spots[age]
+    go_to(tab, (flight.launch + age) % 120)
+    expect hex(color(tab, at.x + 165, at.y)) == party_colors[flight.look.tint]
+  }
+}
+
+test "a change is painted even while the card is paused" {
+  tab = open_card(squares())
+  wait(100ms)
+  expect color(tab, 100, 0).b < 0xb0
+  tab.click("Noon")
+  wait(100ms)
+  expect color(tab, 100, 0).b > 0xd0
+}
