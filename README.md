@@ -19,7 +19,7 @@ The page opens with a sample. Change that, or choose **New**, **Blank card** and
 4. **Scribble a flutter.** Things that tumble or twirl do it on their way down, and things that fly or float do it all the way.
 5. **Add** confetti, birds, balloons, stars or another drawing of your own.
 
-**Play card** shows it by itself. **Copy link** puts the whole card in a link, which is about 5,000 characters for the sample. **Save GIF** saves one loop, 720 pixels wide. The card is kept in your browser, and until you reload, Undo takes back any change, even starting a new card.
+**Play card** shows it by itself. **Copy link** puts the whole card in a link, which is about 5,000 characters for the sample. **Save GIF** saves one loop, 720 pixels wide. The card is kept in your browser, and until you reload, Undo takes back the last 200 changes, including the start of a new card.
 
 A card has room for five things, each with eight throws and 60 strokes. A throw or a scribble is slowed or hurried to take between a third of a second and six seconds. Drawing needs a mouse, a pen or a finger.
 
@@ -35,11 +35,11 @@ A card has room for five things, each with eight throws and 60 strokes. A throw 
 
 **Copies appear and vanish only at the crowd or offscreen.** A throw that starts in midair is traced back to the crowd or to an edge, and one that ends there coasts on until it's hidden.
 - Proved, for any card: in a copy's first and last frames, the whole square round it is below the crowd's line or off the card.
-- Only tested: that a copy is painted inside that square, and that the crowd is painted solidly over it.
+- Only tested: finding the crowd's height from the line that you drew, that a copy is painted inside that square, and that the crowd is painted solidly over it.
 
 These rules are about a card that's playing. When you change a card, its flights change at once.
 
-Everything else is only tested: the blending, the flutter, the editor, saving, links and the GIF's encoding. The proofs say nothing about a call that panics, so generated throws and crowds are run through the planner too. The dialog that shows a link when the clipboard refuses it has no test.
+Everything else is only tested: that copies are launched all along the crowd, the blending, the flutter, the editor, saving, links and the GIF's encoding. The proofs say nothing about a call that panics, so generated throws and crowds are run through the planner too. The dialog that shows a link when the clipboard refuses it has no test.
 
 ## The code
 

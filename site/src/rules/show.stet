@@ -48,11 +48,13 @@ pub fn Show.frame(self, frame: Int) -> List<Sighting> {
   @sightings(frame.floor_mod(@length))
 }
 
+// This is given only the frame's place in the loop, so frames that are a loop apart can't differ.
 fn Show.sightings(self, frame: Int) -> List<Sighting> {
   claim every seen: Sighting { result.has(seen) == is_in_flight(self, seen, frame) }
 
   var sightings = List<Sighting>()
   for index, flight in @flights {
+    // The list has just the copies of the flights so far.
     invariant every seen: Sighting {
       sightings.has(seen) == (is_in_flight(self, seen, frame) and seen.flight < index)
     }
