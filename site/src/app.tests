@@ -50,6 +50,18 @@ test "opening a link leaves one's own card alone, and editing a copy can be undo
   expect tab.value("Greeting") == "Theirs"
 }
 
+// This was made by the page's first version, and has two tosses straight up and back.
+const early_link = "/#card=hhYsHUJbax15PJ1cq0DA3HVAoQlUG4Uc3zDkMoVDdnWcogC8nN7AwtcYlkRDYXBzCOBiowKLrfiyGegDGWAJGfwDGYQDGRAEGX4JowKLrfiyGWAJGWAJGVEJGYQDGUIJGXQJYBhGGCiiAout-LIAGWAJGcASGWAJBQ"
+
+test "an early link still opens, and its throws are sorted afresh, as a saved card's are" {
+  tab = open_card()
+  tab.visit(early_link)
+  tab.click("Edit a copy")
+  expect streams(tab) == ["There and back from the crowd 1 0.1 s 2 0.1 s"]
+  tab.reload()
+  expect streams(tab) == ["There and back from the crowd 1 0.1 s 2 0.1 s"]
+}
+
 test "a damaged link says so" {
   tab = open_tab("/#{link.fragment_for(sample_card())[..200]}")
   expect tab.is_visible("This card didn't arrive in one piece")

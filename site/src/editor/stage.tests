@@ -31,6 +31,18 @@ test "an opposing throw starts a stream of its own" {
   expect has_toast(tab, "a stream of its own")
 }
 
+test "tosses straight up and back join one stream, with no word of another way" {
+  tab = open_card()
+  for _ in 0..3 { tab.click("Remove throw 1") }
+
+  for (x, landing) in [(1000, (1040, 2430)), (2400, (2370, 2420)), (3800, (3810, 2340))] {
+    drag(tab, "The card", [(x, 2400), (x, 1300), (x, 900), (x, 1300), landing])
+    expect not has_toast(tab, "heads another way")
+  }
+
+  expect streams(tab) == ["There and back from the crowd 1 0.4 s 2 0.4 s 3 0.4 s"]
+}
+
 test "a click isn't a throw, and nor is a ninth drag" {
   tab = open_card()
   drag(tab, "The card", [(2000, 1000)])

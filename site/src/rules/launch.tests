@@ -52,6 +52,29 @@ test "each copy takes after the throws that are nearest to it" {
   }
 }
 
+test "copies between a low toss and a high one rise to heights in between" {
+  flights = flights_of(dots([arc(1000, 40, 600, 30), arc(3800, -30, 1800, 60)]))
+  for (x, height) in [(1000, 600), (2400, 1200), (3800, 1800)] {
+    nearby = flights.filter(flight => (flight.first().x - x).abs() <= 100)
+    expect not nearby.is_empty() and nearby.all(flight => (flight.height() - height).abs() <= 100)
+  }
+}
+
+// Goes `swing` to one side and 700 up, and comes back the same way.
+fn swoop(x: Int, swing: Int) -> Gesture {
+  arc(x, 0, 700, 60).map(spot => Spot { ..spot, x: x + swing * (2400 - spot.y) / 700 })
+}
+
+test "swoops to opposite sides never cancel each other out" {
+  flights = flights_of(dots([swoop(2000, -1200), swoop(2800, 1200)]))
+  swings = flights.map(flight => {
+    leaving = flight.track.spots.first_where(spot => spot.y <= 2400) else panic("it never left")
+    flight.track.spots[flight.look.apex].x - leaving.x
+  })
+
+  expect swings.count(swing => swing <= -1000) == 25 and swings.count(swing => swing >= 1000) == 25
+}
+
 test "opposing throws never cancel each other out" {
   flights = flights_of(dots([arc(1000, 900, 1500, 60), arc(3800, -900, 1500, 60)]))
   drifts = flights.map(flight => flight.last().x - flight.first().x)

@@ -9,6 +9,24 @@ test "the sample's caps are two streams, and its sky is never empty" {
   for frame in 0..show.length { expect show.frame(frame).size > 50 }
 }
 
+test "each stock fountain has the streams that it was drawn for" {
+  crowd = Crowd.along(sample_card().crowd_line)
+  (stock, expected) = each(
+    (Stock.caps, "Rightward from the crowd: 0 1, Leftward from the crowd: 2"),
+    (Stock.confetti, "Rightward from above: 0 1"),
+    (Stock.birds, "Rightward from the left: 0 1"),
+    (Stock.balloons, "Rightward from the crowd: 0 1"),
+    (Stock.stars, "Leftward from the crowd: 0, Rightward from the crowd: 1"),
+  )
+
+  listed = streams_of(stock.fountain(crowd).throws, crowd).map(stream => {
+    members = stream.members.map(member => "{member}").join(" ")
+    "{stream.course.description()}: {members}"
+  })
+
+  expect listed.join(", ") == expected
+}
+
 test "every stock fountain flies over any crowd, or none" {
   stock = each(Stock.caps, Stock.confetti, Stock.birds, Stock.balloons, Stock.stars)
   y = each(-600, 0, 1200, 3600)

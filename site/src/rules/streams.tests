@@ -14,6 +14,10 @@ fn members(throws: [Gesture]) -> List<List<Int>> {
   streams_of(throws, level_crowd()).map(stream => stream.members)
 }
 
+fn names(throws: [Gesture]) -> List<Text> {
+  streams_of(throws, level_crowd()).map(stream => stream.course.description())
+}
+
 test "throws that head the same way are one stream" {
   expect members([arc(500, 1500), arc(2000, 2400), arc(3000, 4500)]) == [[0, 1, 2]]
   expect members([]).is_empty()
@@ -22,8 +26,7 @@ test "throws that head the same way are one stream" {
 test "leftward and rightward throws are separate streams, in whatever order they come" {
   throws = [arc(500, 1500), arc(4000, 3000), arc(2000, 2600), arc(2000, 1000)]
   expect members(throws) == [[0, 2], [1, 3]]
-  expect streams_of(throws, level_crowd()).map(stream => stream.course.description())
-    == ["Rightward from the crowd", "Leftward from the crowd"]
+  expect names(throws) == ["Rightward from the crowd", "Leftward from the crowd"]
 }
 
 test "a throw straight up doesn't join a left one to a right one" {
@@ -31,6 +34,74 @@ test "a throw straight up doesn't join a left one to a right one" {
   up_left = through([(2400, 2400), (2000, 400)])
   up_right = through([(2400, 2400), (2800, 400)])
   expect members([up, up_left, up_right]) == [[0, 1], [2]]
+}
+
+test "tosses straight up and back are one stream, wherever near their starts they land" {
+  throws = [
+    through([(1000, 2400), (1020, 900), (1040, 2430)]),
+    through([(2400, 2400), (2385, 880), (2370, 2420)]),
+    through([(3800, 2400), (3805, 930), (3810, 2340)]),
+  ]
+
+  expect members(throws) == [[0, 1, 2]] and names(throws) == ["There and back from the crowd"]
+}
+
+test "an arc that's dragged into the crowd shares a stream with one that's let go early" {
+  throws = [
+    through([(1000, 2300), (1250, 1100), (1500, 2700)]),
+    through([(3000, 2400), (3300, 1200), (3500, 1500)]),
+  ]
+
+  expect members(throws) == [[0, 1]] and names(throws) == ["Rightward from the crowd"]
+}
+
+test "swoops to opposite sides are separate streams, though both come back" {
+  throws = [
+    through([(2000, 2400), (800, 1700), (2000, 2400)]),
+    through([(2800, 2400), (4000, 1700), (2800, 2400)]),
+  ]
+
+  expect members(throws) == [[0], [1]]
+  expect names(throws) == ["Leftward from the crowd", "Rightward from the crowd"]
+}
+
+test "a throw has a side once it gets 300 from its start, even if it comes back" {
+  (reach, expected) = each((299, 1), (300, 2))
+  side = each(-1, 1)
+  toss = through([(3000, 2400), (3000 - side * reach, 900), (3000, 2400)])
+  expect members([arc(1000, 1000 + side * 800), toss]).size == expected
+}
+
+test "a throw that swings both ways goes by its farther swing, or in a tie by its first" {
+  (first, second, name) = each(
+    (-500, 501, "Rightward from the crowd"),
+    (500, -501, "Leftward from the crowd"),
+    (-500, 500, "Leftward from the crowd"),
+    (500, -500, "Rightward from the crowd"),
+  )
+
+  throw = through([(2400, 2400), (2400 + first, 900), (2400 + second, 900), (2400, 2400)])
+  expect names([throw]) == [name]
+}
+
+test "a climb and a dive oppose only if they're more than a right angle apart" {
+  (high_end, low_end, expected) = each(
+    ((500, 200), (500, 2300), 2),
+    ((4800, 1100), (4800, 1900), 1),
+    ((500, 1000), (500, 2000), 1),
+    ((500, 1000), (500, 2001), 2),
+    ((200, 1200), (200, 1800), 2),
+    ((200, 1201), (200, 1800), 1),
+    ((200, 1200), (200, 1799), 1),
+  )
+
+  expect members([through([(0, 1500), high_end]), through([(0, 1500), low_end])]).size == expected
+}
+
+test "a throw that has climbed doesn't dive, however low it ends" {
+  climb = through([(0, 1500), (500, 200)])
+  expect members([climb, through([(0, 1500), (250, 1200), (500, 2300)])]) == [[0, 1]]
+  expect members([climb, through([(0, 1500), (250, 1201), (500, 2300)])]) == [[0], [1]]
 }
 
 test "throws that come from different places are separate streams" {
