@@ -10,7 +10,7 @@ import ./gesture { Gesture }
 import ./pose { Look }
 import ./show { Flight, Show, frames_a_second }
 import ./space { Point, nearest_spot }
-import ./streams { Source, streams_of }
+import ./streams { Source, oppose, streams_of }
 import ./track { Track, has_hidden_ends }
 
 // Stepping by this fraction leaves no part of a range empty for long, and never falls into a rut.
@@ -37,7 +37,7 @@ pub fn show_of(card: Card) -> Show {
 }
 
 // One stream of a fountain, ready to launch. `seed` makes its chances the same every time.
-data Launcher {
+type Launcher {
   fountain: Fountain,
   fountain_index: Int,
   source: Source,
@@ -47,6 +47,10 @@ data Launcher {
   copies: Int,
   seed: Int,
 }
+  // A copy is blended from these throws alone.
+  claim every a in @throws {
+    every b in @throws { not oppose(a, b) }
+  }
 
 // The streams share the fountain's copies by how many throws each has.
 fn launchers_of(fountain: Fountain, index: Int, seconds: Int, crowd: Crowd) -> List<Launcher> {

@@ -121,7 +121,61 @@ fn has_rival(course: Course, stream: Size, courses: [Course], numbers: [Size]) -
 // `members` has the indexes of the stream's throws, and `course` is that of the first.
 pub data Stream { course: Course, members: List<Int> }
 
+// The rule in README.md, stated of the throws themselves. `side` is -1 for left and 1 for right.
+spec fn heads_to(throw: Gesture, side: Int) -> Bool {
+  any i, farthest in throw {
+    side * (farthest.x - throw[0].x) >= 300 and every j, spot in throw {
+      (spot.x - throw[0].x).abs() < (farthest.x - throw[0].x).abs()
+        or ((spot.x - throw[0].x).abs() == (farthest.x - throw[0].x).abs() and j >= i)
+    }
+  }
+}
+
+spec fn climbs(throw: Gesture) -> Bool {
+  any spot in throw { spot.y <= throw[0].y - 300 }
+}
+
+spec fn dives(throw: Gesture) -> Bool {
+  not climbs(throw) and any spot in throw { spot.y >= throw[0].y + 300 }
+}
+
+spec fn are_over_a_right_angle_apart(a: Gesture, b: Gesture) -> Bool {
+  (a_end, b_end) = (a[a.size - 1], b[b.size - 1])
+  (a_end.x - a[0].x) * (b_end.x - b[0].x) + (a_end.y - a[0].y) * (b_end.y - b[0].y) < 0
+}
+
+pub spec fn oppose(a: Gesture, b: Gesture) -> Bool {
+  (heads_to(a, -1) and heads_to(b, 1))
+    or (heads_to(a, 1) and heads_to(b, -1))
+    or (((climbs(a) and dives(b)) or (dives(a) and climbs(b)))
+      and are_over_a_right_angle_apart(a, b))
+}
+
+spec fn must_part(a: Gesture, b: Gesture, crowd: Crowd) -> Bool {
+  oppose(a, b) or source_of(a, crowd) != source_of(b, crowd)
+}
+
 pub fn streams_of(throws: [Gesture], crowd: Crowd) -> List<Stream> {
+  claim every i in 0..throws.size {
+    any stream in result { stream.members.has(i) }
+  }
+
+  claim every stream in result { not stream.members.is_empty() }
+  claim every stream in result {
+    every i in stream.members {
+      every j in stream.members { not must_part(throws[i], throws[j], crowd) }
+    }
+  }
+
+  // Each stream that a throw passed over already had one that it had to be parted from.
+  claim every number, stream in result {
+    every i in stream.members {
+      every earlier in 0..number {
+        any j in result[earlier].members { j < i and must_part(throws[i], throws[j], crowd) }
+      }
+    }
+  }
+
   courses = throws.map(throw => course_of(throw, crowd))
   var streams = List<Stream>()
   for i, number in stream_numbers(courses) {
@@ -130,6 +184,33 @@ pub fn streams_of(throws: [Gesture], crowd: Crowd) -> List<Stream> {
   }
 
   streams
+}
+
+// The two harms, as someone who's watching would put them. The first is that swings to opposite
+// sides cancel out.
+pub proof fn opposite_swoops_are_parted(throws: [Gesture], crowd: Crowd) {
+  claim every stream in streams_of(throws, crowd) {
+    every i in stream.members {
+      every j in stream.members { not (swoops(throws[i], -1) and swoops(throws[j], 1)) }
+    }
+  }
+}
+
+// It swings well out to one side, and never far to the other.
+spec fn swoops(throw: Gesture, side: Int) -> Bool {
+  (any spot in throw { side * (spot.x - throw[0].x) >= 300 })
+    and every spot in throw { side * (spot.x - throw[0].x) > -300 }
+}
+
+// The second is that tosses which go the same way aren't blended, because of where they land.
+pub proof fn like_tosses_are_one_stream(throws: [Gesture], crowd: Crowd, side: Int) {
+  require side == -1 or side == 1
+  require every throw in throws { source_of(throw, crowd) == :crowd and climbs(throw) }
+  require every throw in throws {
+    every spot in throw { side * (spot.x - throw[0].x) > -300 }
+  }
+
+  claim streams_of(throws, crowd).size <= 1
 }
 
 pub fn Course.description(self) -> Text {
