@@ -29,9 +29,21 @@ A card has room for five things, each with eight throws and 60 strokes. A throw 
 - Proved, for any card: those two frames list the same copies at the same points of their flights. From each frame to the next, even from the last to the first, a copy that's in sight is still there, and has moved at most a 24th of the card's width across or down.
 - Only tested: that the canvas shows those frames, that the crowd's cheering joins up too, and that a GIF has exactly one loop.
 
-**Throws that head in opposing directions are separate streams.** A throw's heading is from its start to its end. Two oppose if they're more than a right angle apart, or if one ends a 16th of the card's width to the left and the other as far to the right. Throws that come from different places, such as the crowd and the sky, are separate too.
-- Proved: no two such headings are given the same stream, and a throw is only kept out of an earlier stream by one that it can't blend with.
-- Only tested: working out a throw's heading and where it comes from, and that each copy blends the throws of just its own stream.
+**Throws that head in opposing directions are separate streams.** Distances are on a card that's 4800 wide and 3000 high.
+- A throw is *leftward* or *rightward* by the farthest that it gets to either side of its start, if that's 300 or more. In a tie, the side that it reaches first counts. Otherwise it has no side.
+- A throw *climbs* if it ever gets 300 or more above its start. It *dives* if it doesn't climb, and gets 300 or more below its start.
+- Two throws *oppose* if one is leftward and the other rightward. They also oppose if one climbs, the other dives, and their start-to-end directions are more than a right angle apart. No others oppose.
+- Throws that come from different places, such as the crowd and the sky, are separate too. A throw joins the first stream that it can.
+- Proved, for any throws: each is in a stream, and no stream has two that oppose or come from different places. A throw passes over a stream only if that already has one that opposes it or comes from another place. The throws that a stream's copies are launched from never oppose.
+- Only tested: working out where a throw comes from, and that a copy's path is a blend of just those throws.
+
+No rule can read every hand, and this one has limits.
+- 300 is a sharp line. A toss that gets 299 to the left is blended with a rightward arc, and one that gets 300 isn't.
+- A throw with no side can join a stream of either side, so the order of the throws matters, and the copies near it swing less.
+- A throw that swings both ways counts only for its farther swing, and one that climbs and then plunges only as a climb. Blending may flatten the other part.
+- A throw is measured as its guide shows it, which is a little smoother than the hand was. The flutter doesn't count, and nor does the coasting before and after it.
+
+A card holds only its throws, so a saved card or a link is sorted by this rule whenever it's opened.
 
 **Copies appear and vanish only at the crowd or offscreen.** A throw that starts in midair is traced back to the crowd or to an edge, and one that ends there coasts on until it's hidden.
 - Proved, for any card: in a copy's first and last frames, the whole square round it is below the crowd's line or off the card.

@@ -14,10 +14,14 @@ pub table Source | label: Str       | back_x: F64 | back_y: F64 {
 
 pub fn Source.way_back(self) -> Point { point(@back_x, @back_y) }
 
-// `across` and `down` are how far a throw's end is from its start.
-pub data Course { source: Source, across: Int, down: Int }
+pub type Side = leftward | rightward
+pub type Slope = climbing | diving
 
-// A throw that ends at least this far to one side is heading that way.
+// `across` and `down` are how far a throw's end is from its start. Its side and its slope depend on
+// all of it, since a hand may let go anywhere.
+pub data Course { source: Source, side: Side?, slope: Slope?, across: Int, down: Int }
+
+// A throw has to get at least this far from its start, in some direction, to be heading that way.
 pub const clear_drift = 300
 
 // A throw that starts within this distance above the crowd is thrown by someone in it.
@@ -25,7 +29,34 @@ const arm_reach = 350
 
 pub fn course_of(throw: Gesture, crowd: Crowd) -> Course {
   (start, end) = (throw[0], throw[throw.size - 1])
-  Course { source: source_of(throw, crowd), across: end.x - start.x, down: end.y - start.y }
+  Course {
+    source: source_of(throw, crowd),
+    side: side_of(throw),
+    slope: slope_of(throw),
+    across: end.x - start.x,
+    down: end.y - start.y,
+  }
+}
+
+fn side_of(throw: Gesture) -> Side? {
+  claim (result == some(:leftward)) == heads_to(throw, -1)
+  claim (result == some(:rightward)) == heads_to(throw, 1)
+  claim (result is none) == every spot in throw { (spot.x - throw[0].x).abs() < 300 }
+
+  // In a tie, `max_by` gives the first.
+  farthest = try throw.max_by(spot => (spot.x - throw[0].x).abs())
+  swing = farthest.x - throw[0].x
+  if swing <= -clear_drift { return :leftward }
+  if swing >= clear_drift { return :rightward }
+
+  none
+}
+
+fn slope_of(throw: Gesture) -> Slope? {
+  if throw.any(spot => throw[0].y - spot.y >= clear_drift) { return :climbing }
+  if throw.any(spot => spot.y - throw[0].y >= clear_drift) { return :diving }
+
+  none
 }
 
 // Nothing may appear in midair, so a throw that starts there is traced straight back to whatever it
@@ -56,12 +87,13 @@ fn source_of(throw: Gesture, crowd: Crowd) -> Source {
   nearest
 }
 
-// Two throws oppose if they're more than a right angle apart, or if one goes left and the other
-// goes right, however high they both climb.
+// A climb and a dive don't oppose if both mostly go the same way, as two birds' paths might.
 fn are_opposed(a: Course, b: Course) -> Bool {
-  a.across * b.across + a.down * b.down < 0
-    or (min(a.across, b.across) <= -clear_drift and max(a.across, b.across) >= clear_drift)
+  are_opposite(a.side, b.side)
+    or (are_opposite(a.slope, b.slope) and a.across * b.across + a.down * b.down < 0)
 }
+
+fn are_opposite<T: Equal>(a: T?, b: T?) -> Bool { a is not none and b is not none and a != b }
 
 fn can_blend(a: Course, b: Course) -> Bool { a.source == b.source and not are_opposed(a, b) }
 
@@ -71,19 +103,6 @@ pub fn stream_numbers(courses: [Course]) -> List<Size> {
   claim every i, a in courses {
     every j, b in courses {
       if result[i] == result[j] { can_blend(a, b) }
-    }
-  }
-
-  // These say the same from the side of someone who's watching, without the helpers above.
-  claim every i, a in courses {
-    every j, b in courses {
-      if a.across <= -300 and b.across >= 300 { result[i] != result[j] }
-    }
-  }
-
-  claim every i, a in courses {
-    every j, b in courses {
-      if a.across * b.across + a.down * b.down < 0 { result[i] != result[j] }
     }
   }
 
@@ -155,7 +174,15 @@ spec fn must_part(a: Gesture, b: Gesture, crowd: Crowd) -> Bool {
   oppose(a, b) or source_of(a, crowd) != source_of(b, crowd)
 }
 
+proof fn judged_rightly(a: Gesture, b: Gesture, crowd: Crowd) {
+  claim can_blend(course_of(a, crowd), course_of(b, crowd)) == not must_part(a, b, crowd)
+}
+
 pub fn streams_of(throws: [Gesture], crowd: Crowd) -> List<Stream> {
+  claim every stream in result {
+    every i in stream.members { 0 <= i < throws.size }
+  }
+
   claim every i in 0..throws.size {
     any stream in result { stream.members.has(i) }
   }
@@ -178,7 +205,26 @@ pub fn streams_of(throws: [Gesture], crowd: Crowd) -> List<Stream> {
 
   courses = throws.map(throw => course_of(throw, crowd))
   var streams = List<Stream>()
-  for i, number in stream_numbers(courses) {
+  numbers = stream_numbers(courses)
+  prove every i, a in throws {
+    every j, b in throws {
+      can_blend(courses[i], courses[j]) == not must_part(a, b, crowd)
+    }
+  } by {
+    judged_rightly(a, b, crowd)
+  }
+
+  for i, number in numbers {
+    invariant every n, stream in streams {
+      every j in stream.members { 0 <= j < i and numbers[j] == n }
+    }
+
+    invariant every j in 0..i {
+      numbers[j] < streams.size and streams[numbers[j]].members.has(j)
+    }
+
+    invariant every stream in streams { not stream.members.is_empty() }
+
     if number == streams.size { streams.push(Stream { course: courses[i], members: [] }) }
     streams[number].members.push(i)
   }
@@ -193,6 +239,14 @@ pub proof fn opposite_swoops_are_parted(throws: [Gesture], crowd: Crowd) {
     every i in stream.members {
       every j in stream.members { not (swoops(throws[i], -1) and swoops(throws[j], 1)) }
     }
+  }
+
+  prove every throw in throws {
+    if swoops(throw, -1) { side_of(throw) == some(:leftward) }
+  }
+
+  prove every throw in throws {
+    if swoops(throw, 1) { side_of(throw) == some(:rightward) }
   }
 }
 
@@ -214,9 +268,9 @@ pub proof fn like_tosses_are_one_stream(throws: [Gesture], crowd: Crowd, side: I
 }
 
 pub fn Course.description(self) -> Text {
-  direction = if @across >= clear_drift {
+  direction = if @side == some(:rightward) {
     "Rightward"
-  } else if @across <= -clear_drift {
+  } else if @side == some(:leftward) {
     "Leftward"
   } else if @down <= -clear_drift {
     "Upward"

@@ -131,6 +131,11 @@ test "each throw is in one stream, with none that opposes it" (
   expect streams.flat_map(stream => stream).sorted() == List.filled_by(throws.size, i => i)
   for stream in streams {
     moves = stream.map(i => throws[i][1].to_point() - throws[i][0].to_point())
-    expect moves.all(a => moves.all(b => a.dot(b) >= 0.0))
+    for a in moves {
+      for b in moves {
+        expect not (a.x <= -300.0 and b.x >= 300.0)
+        expect not (a.y <= -300.0 and b.y >= 300.0 and a.dot(b) < 0.0)
+      }
+    }
   }
 }
