@@ -43,6 +43,16 @@ test "tosses straight up and back join one stream, with no word of another way" 
   expect streams(tab) == ["There and back from the crowd 1 0.4 s 2 0.4 s 3 0.4 s"]
 }
 
+test "a stream of straight tosses takes the name of an arc that joins it" {
+  tab = open_card()
+  for _ in 0..3 { tab.click("Remove throw 1") }
+
+  for (from, to) in [(1000, 1040), (3500, 4300), (2400, 1600)] { throw(tab, from, to) }
+
+  expect streams(tab)
+    == ["Rightward from the crowd 1 0.6 s 2 0.6 s", "Leftward from the crowd 3 0.6 s"]
+}
+
 test "a click isn't a throw, and nor is a ninth drag" {
   tab = open_card()
   drag(tab, "The card", [(2000, 1000)])

@@ -104,6 +104,19 @@ test "a throw that has climbed doesn't dive, however low it ends" {
   expect members([climb, through([(0, 1500), (250, 1201), (500, 2300)])]) == [[0], [1]]
 }
 
+test "a stream is named for its side, even if its first or last throw has none" {
+  throws = [arc(1000, 1040), arc(3500, 4300), arc(2400, 1600)]
+  expect members(throws) == [[0, 1], [2]]
+  expect names(throws) == ["Rightward from the crowd", "Leftward from the crowd"]
+  expect names([arc(1000, 1040), arc(2400, 1600), arc(3000, 3040)]) == ["Leftward from the crowd"]
+}
+
+test "a stream with no side is named for where its first throw ends" {
+  (up, down) = (through([(2400, 2400), (2400, 400)]), through([(2400, 0), (2400, 2000)]))
+  expect names([up, arc(1000, 1040), down]) == ["Upward from the crowd", "Downward from above"]
+  expect names([arc(1000, 1040), up]) == ["There and back from the crowd"]
+}
+
 test "throws that come from different places are separate streams" {
   expect members([arc(500, 1500), through([(100, 900), (4000, 900)])]) == [[0], [1]]
 }
