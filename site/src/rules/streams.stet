@@ -203,6 +203,13 @@ pub fn streams_of(throws: [Gesture], crowd: Crowd) -> List<Stream> {
     }
   }
 
+  // A stream is named for a side just if one of its throws heads there.
+  claim every stream in result {
+    (stream.course.side == some(:leftward)) == (any i in stream.members { heads_to(throws[i], -1) })
+      and (stream.course.side == some(:rightward))
+        == (any i in stream.members { heads_to(throws[i], 1) })
+  }
+
   courses = throws.map(throw => course_of(throw, crowd))
   var streams = List<Stream>()
   numbers = stream_numbers(courses)
