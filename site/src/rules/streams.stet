@@ -137,7 +137,8 @@ fn has_rival(course: Course, stream: Size, courses: [Course], numbers: [Size]) -
   false
 }
 
-// `members` has the indexes of the stream's throws, and `course` is that of the first.
+// `members` has the indexes of the stream's throws. `course` is that of the throw that it's named
+// for, which is the first that has a side, or else the very first.
 pub data Stream { course: Course, members: List<Int> }
 
 // The rule in README.md, stated of the throws themselves. `side` is -1 for left and 1 for right.
@@ -230,10 +231,18 @@ pub fn streams_of(throws: [Gesture], crowd: Crowd) -> List<Stream> {
       numbers[j] < streams.size and streams[numbers[j]].members.has(j)
     }
 
-    invariant every stream in streams { not stream.members.is_empty() }
+    invariant every stream in streams {
+      any j in stream.members { stream.course == courses[j] }
+    }
+
+    invariant every j in 0..i {
+      courses[j].side is none or streams[numbers[j]].course.side == courses[j].side
+    }
 
     if number == streams.size { streams.push(Stream { course: courses[i], members: [] }) }
-    streams[number].members.push(i)
+    edit stream = streams[number]
+    stream.members.push(i)
+    if stream.course.side is none and courses[i].side is not none { stream.course = courses[i] }
   }
 
   streams
