@@ -144,7 +144,9 @@ h1, h2, p, ul { margin: 0 }
   padding: 0;
   list-style: none;
 
-  li { display: flex; flex-wrap: wrap; align-items: center; gap: 6px }
+  /* Each stream is a box. Throws that don't all fit beside its name go under it together. */
+  li, .members { display: flex; flex-wrap: wrap; align-items: center; gap: 4px }
+  li { padding: 5px 6px 5px 8px; border-left: 3px solid var(--stream); border-radius: 6px; background: var(--room) }
   .course { margin-right: auto }
 }
 

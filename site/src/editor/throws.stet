@@ -13,19 +13,21 @@ pub view ThrowList() {
       for number, stream in studio.streams key number {
         <li class="stream-{number % 4}">
           <span class="course">{stream.course.description()}</span>
-          for member in stream.members {
-            throw = studio.fountain.throws.get(member) else continue
-            <button
-              class="plain throw"
-              aria-label="Remove throw {member + 1}"
-              data-tip="Remove this throw"
-              on.click={studio.remove_throw(member)}
-            >
-              <b>"{member + 1}"</b>
-              " {seconds_of(throw).to_fixed(1)} s"
-              <Icon name={icons.x}/>
-            </button>
-          }
+          <div class="members">
+            for member in stream.members {
+              throw = studio.fountain.throws.get(member) else continue
+              <button
+                class="plain throw"
+                aria-label="Remove throw {member + 1}"
+                data-tip="Remove this throw"
+                on.click={studio.remove_throw(member)}
+              >
+                <b>"{member + 1}"</b>
+                " {seconds_of(throw).to_fixed(1)} s"
+                <Icon name={icons.x}/>
+              </button>
+            }
+          </div>
         </li>
       }
     </ul>
