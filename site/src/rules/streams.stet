@@ -141,44 +141,6 @@ fn has_rival(course: Course, stream: Size, courses: [Course], numbers: [Size]) -
 // for, which is the first that has a side, or else the very first.
 pub data Stream { course: Course, members: List<Int> }
 
-// The rule in README.md, stated of the throws themselves. `side` is -1 for left and 1 for right.
-spec fn heads_to(throw: Gesture, side: Int) -> Bool {
-  any i, farthest in throw {
-    side * (farthest.x - throw[0].x) >= 300 and every j, spot in throw {
-      (spot.x - throw[0].x).abs() < (farthest.x - throw[0].x).abs()
-        or ((spot.x - throw[0].x).abs() == (farthest.x - throw[0].x).abs() and j >= i)
-    }
-  }
-}
-
-spec fn climbs(throw: Gesture) -> Bool {
-  any spot in throw { spot.y <= throw[0].y - 300 }
-}
-
-spec fn dives(throw: Gesture) -> Bool {
-  not climbs(throw) and any spot in throw { spot.y >= throw[0].y + 300 }
-}
-
-spec fn are_over_a_right_angle_apart(a: Gesture, b: Gesture) -> Bool {
-  (a_end, b_end) = (a[a.size - 1], b[b.size - 1])
-  (a_end.x - a[0].x) * (b_end.x - b[0].x) + (a_end.y - a[0].y) * (b_end.y - b[0].y) < 0
-}
-
-pub spec fn oppose(a: Gesture, b: Gesture) -> Bool {
-  (heads_to(a, -1) and heads_to(b, 1))
-    or (heads_to(a, 1) and heads_to(b, -1))
-    or (((climbs(a) and dives(b)) or (dives(a) and climbs(b)))
-      and are_over_a_right_angle_apart(a, b))
-}
-
-spec fn must_part(a: Gesture, b: Gesture, crowd: Crowd) -> Bool {
-  oppose(a, b) or source_of(a, crowd) != source_of(b, crowd)
-}
-
-proof fn judged_rightly(a: Gesture, b: Gesture, crowd: Crowd) {
-  claim can_blend(course_of(a, crowd), course_of(b, crowd)) == not must_part(a, b, crowd)
-}
-
 pub fn streams_of(throws: [Gesture], crowd: Crowd) -> List<Stream> {
   claim every stream in result {
     every i in stream.members { 0 <= i < throws.size }
@@ -212,16 +174,16 @@ pub fn streams_of(throws: [Gesture], crowd: Crowd) -> List<Stream> {
   }
 
   courses = throws.map(throw => course_of(throw, crowd))
-  var streams = List<Stream>()
-  numbers = stream_numbers(courses)
   prove every i, a in throws {
     every j, b in throws {
       can_blend(courses[i], courses[j]) == not must_part(a, b, crowd)
     }
   } by {
-    judged_rightly(a, b, crowd)
+    courses_follow_the_rule(a, b, crowd)
   }
 
+  numbers = stream_numbers(courses)
+  var streams = List<Stream>()
   for i, number in numbers {
     invariant every n, stream in streams {
       every j in stream.members { 0 <= j < i and numbers[j] == n }
@@ -246,6 +208,62 @@ pub fn streams_of(throws: [Gesture], crowd: Crowd) -> List<Stream> {
   }
 
   streams
+}
+
+pub fn Course.description(self) -> Text {
+  direction = if @side == some(:rightward) {
+    "Rightward"
+  } else if @side == some(:leftward) {
+    "Leftward"
+  } else if @down <= -clear_drift {
+    "Upward"
+  } else if @down >= clear_drift {
+    "Downward"
+  } else {
+    "There and back"
+  }
+
+  "{direction} {@source.label}"
+}
+
+// The rule in README.md, stated of the throws themselves. `side` is -1 for left and 1 for right.
+spec fn heads_to(throw: Gesture, side: Int) -> Bool {
+  any i, farthest in throw {
+    side * (farthest.x - throw[0].x) >= 300 and every j, spot in throw {
+      (spot.x - throw[0].x).abs() < (farthest.x - throw[0].x).abs()
+        or ((spot.x - throw[0].x).abs() == (farthest.x - throw[0].x).abs() and j >= i)
+    }
+  }
+}
+
+spec fn climbs(throw: Gesture) -> Bool {
+  any spot in throw { spot.y <= throw[0].y - 300 }
+}
+
+spec fn dives(throw: Gesture) -> Bool {
+  not climbs(throw) and any spot in throw { spot.y >= throw[0].y + 300 }
+}
+
+spec fn are_over_a_right_angle_apart(a: Gesture, b: Gesture) -> Bool {
+  (a_end, b_end) = (a[a.size - 1], b[b.size - 1])
+  (a_end.x - a[0].x) * (b_end.x - b[0].x) + (a_end.y - a[0].y) * (b_end.y - b[0].y) < 0
+}
+
+pub spec fn oppose(a: Gesture, b: Gesture) -> Bool {
+  opaque
+
+  (heads_to(a, -1) and heads_to(b, 1))
+    or (heads_to(a, 1) and heads_to(b, -1))
+    or (((climbs(a) and dives(b)) or (dives(a) and climbs(b)))
+      and are_over_a_right_angle_apart(a, b))
+}
+
+spec fn must_part(a: Gesture, b: Gesture, crowd: Crowd) -> Bool {
+  oppose(a, b) or source_of(a, crowd) != source_of(b, crowd)
+}
+
+proof fn courses_follow_the_rule(a: Gesture, b: Gesture, crowd: Crowd) {
+  claim can_blend(course_of(a, crowd), course_of(b, crowd)) == not must_part(a, b, crowd)
 }
 
 // The two harms, as someone who's watching would put them. The first is that swings to opposite
@@ -281,20 +299,11 @@ pub proof fn like_tosses_are_one_stream(throws: [Gesture], crowd: Crowd, side: I
   }
 
   claim streams_of(throws, crowd).size <= 1
-}
 
-pub fn Course.description(self) -> Text {
-  direction = if @side == some(:rightward) {
-    "Rightward"
-  } else if @side == some(:leftward) {
-    "Leftward"
-  } else if @down <= -clear_drift {
-    "Upward"
-  } else if @down >= clear_drift {
-    "Downward"
-  } else {
-    "There and back"
+  prove every a in throws {
+    every b in throws { not must_part(a, b, crowd) }
   }
 
-  "{direction} {@source.label}"
+  spec streams = streams_of(throws, crowd)
+  prove if streams.size > 1 { streams[1].members.has(streams[1].members[0]) }
 }
