@@ -34,7 +34,7 @@ A card has room for five things, each with eight throws and 60 strokes. A throw 
 - A throw *climbs* if it ever gets 300 or more above its start. It *dives* if it doesn't climb, and gets 300 or more below its start.
 - Two throws *oppose* if one is leftward and the other rightward. They also oppose if one climbs, the other dives, and their start-to-end directions are more than a right angle apart. No others oppose.
 - Throws that come from different places, such as the crowd and the sky, are separate too. A throw joins the first stream that it can.
-- A stream with a leftward or rightward throw in it is named for that side. Any other is named for where its first throw ends: "Upward" or "Downward" if that's 300 or more from its start, and otherwise "There and back". The list shows each stream in a box, with its name and all its throws.
+- A stream with a leftward or rightward throw in it is named for that side. Any other is named for where its first throw ends: "Upward" or "Downward" if that's 300 or more above or below its start, and otherwise "There and back". The list shows each stream in a box, with its name and all its throws.
 - Proved, for any throws: each is in a stream, and no stream has two that oppose or come from different places. A throw passes over a stream only if that already has one that opposes it or comes from another place. The throws that a stream's copies are launched from never oppose. A stream has a side just if one of its throws does, and it's that throw's side.
 - Only tested: working out where a throw comes from, that a copy's path is a blend of just those throws, and the words and layout of the list.
 
