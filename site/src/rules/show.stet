@@ -2,8 +2,8 @@
 // forever, so the first frame already has the copies that earlier loops left in the air.
 import ./crowd { Crowd, is_out_of_sight }
 import ./pose { Look }
-import ./space { Spot }
-import ./track { Track, has_hidden_ends, is_one_stride }
+import ./space { Spot, card_width }
+import ./track { Track, has_hidden_ends }
 
 pub const frames_a_second = 60
 
@@ -41,9 +41,25 @@ spec fn is_in_flight(show: Show, seen: Sighting, frame: Int) -> Bool {
     and (frame - seen.age - show.flights[seen.flight].launch).floor_mod(show.length) == 0
 }
 
+// Copies are painted in the order of their flights, and then of their ages. Two that are in the air
+// together keep that order from frame to frame, so neither pops out in front of the other.
+spec fn is_behind(a: Sighting, b: Sighting) -> Bool {
+  a.flight < b.flight or (a.flight == b.flight and a.age < b.age)
+}
+
+spec fn is_back_to_front(sightings: [Sighting]) -> Bool {
+  every j in 0..sightings.size {
+    every i in 0..j { is_behind(sightings[i], sightings[j]) }
+  }
+}
+
 // The copies that are in flight at a frame, which may be any whole number.
 pub fn Show.frame(self, frame: Int) -> List<Sighting> {
   claim every seen: Sighting { result.has(seen) == is_in_flight(self, seen, frame) }
+  claim is_back_to_front(result)
+
+  // None is listed twice, so the list's size is the number in flight.
+  claim result.all_distinct(seen => seen)
 
   @sightings(frame.floor_mod(@length))
 }
@@ -51,6 +67,7 @@ pub fn Show.frame(self, frame: Int) -> List<Sighting> {
 // This is given only the frame's place in the loop, so frames that are a loop apart can't differ.
 fn Show.sightings(self, frame: Int) -> List<Sighting> {
   claim every seen: Sighting { result.has(seen) == is_in_flight(self, seen, frame) }
+  claim is_back_to_front(result)
 
   var sightings = List<Sighting>()
   for index, flight in @flights {
@@ -58,6 +75,8 @@ fn Show.sightings(self, frame: Int) -> List<Sighting> {
     invariant every seen: Sighting {
       sightings.has(seen) == (is_in_flight(self, seen, frame) and seen.flight < index)
     }
+
+    invariant is_back_to_front(sightings)
 
     var age = (frame - flight.launch).floor_mod(@length)
     while age < flight.track.spots.size {
@@ -67,6 +86,8 @@ fn Show.sightings(self, frame: Int) -> List<Sighting> {
           == (is_in_flight(self, seen, frame)
             and (seen.flight < index or (seen.flight == index and seen.age < age)))
       }
+
+      invariant is_back_to_front(sightings)
 
       sightings.push(Sighting { flight: index, age })
       age += @length
@@ -80,6 +101,11 @@ pub fn Show.spot_of(self, seen: Sighting) -> Spot { @flights[seen.flight].track.
 
 spec fn is_hidden(show: Show, seen: Sighting) -> Bool {
   is_out_of_sight(show.crowd, show.spot_of(seen), show.flights[seen.flight].track.reach)
+}
+
+// This doesn't use a track's own limit, so that raising that can't quietly weaken the rule.
+spec fn is_close(a: Spot, b: Spot) -> Bool {
+  24 * (a.x - b.x).abs() <= card_width and 24 * (a.y - b.y).abs() <= card_width
 }
 
 pub proof fn the_frame_after_the_last_is_the_first(show: Show) {
@@ -99,6 +125,6 @@ pub proof fn copies_come_and_go_out_of_sight(show: Show, frame: Size, flight: Si
   spec older = Sighting { flight, age: age + 1 }
   claim if before.has(seen) and not after.has(older) { is_hidden(show, seen) }
   claim if after.has(older) { before.has(seen) }
-  claim if after.has(older) { is_one_stride(show.spot_of(seen), show.spot_of(older)) }
+  claim if after.has(older) { is_close(show.spot_of(seen), show.spot_of(older)) }
   claim if after.has(seen) and age == 0 { is_hidden(show, seen) }
 }

@@ -10,7 +10,7 @@ pub const longest_stride = 200
 // How far a copy drops in each frame, if its route leaves it in sight.
 const drop_stride = 24
 
-pub spec fn is_one_stride(from: Spot, to: Spot) -> Bool {
+spec fn is_one_stride(from: Spot, to: Spot) -> Bool {
   (to.x - from.x).abs() <= longest_stride and (to.y - from.y).abs() <= longest_stride
 }
 
