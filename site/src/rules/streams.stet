@@ -150,7 +150,20 @@ pub fn streams_of(throws: [Gesture], crowd: Crowd) -> List<Stream> {
     any stream in result { stream.members.has(i) }
   }
 
+  // No throw is in two streams, or twice in one, where it would count double.
+  claim every m, a in result {
+    every n, b in result {
+      every i in a.members { m == n or not b.members.has(i) }
+    }
+  }
+
+  claim every stream in result { is_rising(stream.members) }
+  claim result.sum(stream => stream.members.size) == throws.size
   claim every stream in result { not stream.members.is_empty() }
+  claim every stream in result {
+    every i in stream.members { source_of(throws[i], crowd) == stream.course.source }
+  }
+
   claim every stream in result {
     every i in stream.members {
       every j in stream.members { not must_part(throws[i], throws[j], crowd) }
@@ -189,6 +202,8 @@ pub fn streams_of(throws: [Gesture], crowd: Crowd) -> List<Stream> {
       every j in stream.members { 0 <= j < i and numbers[j] == n }
     }
 
+    invariant every stream in streams { is_rising(stream.members) }
+    invariant streams.sum(stream => stream.members.size) == i
     invariant every j in 0..i {
       numbers[j] < streams.size and streams[numbers[j]].members.has(j)
     }
@@ -208,6 +223,12 @@ pub fn streams_of(throws: [Gesture], crowd: Crowd) -> List<Stream> {
   }
 
   streams
+}
+
+spec fn is_rising(numbers: [Int]) -> Bool {
+  every j in 0..numbers.size {
+    every i in 0..j { numbers[i] < numbers[j] }
+  }
 }
 
 pub fn Course.description(self) -> Text {
