@@ -1,16 +1,15 @@
 // Turns a card into its show, by planning the flight of every copy in one loop.
 import random { Rng }
 import ./blend
-import ./card { Card, Fountain }
+import ./card { Card, Fountain, Seconds }
 import ./coast { Cover }
 import ./crowd { Crowd }
 import ./drawing { party_colors }
 import ./flutter { Flutter }
-import ./gesture { Gesture }
 import ./pose { Look }
 import ./show { Flight, Show, frames_a_second }
 import ./space { Point, nearest_spot }
-import ./streams { Source, oppose, streams_of }
+import ./streams { Source, Stream, oppose, streams_of }
 import ./track { Track, has_hidden_ends }
 
 // Stepping by this fraction leaves no part of a range empty for long, and never falls into a rut.
@@ -36,36 +35,61 @@ pub fn show_of(card: Card) -> Show {
   show
 }
 
-// One stream of a fountain, ready to launch. `seed` makes its chances the same every time.
+// One stream of a fountain, ready to launch. Its `fountain` has only that stream's throws, so no
+// others can get into a blend. `seed` makes its chances the same every time.
 type Launcher {
   fountain: Fountain,
   fountain_index: Int,
   source: Source,
-  throws: List<Gesture>,
   flutter: Flutter,
   cover: Cover,
   copies: Int,
   seed: Int,
 }
-  // A copy is blended from these throws alone.
-  claim every a in @throws {
-    every b in @throws { not oppose(a, b) }
+  claim not @fountain.throws.is_empty() and @copies >= 1
+  claim every a in @fountain.throws {
+    every b in @fountain.throws { not oppose(a, b) }
   }
 
-// The streams share the fountain's copies by how many throws each has.
-fn launchers_of(fountain: Fountain, index: Int, seconds: Int, crowd: Crowd) -> List<Launcher> {
+// The streams share the fountain's copies by how many throws each has, rounded up.
+fn launchers_of(fountain: Fountain, index: Int, seconds: Seconds, crowd: Crowd) -> List<Launcher> {
+  spec streams = streams_of(fountain.throws, crowd)
+  claim result.size == streams.size
+  claim every number, launcher in result { has_just(launcher, streams[number], fountain) }
+  claim every launcher in result {
+    launcher.fountain_index == index and launcher.cover.crowd == crowd
+  }
+
+  claim every launcher in result {
+    (launcher.copies - 1) * fountain.throws.size
+      < fountain.rate * seconds * launcher.fountain.throws.size
+      <= launcher.copies * fountain.throws.size
+  }
+
   flutter = Flutter(fountain.flutter)
   cover = Cover { crowd, reach: fountain.reach + flutter.reach.to_int_clamped(0, 1000) + 1 }
   streams_of(fountain.throws, crowd).map(stream => Launcher {
-    fountain,
+    fountain: Fountain {
+      ..fountain,
+      throws: stream.members.map(member => fountain.throws[member]),
+    },
     fountain_index: index,
     source: stream.course.source,
-    throws: stream.members.map(member => fountain.throws[member]),
     flutter,
     cover,
     copies: (fountain.rate * seconds * stream.members.size).ceil_div(fountain.throws.size),
     seed: 1 + index * 100 + stream.members[0],
   })
+}
+
+// It has all of the stream's throws and no others, with the fountain's own drawing and settings.
+spec fn has_just(launcher: Launcher, stream: Stream, fountain: Fountain) -> Bool {
+  launcher.source == stream.course.source
+    and Fountain { ..launcher.fountain, throws: fountain.throws } == fountain
+    and launcher.fountain.throws.size == stream.members.size
+    and every i, member in stream.members {
+      0 <= member < fountain.throws.size and launcher.fountain.throws[i] == fountain.throws[member]
+    }
 }
 
 fn Launcher.flight(self, number: Int, loop_length: Size, crowd: Crowd) -> Flight {
@@ -94,22 +118,23 @@ fn Launcher.wobble(self, most: F64, edit rng: Rng) -> F64 {
 
 // Where a copy would be in each frame, if it didn't flutter.
 fn Launcher.path(self, number: Int, edit rng: Rng) -> List<Point> {
-  (first, last) = blend.launch_range(@throws, @source, @cover.crowd)
+  throws = @fountain.throws
+  (first, last) = blend.launch_range(throws, @source, @cover.crowd)
   place = first + (F64(last - first) * spread(number + @seed)).round().to_int_clamped()
   var distances = List<F64>()
-  for throw in @throws {
+  for throw in throws {
     doubt = widest_doubt * @variety() * rng.float()
     distances.push(F64((blend.place_of(throw, @source) - place).abs()) + doubt)
   }
 
   shares = blend.nearest_shares(distances)
-  start = blend.blended_start(@throws, shares, @source, place, @cover.crowd)
+  start = blend.blended_start(throws, shares, @source, place, @cover.crowd)
   stretch = @wobble(0.25, edit rng)
   pace = F64(@fountain.speed) / 100.0 * @wobble(0.2, edit rng)
-  seconds = blend.blended_seconds(@throws, shares) / pace
+  seconds = blend.blended_seconds(throws, shares) / pace
   frames = (seconds * F64(frames_a_second)).round().to_int_clamped(1, 10_000)
   thrown = List.filled_by(frames + 1, frame => {
-    start + blend.blended_move(@throws, shares, F64(frame) / F64(frames)) * stretch
+    start + blend.blended_move(throws, shares, F64(frame) / F64(frames)) * stretch
   })
 
   coast.completed(thrown, @source, @fountain.motion, pace, @cover)

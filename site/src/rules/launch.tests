@@ -1,5 +1,6 @@
-import ./card { Motion, Percent, Seconds, Speed }
+import ./card { Motion, Percent, Speed }
 import ./drawing { Stroke }
+import ./gesture { Gesture }
 import ./space { Spot }
 
 fn level_line(from: Int, to: Int) -> List<Spot> {
@@ -79,6 +80,18 @@ test "opposing throws never cancel each other out" {
   flights = flights_of(dots([arc(1000, 900, 1500, 60), arc(3800, -900, 1500, 60)]))
   drifts = flights.map(flight => flight.last().x - flight.first().x)
   expect drifts.count(drift => drift >= 900) == 25 and drifts.count(drift => drift <= -900) == 25
+}
+
+test "redrawing a throw changes its own stream's copies, and none of another's" {
+  rightward = [arc(1000, 900, 1500, 60), arc(3000, 400, 700, 40)]
+  [before, after] = [arc(2000, -900, 1500, 60), arc(4400, -350, 2200, 90)].map(leftward => {
+    flights_of(Fountain { ..dots([rightward[0], leftward, rightward[1]]), variety: 100 })
+  }) else panic("there are two shows")
+
+  // The 50 copies are shared two to one, and each share is rounded up.
+  expect before.size == 34 + 17 and after.size == 34 + 17
+  expect before[..34] == after[..34]
+  for i in 34..51 { expect before[i].track != after[i].track }
 }
 
 test "every cap flutters on its way down, and not on its way up" {
