@@ -21,18 +21,95 @@ const widest_doubt = 1500.0
 
 pub fn show_of(card: Card) -> Show {
   claim result.length == card.seconds * frames_a_second
+  claim result.crowd == Crowd.along(card.crowd_line)
+
+  // Each flight is a copy from one stream of a thing that's been drawn.
+  claim every flight in result.flights {
+    0 <= flight.look.fountain < card.fountains.size
+      and is_copy_of(flight, card.fountains[flight.look.fountain], card.seconds, result.crowd)
+  }
+
+  claim every index, fountain in card.fountains {
+    has_every_copy(result.flights, fountain, index, card.seconds, result.crowd)
+  }
+
+  claim every index, fountain in card.fountains {
+    is_at_rate(
+      result.flights.count(flight => flight.look.fountain == index),
+      fountain,
+      card.seconds,
+    )
+  }
 
   var show = Show(Crowd.along(card.crowd_line), card.seconds * frames_a_second)
   for index, fountain in reverse card.fountains {
-    if fountain.drawing.is_empty() { continue }
-    for launcher in launchers_of(fountain, index, card.seconds, show.crowd) {
-      for number in 0..launcher.copies {
-        show.add(launcher.flight(number, show.length, show.crowd))
-      }
+    invariant every flight in show.flights {
+      index <= flight.look.fountain < card.fountains.size
+        and is_copy_of(flight, card.fountains[flight.look.fountain], card.seconds, show.crowd)
     }
+
+    invariant every done in index..card.fountains.size {
+      has_every_copy(show.flights, card.fountains[done], done, card.seconds, show.crowd)
+    }
+
+    invariant every done in index..card.fountains.size {
+      is_at_rate(
+        show.flights.count(flight => flight.look.fountain == done),
+        card.fountains[done],
+        card.seconds,
+      )
+    }
+
+    copies = copies_of(fountain, index, card.seconds, show.crowd)
+    prove show.flights.count(flight => flight.look.fountain == index) == 0
+    prove copies.count(flight => flight.look.fountain == index) == copies.size
+    prove every done in index + 1..card.fountains.size {
+      copies.count(flight => flight.look.fountain == done) == 0
+    }
+
+    prove every done in index..card.fountains.size {
+      has_every_copy(show.flights + copies, card.fountains[done], done, card.seconds, show.crowd)
+    } by {
+      joining_loses_no_copy(
+        show.flights,
+        copies,
+        card.fountains[done],
+        done,
+        card.seconds,
+        show.crowd,
+      )
+    }
+
+    show.add(copies)
   }
 
   show
+}
+
+// All of one fountain's flights, in a loop of this many seconds.
+fn copies_of(fountain: Fountain, index: Int, seconds: Seconds, crowd: Crowd) -> List<Flight> {
+  claim every flight in result { has_hidden_ends(flight.track, crowd) }
+  claim every flight in result {
+    flight.look.fountain == index and is_copy_of(flight, fountain, seconds, crowd)
+  }
+
+  claim has_every_copy(result, fountain, index, seconds, crowd)
+  claim is_at_rate(result.size, fountain, seconds)
+
+  if fountain.drawing.is_empty() { return [] }
+  launchers = launchers_of(fountain, index, seconds, crowd)
+  proof shares_add_up(launchers, fountain.rate * seconds, fountain.throws.size)
+  var copies = List<Flight>()
+  for done, launcher in launchers {
+    invariant copies.size == launchers[..done].sum(it => it.copies)
+    invariant every earlier in 0..done { has_launched(copies, launchers[earlier], seconds, crowd) }
+
+    copies.append(List.filled_by(launcher.copies, number => {
+      launcher.flight(number, seconds * frames_a_second, crowd)
+    }))
+  }
+
+  copies
 }
 
 // One stream of a fountain, ready to launch. Its `fountain` has only that stream's throws, so no
@@ -60,6 +137,7 @@ fn launchers_of(fountain: Fountain, index: Int, seconds: Seconds, crowd: Crowd) 
     launcher.fountain_index == index and launcher.cover.crowd == crowd
   }
 
+  claim result.sum(launcher => launcher.fountain.throws.size) == fountain.throws.size
   claim every launcher in result {
     (launcher.copies - 1) * fountain.throws.size
       < fountain.rate * seconds * launcher.fountain.throws.size
@@ -82,18 +160,9 @@ fn launchers_of(fountain: Fountain, index: Int, seconds: Seconds, crowd: Crowd) 
   })
 }
 
-// It has all of the stream's throws and no others, with the fountain's own drawing and settings.
-spec fn has_just(launcher: Launcher, stream: Stream, fountain: Fountain) -> Bool {
-  launcher.source == stream.course.source
-    and Fountain { ..launcher.fountain, throws: fountain.throws } == fountain
-    and launcher.fountain.throws.size == stream.members.size
-    and every i, member in stream.members {
-      0 <= member < fountain.throws.size and launcher.fountain.throws[i] == fountain.throws[member]
-    }
-}
-
 fn Launcher.flight(self, number: Int, loop_length: Size, crowd: Crowd) -> Flight {
   claim has_hidden_ends(result.track, crowd)
+  claim result.look.fountain == @fountain_index
 
   var rng = random.stream(@seed, number)
   var path = @path(number, edit rng)
@@ -154,5 +223,89 @@ fn Launcher.look(self, path: [Point], edit rng: Rng) -> Look {
     apex,
     turns: direction * rng.between(1, 2),
     phase: rng.float(),
+  }
+}
+
+// It has all of the stream's throws and no others, with the fountain's own drawing and settings.
+spec fn has_just(launcher: Launcher, stream: Stream, fountain: Fountain) -> Bool {
+  launcher.source == stream.course.source
+    and Fountain { ..launcher.fountain, throws: fountain.throws } == fountain
+    and launcher.fountain.throws.size == stream.members.size
+    and every i, member in stream.members {
+      0 <= member < fountain.throws.size and launcher.fountain.throws[i] == fountain.throws[member]
+    }
+}
+
+spec fn is_copy_of(flight: Flight, fountain: Fountain, seconds: Seconds, crowd: Crowd) -> Bool {
+  not fountain.drawing.is_empty()
+    and any launcher in launchers_of(fountain, flight.look.fountain, seconds, crowd) {
+      any number in 0..launcher.copies {
+        identical(flight, launcher.flight(number, seconds * frames_a_second, crowd))
+      }
+    }
+}
+
+// A launcher has at least one copy, so no stream is left out.
+spec fn has_every_copy(
+  flights: [Flight],
+  fountain: Fountain,
+  index: Int,
+  seconds: Seconds,
+  crowd: Crowd,
+) -> Bool {
+  opaque
+
+  fountain.drawing.is_empty() or every launcher in launchers_of(fountain, index, seconds, crowd) {
+    has_launched(flights, launcher, seconds, crowd)
+  }
+}
+
+spec fn has_launched(
+  flights: [Flight],
+  launcher: Launcher,
+  seconds: Seconds,
+  crowd: Crowd,
+) -> Bool {
+  every number in 0..launcher.copies {
+    any flight in flights {
+      identical(flight, launcher.flight(number, seconds * frames_a_second, crowd))
+    }
+  }
+}
+
+// There are as many copies as were asked for. Rounding up adds less than one for each throw.
+spec fn is_at_rate(copies: Int, fountain: Fountain, seconds: Int) -> Bool {
+  if fountain.drawing.is_empty() or fountain.throws.is_empty() { return copies == 0 }
+  fountain.rate * seconds <= copies < fountain.rate * seconds + fountain.throws.size
+}
+
+proof fn joining_loses_no_copy(
+  a: [Flight],
+  b: [Flight],
+  fountain: Fountain,
+  index: Int,
+  seconds: Seconds,
+  crowd: Crowd,
+) {
+  require has_every_copy(a, fountain, index, seconds, crowd)
+    or has_every_copy(b, fountain, index, seconds, crowd)
+
+  claim has_every_copy(a + b, fountain, index, seconds, crowd)
+}
+
+// `wanted` copies are shared among `throws` throws, of which these launchers have some.
+proof fn shares_add_up(launchers: [Launcher], wanted: Int, throws: Size) {
+  require every launcher in launchers {
+    (launcher.copies - 1) * throws
+      < wanted * launcher.fountain.throws.size
+      <= launcher.copies * throws
+  }
+
+  spec copies = launchers.sum(launcher => launcher.copies)
+  spec theirs = launchers.sum(launcher => launcher.fountain.throws.size)
+  claim wanted * theirs <= copies * throws <= wanted * theirs + theirs * (throws - 1)
+
+  if launchers.size > 0 {
+    shares_add_up(launchers[..launchers.size - 1], wanted, throws)
   }
 }

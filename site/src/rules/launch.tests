@@ -15,6 +15,8 @@ fn arc(x: Int, drift: Int, height: Int, beats: Size) -> Gesture {
   })
 }
 
+fn glide() -> Gesture { [Spot { x: 0, y: 900 }, Spot { x: 2000, y: 800 }] }
+
 // Ten dots a second that follow these throws exactly.
 fn dots(throws: List<Gesture>) -> Fountain {
   dot = Stroke { ink: :black, nib: :pen, outline: [Spot { x: 500, y: 500 }] }
@@ -106,6 +108,20 @@ test "every cap flutters on its way down, and not on its way up" {
 test "half the speed takes twice as long" {
   flight = flights_of(Fountain { ..dots([arc(1000, 0, 1500, 60)]), speed: 50 })[0]
   expect flight.track.spots.count(spot => spot.y < 2400) == 239
+}
+
+test "each thing flies at its own rate, and earlier things are painted over later ones" {
+  toss = arc(1000, 0, 1500, 60)
+  three_streams = [toss, arc(2000, 900, 900, 30), arc(3000, -900, 900, 30), glide()]
+  fountains: List<Fountain> = [
+    Fountain { ..dots([toss]), rate: 3 },
+    Fountain { ..dots([toss]), drawing: [] },
+    Fountain { ..dots(three_streams), rate: 1 },
+  ]
+
+  // The last thing asks for only two copies, but none of its streams goes without.
+  flights = show_of(Card { seconds: 2, crowd_line: level_line(0, 4800), fountains }).flights
+  expect flights.map(flight => flight.look.fountain) == [2, 2, 2, 0, 0, 0, 0, 0, 0]
 }
 
 test "nothing flies until there's both a drawing and a throw" {

@@ -28,10 +28,10 @@ pub fn Show.new(take crowd: Crowd, length: Size) -> Show {
   Show { crowd, length, flights: [] }
 }
 
-pub fn Show.add(edit self, take flight: Flight) {
-  proved require has_hidden_ends(flight.track, @crowd)
+pub fn Show.add(edit self, take flights: List<Flight>) {
+  proved require every flight in flights { has_hidden_ends(flight.track, @crowd) }
 
-  @flights.push(flight)
+  @flights.append(flights)
 }
 
 // Whether an endless show would have this copy in the air at this frame.

@@ -3,7 +3,7 @@ fn show_of(flights: [(Int, Size)]) -> Show {
   var show = Show(Crowd.along([]), 10)
   for (launch, duration) in flights {
     route = List.filled(duration, Spot { x: 0, y: 4000 })
-    show.add(Flight { launch, track: Track.along(route, 100, show.crowd) })
+    show.add([Flight { launch, track: Track.along(route, 100, show.crowd) }])
   }
 
   show
