@@ -27,6 +27,11 @@ pub fn completed(
 ) -> List<Point> {
   require path.size >= 2
 
+  // The path itself is kept, frame for frame.
+  claim any from in 0..=result.size - path.size {
+    every i, at in path { identical(result[from + i], at) }
+  }
+
   var whole = path.reversed()
   backward = velocity_of(whole, 6)
   arrival = source.way_back() * max(backward.length(), 12.0 * pace)

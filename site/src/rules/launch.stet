@@ -1,7 +1,7 @@
 // Turns a card into its show, by planning the flight of every copy in one loop.
 import random { Rng }
 import ./blend
-import ./card { Card, Fountain, Seconds }
+import ./card { Card, Fountain, Seconds, Throws }
 import ./coast { Cover }
 import ./crowd { Crowd }
 import ./drawing { party_colors }
@@ -133,6 +133,10 @@ fn launchers_of(fountain: Fountain, index: Int, seconds: Seconds, crowd: Crowd) 
   spec streams = streams_of(fountain.throws, crowd)
   claim result.size == streams.size
   claim every number, launcher in result { has_just(launcher, streams[number], fountain) }
+  claim every number, launcher in result {
+    identical(launcher, Launcher(fountain, index, streams[number], seconds, crowd))
+  }
+
   claim every launcher in result {
     launcher.fountain_index == index and launcher.cover.crowd == crowd
   }
@@ -144,9 +148,21 @@ fn launchers_of(fountain: Fountain, index: Int, seconds: Seconds, crowd: Crowd) 
       <= launcher.copies * fountain.throws.size
   }
 
+  streams_of(fountain.throws, crowd)
+    .map(stream => Launcher(fountain, index, stream, seconds, crowd))
+}
+
+fn Launcher.new(
+  fountain: Fountain,
+  index: Int,
+  stream: Stream,
+  seconds: Seconds,
+  crowd: Crowd,
+) -> Launcher {
+  proved require streams_of(fountain.throws, crowd).has(stream)
+
   flutter = Flutter(fountain.flutter)
-  cover = Cover { crowd, reach: fountain.reach + flutter.reach.to_int_clamped(0, 1000) + 1 }
-  streams_of(fountain.throws, crowd).map(stream => Launcher {
+  Launcher {
     fountain: Fountain {
       ..fountain,
       throws: stream.members.map(member => fountain.throws[member]),
@@ -154,15 +170,17 @@ fn launchers_of(fountain: Fountain, index: Int, seconds: Seconds, crowd: Crowd) 
     fountain_index: index,
     source: stream.course.source,
     flutter,
-    cover,
+    cover: Cover { crowd, reach: fountain.reach + flutter.reach.to_int_clamped(0, 1000) + 1 },
     copies: (fountain.rate * seconds * stream.members.size).ceil_div(fountain.throws.size),
     seed: 1 + index * 100 + stream.members[0],
-  })
+  }
 }
 
 fn Launcher.flight(self, number: Int, loop_length: Size, crowd: Crowd) -> Flight {
   claim has_hidden_ends(result.track, crowd)
   claim result.look.fountain == @fountain_index
+  claim 0 <= result.look.tint < party_colors.size
+  claim 1 <= result.track.reach <= @fountain.reach
 
   var rng = random.stream(@seed, number)
   var path = @path(number, edit rng)
@@ -307,5 +325,31 @@ proof fn shares_add_up(launchers: [Launcher], wanted: Int, throws: Size) {
 
   if launchers.size > 0 {
     shares_add_up(launchers[..launchers.size - 1], wanted, throws)
+  }
+}
+
+// However the other throws are redrawn, a stream has the same launcher, and so the same copies.
+pub proof fn other_throws_make_no_difference(
+  fountain: Fountain,
+  redrawn: Throws,
+  index: Int,
+  stream: Stream,
+  seconds: Seconds,
+  crowd: Crowd,
+) {
+  require redrawn.size == fountain.throws.size
+  require streams_of(fountain.throws, crowd).has(stream) and streams_of(redrawn, crowd).has(stream)
+  require every i in stream.members { redrawn[i] == fountain.throws[i] }
+
+  claim if Launcher(fountain, index, stream, seconds, crowd) returns before {
+    if Launcher(
+      Fountain { ..fountain, throws: redrawn },
+      index,
+      stream,
+      seconds,
+      crowd,
+    ) returns after {
+      identical(before, after)
+    }
   }
 }

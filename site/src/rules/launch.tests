@@ -96,6 +96,55 @@ test "redrawing a throw changes its own stream's copies, and none of another's" 
   for i in 34..51 { expect before[i].track != after[i].track }
 }
 
+// A straight throw from the crowd's line, with how far it goes across and up in each beat.
+type DartStart = Int where 1000 <= it <= 3800
+type DartDrift = Int where -40 <= it <= 40
+type DartRise = Int where 10 <= it <= 70
+type DartBeats = Int where 10 <= it <= 40
+data Dart { x: DartStart, across: DartDrift, up: DartRise, beats: DartBeats }
+type Darts = List<Dart> where it.size <= 8
+
+fn Dart.gesture(self) -> Gesture {
+  List.filled_by(@beats + 1, beat => Spot { x: @x + @across * beat, y: 2400 - @up * beat })
+}
+
+// A plain model of the blend at x, which gives its whole move across and up, and its frames.
+fn blend_at(x: Int, darts: [Dart]) -> (F64, F64, F64) {
+  var across = 0.0, up = 0.0, frames = 0.0, total = 0.0
+  for dart in darts.sorted_by(it => (it.x - x).abs())[..min(darts.size, 3)] {
+    weight = 1.0 / F64(1 + (dart.x - x).pow(2))
+    across += weight * F64(dart.across * dart.beats)
+    up += weight * F64(dart.up * dart.beats)
+    frames += weight * F64(2 * dart.beats)
+    total += weight
+  }
+
+  (across / total, up / total, frames / total)
+}
+
+test "each copy follows a blend of the three nearest throws in its own stream" (darts: Darts) {
+  throws = darts.map(dart => dart.gesture())
+  flights = flights_of(Fountain { ..dots(throws), rate: 4 })
+  var next = 0
+  for stream in streams_of(throws, Crowd.along(level_line(0, 4800))) {
+    for _ in 0..(20 * stream.members.size).ceil_div(darts.size) {
+      spots = flights[next].track.spots
+      start = spots.find_where(spot => spot.y <= 2400) else panic("it never left")
+      (across, up, duration) = blend_at(spots[start].x, stream.members.map(i => darts[i]))
+      frames = duration.round().to_int_clamped()
+      for frame in 0..=frames {
+        (at, part) = (spots[start + frame], F64(frame) / F64(frames))
+        expect F64(at.x - spots[start].x).is_near(across * part, 0.501)
+        expect F64(2400 - at.y).is_near(up * part, 0.501)
+      }
+
+      next += 1
+    }
+  }
+
+  expect next == flights.size
+}
+
 test "every cap flutters on its way down, and not on its way up" {
   sideways: Gesture = List.filled_by(11, i => Spot { x: 250 + 50 * i, y: 500 })
   for flight in flights_of(Fountain { ..dots([arc(1000, 0, 1500, 90)]), flutter: sideways }) {
