@@ -14,9 +14,23 @@ const flank_slope = 2
 // nobody. Things are thrown from between `left` and `right`.
 pub type Crowd { pub readonly tops: List<Int>, pub readonly left: Int, pub readonly right: Int }
   claim @tops.size == column_count
+  claim every top in @tops { 0 <= top <= card_height }
+  claim 0 <= @left <= @right <= card_width
 
 // With no line there's no crowd, and things are thrown from below the card.
 pub fn Crowd.along(line: [Spot]) -> Crowd {
+  claim every column, top in result.tops {
+    follows(line, column * column_width + column_width / 2, top)
+  }
+
+  // A crowd that filled the sky would hide anything. It's never above the line's highest spot.
+  claim every top in result.tops {
+    top == card_height or any spot in line { spot.y <= top }
+  }
+
+  // Things are thrown from all of the line that's on the card.
+  claim every spot in line { result.left <= spot.x.clamp(0, card_width) <= result.right }
+
   leftmost = line.min_by(spot => spot.x) else return nobody()
   rightmost = line.max_by(spot => spot.x) else return nobody()
   left = if leftmost.x < snap_distance { 0 } else { min(leftmost.x, card_width) }
@@ -44,6 +58,14 @@ fn nobody() -> Crowd {
 
 // A line that doubles back crosses the same x more than once.
 fn highest_crossing(line: [Spot], x: Int) -> Int {
+  claim every i in 1..line.size {
+    if crosses(line[i - 1], line[i], x) { result <= height_at(line[i - 1], line[i], x) }
+  }
+
+  claim result == card_height or any i in 1..line.size {
+    crosses(line[i - 1], line[i], x) and result == height_at(line[i - 1], line[i], x)
+  }
+
   var highest = card_height
   for i in 1..line.size {
     (from, to) = (line[i - 1], line[i])
@@ -61,16 +83,20 @@ pub fn Crowd.top_at(self, x: Int) -> Int { @tops[x.clamp(0, card_width - 1) / co
 // is either off the card or behind the crowd.
 pub spec fn is_out_of_sight(crowd: Crowd, center: Spot, reach: Int) -> Bool {
   every x in 0..card_width {
-    every y in 0..card_height {
-      (x - center.x).abs() > reach
-        or (y - center.y).abs() > reach
-        or y >= crowd.tops[x / column_width]
-    }
+    every y in 0..card_height { not shows_at(crowd, center, reach, x, y) }
   }
 }
 
+spec fn shows_at(crowd: Crowd, center: Spot, reach: Int, x: Int, y: Int) -> Bool {
+  require 0 <= x < card_width
+
+  (x - center.x).abs() <= reach
+    and (y - center.y).abs() <= reach
+    and y < crowd.tops[x / column_width]
+}
+
 pub fn Crowd.hides(self, center: Spot, reach: Size) -> Bool {
-  claim if result { is_out_of_sight(self, center, reach) }
+  claim result == is_out_of_sight(self, center, reach)
   claim if center.y - reach >= card_height { result }
 
   if center.y + reach < 0 or center.y - reach >= card_height { return true }
@@ -78,5 +104,38 @@ pub fn Crowd.hides(self, center: Spot, reach: Size) -> Bool {
 
   first = max(center.x - reach, 0) / column_width
   last = min(center.x + reach, card_width - 1) / column_width
+  prove every column in first..=last {
+    if is_out_of_sight(self, center, reach) { @tops[column] <= max(center.y - reach, 0) }
+  } by {
+    spec x = max(column * column_width, center.x - reach)
+    prove not shows_at(self, center, reach, x, max(center.y - reach, 0))
+  }
+
   @tops[first..=last].all(top => top <= max(center.y - reach, 0))
+}
+
+// Between the line's ends, the crowd's top is where the line crosses highest, kept on the card.
+spec fn follows(line: [Spot], x: Int, top: Int) -> Bool {
+  if (every spot in line { spot.x >= x }) or (every spot in line { spot.x <= x }) { return true }
+  (every i in 1..line.size {
+    if crosses(line[i - 1], line[i], x) { top <= max(height_at(line[i - 1], line[i], x), 0) }
+  })
+    and (top == card_height or any i in 1..line.size {
+      crosses(line[i - 1], line[i], x) and top == max(height_at(line[i - 1], line[i], x), 0)
+    })
+}
+
+spec fn crosses(from: Spot, to: Spot, x: Int) -> Bool {
+  from.x != to.x and (from.x <= x <= to.x or to.x <= x <= from.x)
+}
+
+spec fn height_at(from: Spot, to: Spot, x: Int) -> Int {
+  require crosses(from, to, x)
+
+  // It's less than a unit from the straight line through the two spots.
+  claim (result * (to.x - from.x) - from.y * (to.x - x) - to.y * (x - from.x)).abs()
+    < (to.x - from.x).abs()
+  claim min(from.y, to.y) <= result <= max(from.y, to.y)
+
+  from.y + (to.y - from.y) * (x - from.x) / (to.x - from.x)
 }

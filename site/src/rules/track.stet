@@ -35,14 +35,24 @@ pub fn Track.along(route: [Spot], reach: Size, crowd: Crowd) -> Track {
 
   claim result.reach == reach and has_hidden_ends(result, crowd)
   claim every spot in route { result.spots.has(spot) }
+
+  // A route that's already safe keeps its shape and its timing.
+  spec is_safe = is_unbroken(route)
+    and is_out_of_sight(crowd, route[0], reach)
+    and is_out_of_sight(crowd, route[route.size - 1], reach)
+  claim if is_safe { result.spots == route }
+
   claim terminates
 
   var spots: List<Spot> = [hidden_below(route[0], reach, crowd)]
   for i, spot in route {
+    invariant if is_safe { spots == route[..max(i, 1)] }
+
     if i > 0 or spots[0] != spot { stride_to(edit spots, spot) }
   }
 
   while not crowd.hides(spots[spots.size - 1], reach) {
+    invariant if is_safe { spots == route }
     decreases card_height + reach - spots[spots.size - 1].y
 
     spots.push(dropped(spots[spots.size - 1]))
@@ -55,6 +65,7 @@ fn dropped(spot: Spot) -> Spot { Spot { ..spot, y: spot.y + drop_stride } }
 
 fn hidden_below(start: Spot, reach: Size, crowd: Crowd) -> Spot {
   claim is_out_of_sight(crowd, result, reach)
+  claim if is_out_of_sight(crowd, start, reach) { result == start }
 
   var spot = start
   while not crowd.hides(spot, reach) {
@@ -72,6 +83,7 @@ fn stride_to(edit spots: List<Spot>, goal: Spot) {
 
   claim if is_unbroken(old spots) { is_unbroken(spots) }
   claim spots.size > old spots.size and spots[spots.size - 1] == goal
+  claim if is_one_stride(old spots[spots.size - 1], goal) { spots.size == old spots.size + 1 }
   claim every i in 0..old spots.size { spots[i] == (old spots)[i] }
 
   var at = spots[spots.size - 1]
