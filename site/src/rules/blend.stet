@@ -30,13 +30,13 @@ pub fn launch_range(throws: [Gesture], source: Source, crowd: Crowd) -> (Int, In
 pub data Share { throw: Int, weight: F64 }
 
 // They name three different throws, or all of them if there are fewer.
-pub spec fn are_shares_of(shares: [Share], throws: Int) -> Bool {
+spec fn are_shares_of(shares: [Share], throws: Int) -> Bool {
   shares.size == min(throws, 3)
     and shares.all_distinct(share => share.throw)
     and every share in shares { 0 <= share.throw < throws }
 }
 
-spec fn are_in_range(distances: [F64]) -> Bool {
+pub spec fn are_in_range(distances: [F64]) -> Bool {
   every distance in distances { 0.0 <= distance <= 1e6 }
 }
 
@@ -99,6 +99,19 @@ pub fn blended_move(throws: [Gesture], shares: [Share], fraction: F64) -> Point 
   }
 
   move
+}
+
+// One blend of some throws, scaled by `stretch` and spread over `frames` frames.
+pub data Toss { shares: List<Share>, start: Point, stretch: F64, frames: Size }
+
+pub spec fn Toss.is_average_of(self, throws: [Gesture]) -> Bool {
+  are_shares_of(@shares, throws.size) and make_a_whole(@shares)
+}
+
+pub fn Toss.path(self, throws: [Gesture]) -> List<Point> {
+  List.filled_by(@frames + 1, frame => {
+    @start + blended_move(throws, @shares, F64(frame) / F64(@frames)) * @stretch
+  })
 }
 
 // A copy from the crowd starts as far above the crowd as its throws did, however uneven that is.

@@ -28,9 +28,7 @@ pub fn completed(
   require path.size >= 2
 
   // The path itself is kept, frame for frame.
-  claim any from in 0..=result.size - path.size {
-    every i, at in path { identical(result[from + i], at) }
-  }
+  claim has_run(result, path)
 
   var whole = path.reversed()
   backward = velocity_of(whole, 6)
@@ -46,6 +44,12 @@ pub fn completed(
   })
 
   whole
+}
+
+pub spec fn has_run(whole: [Point], part: [Point]) -> Bool {
+  any from in 0..=whole.size - part.size {
+    every i, at in part { identical(whole[from + i], at) }
+  }
 }
 
 // The average velocity over a path's last frames.

@@ -1,8 +1,8 @@
 // Turns a card into its show, by planning the flight of every copy in one loop.
 import random { Rng }
-import ./blend
+import ./blend { Toss }
 import ./card { Card, Fountain, Seconds, Throws }
-import ./coast { Cover }
+import ./coast { Cover, has_run }
 import ./crowd { Crowd }
 import ./drawing { party_colors }
 import ./flutter { Flutter }
@@ -205,12 +205,23 @@ fn Launcher.wobble(self, most: F64, edit rng: Rng) -> F64 {
 
 // Where a copy would be in each frame, if it didn't flutter.
 fn Launcher.path(self, number: Int, edit rng: Rng) -> List<Point> {
+  // Apart from the coasting at its ends, it's an average of the stream's throws.
+  claim any toss: Toss {
+    toss.is_average_of(@fountain.throws) and has_run(result, toss.path(@fountain.throws))
+  }
+
   throws = @fountain.throws
   (first, last) = blend.launch_range(throws, @source, @cover.crowd)
-  place = first + (F64(last - first) * spread(number + @seed)).round().to_int_clamped()
+  place =
+    first + (F64(last - first) * spread(number + @seed)).round().to_int_clamped(0, last - first)
+  prove -1000 <= first <= place <= last <= 5000
   var distances = List<F64>()
   for throw in throws {
+    invariant blend.are_in_range(distances)
+
     doubt = widest_doubt * @variety() * rng.float()
+    prove 0.0 <= doubt <= 1501.0
+    prove (blend.place_of(throw, @source) - place).abs() <= 10_000
     distances.push(F64((blend.place_of(throw, @source) - place).abs()) + doubt)
   }
 
@@ -220,11 +231,9 @@ fn Launcher.path(self, number: Int, edit rng: Rng) -> List<Point> {
   pace = F64(@fountain.speed) / 100.0 * @wobble(0.2, edit rng)
   seconds = blend.blended_seconds(throws, shares) / pace
   frames = (seconds * F64(frames_a_second)).round().to_int_clamped(1, 10_000)
-  thrown = List.filled_by(frames + 1, frame => {
-    start + blend.blended_move(throws, shares, F64(frame) / F64(frames)) * stretch
-  })
-
-  coast.completed(thrown, @source, @fountain.motion, pace, @cover)
+  toss = Toss { shares, start, stretch, frames }
+  prove toss.is_average_of(throws)
+  coast.completed(toss.path(throws), @source, @fountain.motion, pace, @cover)
 }
 
 fn Launcher.look(self, path: [Point], edit rng: Rng) -> Look {
