@@ -4,8 +4,8 @@ import test_tabs { BrowserTab, css, open_blank_tab, role, wait }
 import ./rules/card { Card }
 
 // Opens the page paused, and with few frames a second, which makes a test much quicker.
-pub fn open_card(card: Card? = none) -> BrowserTab {
-  tab = open_blank_tab()
+pub fn open_card(card: Card? = none, browser: Str = "tab") -> BrowserTab {
+  tab = open_blank_tab(browser: browser)
   tab.set_reduced_motion(true)
   if card is some(given) { tab.store(:local, "card", json.encode(given)) }
   tab.visit("/")
