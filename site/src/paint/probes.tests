@@ -1,7 +1,9 @@
 // What the tests that read the canvas share.
 import math { tau }
 import test_tabs { BrowserTab, TestColor, css, wait }
+import ../rules/card { Card, Fountain }
 import ../rules/drawing { Drawing, Ink, Stroke }
+import ../rules/gesture { Gesture }
 import ../rules/space { Spot, nearest_spot, point }
 
 // The card's canvas in a tab, and its size in pixels.
@@ -39,4 +41,42 @@ pub fn ring_round(center: Spot, radius: Int, count: Size) -> List<Spot> {
 // It fills the whole of a copy's reach, however it's turned.
 pub fn disc(ink: Ink) -> Drawing {
   [Stroke { ink, nib: :shape, outline: ring_round(Spot { x: 500, y: 500 }, 500, 48) }]
+}
+
+// Each second, a green disc rises straight up from the middle of the card, by 60 in each frame.
+pub fn rising_discs() -> Card {
+  rise: Gesture = List.filled_by(26, beat => Spot { x: 2400, y: 2400 - 120 * beat })
+  discs = Fountain {
+    name: "Discs",
+    drawing: disc(:green),
+    throws: [rise],
+    motion: :float,
+    rate: 1,
+    reach: 200,
+    speed: 100,
+    variety: 0,
+  }
+
+  Card { seconds: 2, crowd_line: spots_of([(2400, 2400), (2401, 2400)]), fountains: [discs] }
+}
+
+// The y of the middle of the green run, in the colors of a line down the whole card.
+pub fn middle_of_green(line: [TestColor]) -> Int {
+  first = line.find_where(is_green) else panic("there's no green")
+  last = line.find_last_where(is_green) else panic("there's no green")
+  (first + last + 1) * 3000 / (2 * line.size)
+}
+
+fn is_green(color: TestColor) -> Bool { color.g > color.r + 40 }
+
+// How much two pictures differ, in all the channels of all their pixels.
+pub fn difference(a: [TestColor], b: [TestColor]) -> Int {
+  var total = 0
+  for i, color in a { total += gap(color, b[i]) }
+
+  total
+}
+
+pub fn gap(a: TestColor, b: TestColor) -> Int {
+  (a.r - b.r).abs() + (a.g - b.g).abs() + (a.b - b.b).abs()
 }
