@@ -1,17 +1,25 @@
-import test_tabs { becomes_true, wait }
+import test_tabs { BrowserTab, TestColor, becomes_true, wait }
 import ../gif/lzw { expand }
 import ../helpers { open_card }
+import ../paint/probes { Canvas, canvas_in, gap, middle_of_green, rising_discs }
+import ../rules/card { Fountain }
+import ../rules/launch { show_of }
+import ../rules/space { Spot }
 import ../rules/stock { sample_card }
 
 with test_tabs
 
-data Frame { hundredths: Int, packed: List<u8> }
+data Frame { hundredths: Int, transparent: u8, packed: List<u8> }
 
 // The frames begin after the header, the colors and the looping extension.
 fn frames_of(gif: [u8]) -> List<Frame> {
   var frames = List<Frame>(), at = 13 + 768 + 19
   while gif[at] == 0x21 {
-    var frame = Frame { hundredths: gif.le16(at + 4) else panic("it's cut short"), packed: [] }
+    // Each has a transparent color, is left in place for the next, and covers the whole picture.
+    expect gif[at + 1..at + 4] == [0xf9, 4, 0b101]
+    expect gif[at + 8..at + 19] == [0x2c, 0, 0, 0, 0, 0xd0, 2, 0xc2, 1, 0, 8]
+    hundredths = gif.le16(at + 4) else panic("it's cut short")
+    var frame = Frame { hundredths, transparent: gif[at + 6], packed: [] }
     at += 19
     while gif[at] > 0 {
       frame.packed.extend(gif[at + 1..at + 1 + gif[at]])
@@ -52,4 +60,80 @@ test "a double click begins a GIF, and one that's canceled isn't saved" {
   tab.click("Cancel the GIF")
   wait(5s)
   expect tab.downloads().is_empty() and tab.is_visible("Save GIF")
+}
+
+// The pictures that a viewer shows, each of which is laid over the one before.
+data Film { colors: List<u8>, pictures: List<List<u8>> }
+
+fn film_from(tab: BrowserTab) -> Film {
+  tab.click("Save GIF")
+  expect becomes_true(60s, () => tab.downloads().size == 1)
+  gif = copy tab.downloads()[0].body
+  var pictures = List<List<u8>>(), shown = List.filled(720 * 450, u8(0))
+  for frame in frames_of(gif) {
+    for i, index in expand(frame.packed) {
+      if index != frame.transparent { shown[i] = index }
+    }
+
+    pictures.push(shown)
+  }
+
+  Film { colors: gif[13..13 + 768], pictures }
+}
+
+fn Film.pixel(self, picture: Int, x: Int, y: Int) -> TestColor {
+  at = 3 * Int(@pictures[picture][720 * y + x])
+  TestColor { r: @colors[at], g: @colors[at + 1], b: @colors[at + 2], a: 255 }
+}
+
+// Opens the card in a window that makes it just the size of its GIF.
+fn open_at_gif_size(card: Card) -> Canvas {
+  tab = open_card(card)
+  tab.resize(1160, 800)
+  canvas = canvas_in(tab)
+  expect (canvas.width, canvas.height) == (720, 450)
+  canvas
+}
+
+fn Film.change(self, from: Int, to: Int, rows: (Int, Int)) -> Int {
+  var total = 0
+  for y in rows.0..rows.1 {
+    for x in 0..720 { total += gap(@pixel(from, x, y), @pixel(to, x, y)) }
+  }
+
+  total
+}
+
+test "a GIF's pictures are the card's, and it changes as much across its seam as anywhere" {
+  set_time_limit(120s)
+  canvas = open_at_gif_size(Card { ..sample_card(), seconds: 2 })
+  film = film_from(canvas.tab)
+  for picture in [0, 31, 59] {
+    canvas.go_to(2 * picture)
+    gaps = List.filled_by(1200, i => {
+      (x, y) = (i * 277 % 720, i * 450 / 1200)
+      gap(film.pixel(picture, x, y), canvas.pixel(x, y))
+    })
+
+    // A GIF has only 255 colors, so each is a little off. A gap adds up the three channels.
+    expect gaps.all(it => it <= 45) and gaps.sum() <= 8 * gaps.size
+  }
+
+  // The sky is looked at apart from the crowd, whose moves are far smaller.
+  for rows in [(0, 320), (320, 450)] {
+    usual = (film.change(58, 59, rows) + film.change(0, 1, rows)) / 2
+    expect usual * 4 / 5 < film.change(59, 0, rows) < usual * 5 / 4
+
+    // Even one skipped picture would have been too much.
+    expect film.change(58, 0, rows) > usual * 5 / 4
+  }
+}
+
+test "a copy in a GIF keeps its pace from the last pictures into the first" {
+  set_time_limit(120s)
+  film = film_from(open_card(rising_discs()))
+  for (picture, y) in [(58, 1920), (59, 1800), (0, 1680), (1, 1560)] {
+    line = List.filled_by(450, row => film.pixel(picture, 360, row))
+    expect (middle_of_green(line) - y).abs() <= 7
+  }
 }

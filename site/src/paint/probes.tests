@@ -21,7 +21,13 @@ pub fn Canvas.go_to(self, frame: Int) {
 }
 
 pub fn Canvas.pixel(self, x: Int, y: Int) -> TestColor {
-  @tab.color_at(css("canvas"), F64(x), F64(y))
+  @tab.color_at(css("canvas"), middle_of(x), middle_of(y))
+}
+
+// A pixel's corner can be rounded to the pixel before. But `color_at` refuses (0.5, 0.5), which it
+// takes for fractions of the canvas.
+fn middle_of(pixel: Int) -> F64 {
+  if pixel == 0 { 0.0 } else { F64(pixel) + 0.5 }
 }
 
 // A spot that's off the card is read at the nearest edge.
