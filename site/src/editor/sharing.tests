@@ -137,3 +137,21 @@ test "a copy in a GIF keeps its pace from the last pictures into the first" {
     expect (middle_of_green(line) - y).abs() <= 7
   }
 }
+
+test "a thing that's only in sight for a moment keeps its color in a GIF" {
+  set_time_limit(120s)
+  var card = rising_discs()
+  card.seconds = 3
+  card.fountains.insert(0, Fountain { name: "Nothing" })
+  card.fountains[1].speed = 150
+  card.fountains[1].throws = [List.filled_by(11, beat => Spot { x: 2400, y: 2400 - 200 * beat })]
+
+  // It's out of the air at each whole second, and so at each third of the loop.
+  show = show_of(card)
+  expect [0, 60, 120].all(frame => show.frame(frame).is_empty())
+  frame = (show.flights[0].launch + 12) / 2 * 2
+  at = show.spot_of(show.frame(frame)[0])
+  film = film_from(open_card(card))
+  green = TestColor { r: 0x30, g: 0xa4, b: 0x6c, a: 255 }
+  expect gap(film.pixel(frame / 2, at.x * 720 / 4800, at.y * 450 / 3000), green) <= 12
+}

@@ -20,6 +20,10 @@ pub fn film(card: Card, show: Frozen<Show>, report: fn(Int)) -> List<u8> {
     samples.extend(snapshot(painter, pen, show.length * third / 3))
   }
 
+  // Those three frames may all have missed a thing, or one of its colors.
+  painter.paint_specimens(pen)
+  samples.extend(pixels_of(pen))
+
   var gif = Gif(u16(painter.width), u16(painter.height), Palette(samples))
   for frame in 0..show.length by frame_step {
     report(100 * frame / show.length)
@@ -39,5 +43,9 @@ fn hundredths(frame: Int) -> Int { frame * 100 / frames_a_second }
 
 fn snapshot(painter: Painter, pen: CanvasRenderingContext2D, frame: Int) -> List<u8> {
   painter.paint(pen, frame)
-  pen.get_image_data(0, 0, painter.width, painter.height).data.list()
+  pixels_of(pen)
+}
+
+fn pixels_of(pen: CanvasRenderingContext2D) -> List<u8> {
+  pen.get_image_data(0, 0, pen.canvas.width, pen.canvas.height).data.list()
 }

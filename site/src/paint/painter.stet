@@ -1,6 +1,6 @@
 // Paints whole frames of a card. What's the same in every frame is painted once, on spare canvases.
 import browser
-import ../rules/card { Card, Fountain }
+import ../rules/card { Card, Fountain, most_fountains }
 import ../rules/drawing { Stroke, bounds_of, party_colors }
 import ../rules/pose { pose_at }
 import ../rules/show { Show, Sighting }
@@ -98,6 +98,17 @@ pub fn Painter.paint(self, pen: CanvasRenderingContext2D, frame: Int) {
   @people.paint(pen, @show, frame, @colors)
   pen.restore()
   pen.draw_image(@lettering, 0, 0)
+}
+
+// Paints every thing in every party color, with a row for each thing, over what's there.
+pub fn Painter.paint_specimens(self, pen: CanvasRenderingContext2D) {
+  cell = @height / most_fountains
+  for row, stamps in @stamps {
+    for column, stamp in stamps {
+      size = min(stamp.width, cell)
+      pen.draw_image(stamp, column * cell, row * cell, size, size)
+    }
+  }
 }
 
 fn Painter.paint_copy(self, pen: CanvasRenderingContext2D, seen: Sighting) {
