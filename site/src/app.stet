@@ -4,11 +4,14 @@ import widgets/shortcuts { Command }
 import widgets/toasts
 import widgets/tooltips
 import ./editor/editor { Editor }
+import ./editor/sharing { BrowserCopier, Copier }
 import ./editor/studio
 import ./player
 import ./rules/card { Card }
 import ./rules/link
 import ./viewer { Viewer }
+
+with Copier = BrowserCopier {}
 
 type Shortcut = undo | redo | leave_preview
 

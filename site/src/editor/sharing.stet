@@ -9,6 +9,19 @@ import ../rules/link
 import ../rules/show { Show }
 import ./studio
 
+// The clipboard is behind a port, so that a test can have it refuse.
+pub port Copier {
+  put(text: Str) within forever -> copied | refused
+}
+
+pub data BrowserCopier {}
+
+pub BrowserCopier is Copier {
+  fn put(self, text: Str) -> Copier.put {
+    if await Clipboard.write(text) { :copied } else { :refused }
+  }
+}
+
 fn address() -> Text {
   "{window.location.origin}{window.location.pathname}#{link.fragment_for(studio.card)}"
 }
@@ -20,7 +33,7 @@ pub view LinkButton() {
     skip if running
 
     text = address()
-    if await Clipboard.write(text) {
+    if await Copier.put(text) is :copied {
       toasts.show("Link copied. The whole card is inside it.", kind: :success)
     } else {
       @uncopied = text

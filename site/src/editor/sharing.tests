@@ -1,6 +1,6 @@
-import test_tabs { BrowserTab, TestColor, becomes_true, wait }
+import test_tabs { BrowserTab, TestColor, becomes_true, css, role, wait }
 import ../gif/lzw { expand }
-import ../helpers { open_card }
+import ../helpers { has_toast, open_card }
 import ../paint/probes { Canvas, canvas_in, gap, middle_of_green, rising_discs }
 import ../rules/card { Fountain }
 import ../rules/launch { show_of }
@@ -154,4 +154,40 @@ test "a thing that's only in sight for a moment keeps its color in a GIF" {
   film = film_from(open_card(card))
   green = TestColor { r: 0x30, g: 0xa4, b: 0x6c, a: 255 }
   expect gap(film.pixel(frame / 2, at.x * 720 / 4800, at.y * 450 / 3000), green) <= 12
+}
+
+type RefusingCopier {}
+
+RefusingCopier is Copier {
+  fn put(self, _text: Str) -> Copier.put { :refused }
+}
+
+fn card_in_dialog(tab: BrowserTab) -> link.Contents {
+  (page, fragment) = tab.value(css("dialog input")).cut('#')
+  expect page.starts_with("http") and page.ends_with("/")
+  link.contents_of(fragment else "")
+}
+
+test "a link that the clipboard refuses is shown, to copy by hand" with Copier = RefusingCopier {} {
+  tab = open_card()
+  expect not tab.is_visible(role(:dialog, "Link"))
+  tab.click("Copy link")
+  expect tab.has_text(role(:dialog, "Link"), "This browser wouldn't copy the link")
+  expect card_in_dialog(tab) == :card(sample_card())
+  expect tab.is_focused(css("dialog input")) and not has_toast(tab, "Link copied")
+  tab.click("Done")
+  expect not tab.is_visible(role(:dialog, "Link"))
+
+  // The next link has the card as it is by then.
+  tab.click("Night")
+  tab.click("Copy link")
+  expect card_in_dialog(tab) == :card(Card { ..sample_card(), sky: :night })
+  tab.press("escape")
+  expect not tab.is_visible(role(:dialog, "Link")) and tab.is_focused("Copy link")
+}
+
+test "a link that's copied needs no dialog" {
+  tab = open_card()
+  tab.click("Copy link")
+  expect has_toast(tab, "Link copied") and not tab.is_visible(role(:dialog, "Link"))
 }
