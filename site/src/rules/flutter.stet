@@ -6,6 +6,10 @@ import ./space { Point, distance, point }
 // The card's units for each of the pad's.
 const flutter_scale = 0.42
 
+// A scribble that would move a copy farther than this in a frame is scaled down. A track spreads a
+// long step over two frames, so it would otherwise slow the whole flight.
+const longest_step = 150.0
+
 // A flutter takes this many frames to grow to its full size.
 const easing_frames = 24
 
@@ -32,7 +36,13 @@ pub fn Flutter.new(scribble: Gesture?) -> Flutter {
   var middle = point(0.0, 0.0)
   for at in lap { middle += at / F64(lap.size) }
 
-  offsets = lap.map(at => (at - middle) * flutter_scale)
+  var fastest = 1.0
+  for i, at in lap {
+    fastest = max(fastest, distance(at, lap[(i + 1) % lap.size]))
+  }
+
+  scale = min(flutter_scale, longest_step / fastest)
+  offsets = lap.map(at => (at - middle) * scale)
   Flutter { offsets, reach: offsets.map(offset => offset.length()).max() else 0.0 }
 }
 

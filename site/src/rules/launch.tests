@@ -1,4 +1,4 @@
-import ./card { Motion, Percent, Speed }
+import ./card { Motion, Percent, Reach, Speed }
 import ./drawing { Stroke }
 import ./gesture { Gesture }
 import ./space { Spot }
@@ -122,6 +122,16 @@ fn blend_at(x: Int, darts: [Dart]) -> (F64, F64, F64) {
   (across / total, up / total, frames / total)
 }
 
+fn goes_straight(spots: [Spot], across: F64, up: F64, frames: Int) -> Bool {
+  for frame in 0..=frames {
+    (at, part) = (spots.get(frame) else return false, F64(frame) / F64(frames))
+    if not F64(at.x - spots[0].x).is_near(across * part, 0.501) { return false }
+    if not F64(2400 - at.y).is_near(up * part, 0.501) { return false }
+  }
+
+  true
+}
+
 test "each copy follows a blend of the three nearest throws in its own stream" (darts: Darts) {
   throws = darts.map(dart => dart.gesture())
   flights = flights_of(Fountain { ..dots(throws), rate: 4 })
@@ -131,12 +141,11 @@ test "each copy follows a blend of the three nearest throws in its own stream" (
       spots = flights[next].track.spots
       start = spots.find_where(spot => spot.y <= 2400) else panic("it never left")
       (across, up, duration) = blend_at(spots[start].x, stream.members.map(i => darts[i]))
-      frames = duration.round().to_int_clamped()
-      for frame in 0..=frames {
-        (at, part) = (spots[start + frame], F64(frame) / F64(frames))
-        expect F64(at.x - spots[start].x).is_near(across * part, 0.501)
-        expect F64(2400 - at.y).is_near(up * part, 0.501)
-      }
+
+      // A duration of just half a frame over may be rounded either way.
+      expect [duration - 1e-9, duration + 1e-9].any(it => {
+        goes_straight(spots[start..], across, up, it.round().to_int_clamped())
+      })
 
       next += 1
     }
@@ -152,6 +161,17 @@ test "every cap flutters on its way down, and not on its way up" {
     expect sways[..=flight.look.apex].all(sway => sway == 0)
     expect sways.min() == -105 and sways.max() == 105
   }
+}
+
+test "a violent scribble doesn't slow the flight" {
+  violent: Gesture = [Spot { x: 0, y: 0 }, Spot { x: 0, y: 996 }]
+  still: Gesture = [Spot { x: 0, y: 0 }, Spot { x: 0, y: 0 }]
+  calm = Fountain { ..dots([still]), motion: :fly, speed: 30, reach: 20 }
+  frames = flights_of(calm)[0].track.spots.size
+  fluttering = flights_of(Fountain { ..calm, flutter: violent })[0].track.spots.size
+
+  // It has a little farther to go at each end, to hide its flutter too.
+  expect frames <= fluttering < frames * 11 / 10
 }
 
 test "half the speed takes twice as long" {
@@ -183,6 +203,8 @@ type Down = Int where -600 <= it <= 3600
 data Corner { x: Across, y: Down }
 type Corners = List<Corner> where it.size <= 5
 type WildThrows = List<(Corner, Corner, Corners)> where it.size <= 4
+type OnPad = Int where 0 <= it <= 1000
+type Wiggle = List<(OnPad, OnPad)> where it.size <= 5
 
 fn spots_of(corners: [Corner]) -> List<Spot> {
   corners.map(corner => Spot { x: corner.x, y: corner.y })
@@ -204,13 +226,45 @@ test "however wild the throws and the crowd, flights end soon and out of sight" 
   motion: Motion,
   speed: Speed,
   variety: Percent,
+  reach: Reach,
+  wiggle: Wiggle,
 ) {
   throws: List<Gesture> = wild.map(((from, to, between)) => spots_of([from][..] + between + [to]))
-  fountain = Fountain { ..dots(throws), rate: 2, motion, speed, variety }
+  flutter = Gesture.of(wiggle.map(((x, y)) => Spot { x, y }))
+  fountain = Fountain { ..dots(throws), rate: 2, motion, speed, variety, reach, flutter }
   show = show_of(Card { seconds: 2, crowd_line: spots_of(line), fountains: [fountain] })
   for flight in show.flights {
     expect not is_showing(show, flight, flight.first())
       and not is_showing(show, flight, flight.last())
     expect flight.track.spots.size < 70 * 60
   }
+}
+
+test "the fullest and slowest card is planned, with as many copies after its seam as before" {
+  set_time_limit(120s)
+  throws: List<Gesture> = List.filled_by(8, i => arc(1000 + 400 * i, 250 * (i - 4), 2900, 180))
+  flutter: Gesture = List.filled_by(181, i => Spot { x: i % 2 * 1000, y: i % 3 * 500 })
+  fountains: List<Fountain> = List.filled_by(5, i => Fountain {
+    ..dots(throws),
+    flutter,
+    motion: Motion.all[i % 4],
+    rate: 30,
+    reach: 320,
+    speed: 30,
+    variety: 100,
+  })
+
+  show = show_of(Card { seconds: 8, crowd_line: level_line(0, 4800), fountains })
+  expect show.flights.size == 5 * 30 * 8
+
+  // Counting launches and landings gives the number in flight, without asking for a frame's list.
+  var count = show.frame(0).size
+  expect count > 2500
+  for frame in 1..=480 {
+    count += show.flights.count(flight => flight.launch % 480 == frame % 480)
+    count -= show.flights.count(it => (it.launch + it.track.spots.size) % 480 == frame % 480)
+    expect show.frame(frame).size == count
+  }
+
+  expect count == show.frame(0).size
 }
