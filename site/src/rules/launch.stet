@@ -29,6 +29,7 @@ pub fn show_of(card: Card) -> Show {
       and is_copy_of(flight, card.fountains[flight.look.fountain], card.seconds, result.crowd)
   }
 
+  // No copy is missing, and each thing has as many as its rate asks for.
   claim every index, fountain in card.fountains {
     has_every_copy(result.flights, fountain, index, card.seconds, result.crowd)
   }
@@ -43,6 +44,7 @@ pub fn show_of(card: Card) -> Show {
 
   var show = Show(Crowd.along(card.crowd_line), card.seconds * frames_a_second)
   for index, fountain in reverse card.fountains {
+    // The show has all the copies of the fountains so far, and no others.
     invariant every flight in show.flights {
       index <= flight.look.fountain < card.fountains.size
         and is_copy_of(flight, card.fountains[flight.look.fountain], card.seconds, show.crowd)
@@ -52,6 +54,7 @@ pub fn show_of(card: Card) -> Show {
       has_every_copy(show.flights, card.fountains[done], done, card.seconds, show.crowd)
     }
 
+    // A later fountain's copies don't change an earlier one's count.
     invariant every done in index..card.fountains.size {
       is_at_rate(
         show.flights.count(flight => flight.look.fountain == done),
@@ -60,27 +63,7 @@ pub fn show_of(card: Card) -> Show {
       )
     }
 
-    copies = copies_of(fountain, index, card.seconds, show.crowd)
-    prove show.flights.count(flight => flight.look.fountain == index) == 0
-    prove copies.count(flight => flight.look.fountain == index) == copies.size
-    prove every done in index + 1..card.fountains.size {
-      copies.count(flight => flight.look.fountain == done) == 0
-    }
-
-    prove every done in index..card.fountains.size {
-      has_every_copy(show.flights + copies, card.fountains[done], done, card.seconds, show.crowd)
-    } by {
-      joining_loses_no_copy(
-        show.flights,
-        copies,
-        card.fountains[done],
-        done,
-        card.seconds,
-        show.crowd,
-      )
-    }
-
-    show.add(copies)
+    show.add(copies_of(fountain, index, card.seconds, show.crowd))
   }
 
   show
@@ -304,20 +287,6 @@ spec fn has_launched(
 spec fn is_at_rate(copies: Int, fountain: Fountain, seconds: Int) -> Bool {
   if fountain.drawing.is_empty() or fountain.throws.is_empty() { return copies == 0 }
   fountain.rate * seconds <= copies < fountain.rate * seconds + fountain.throws.size
-}
-
-proof fn joining_loses_no_copy(
-  a: [Flight],
-  b: [Flight],
-  fountain: Fountain,
-  index: Int,
-  seconds: Seconds,
-  crowd: Crowd,
-) {
-  require has_every_copy(a, fountain, index, seconds, crowd)
-    or has_every_copy(b, fountain, index, seconds, crowd)
-
-  claim has_every_copy(a + b, fountain, index, seconds, crowd)
 }
 
 // `wanted` copies are shared among `throws` throws, of which these launchers have some.

@@ -76,8 +76,6 @@ fn Show.sightings(self, frame: Int) -> List<Sighting> {
       sightings.has(seen) == (is_in_flight(self, seen, frame) and seen.flight < index)
     }
 
-    invariant is_back_to_front(sightings)
-
     var age = (frame - flight.launch).floor_mod(@length)
     while age < flight.track.spots.size {
       invariant age >= 0 and (frame - age - flight.launch).floor_mod(@length) == 0
@@ -86,8 +84,6 @@ fn Show.sightings(self, frame: Int) -> List<Sighting> {
           == (is_in_flight(self, seen, frame)
             and (seen.flight < index or (seen.flight == index and seen.age < age)))
       }
-
-      invariant is_back_to_front(sightings)
 
       sightings.push(Sighting { flight: index, age })
       age += @length

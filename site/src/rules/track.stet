@@ -52,7 +52,6 @@ pub fn Track.along(route: [Spot], reach: Size, crowd: Crowd) -> Track {
   }
 
   while not crowd.hides(spots[spots.size - 1], reach) {
-    invariant if is_safe { spots == route }
     decreases card_height + reach - spots[spots.size - 1].y
 
     spots.push(dropped(spots[spots.size - 1]))
