@@ -73,7 +73,7 @@ pub fn middle_of_green(line: [TestColor]) -> Int {
   (first + last + 1) * 3000 / (2 * line.size)
 }
 
-fn is_green(color: TestColor) -> Bool { color.g > color.r + 40 }
+pub fn is_green(color: TestColor) -> Bool { color.g > color.r + 40 }
 
 // How much two pictures differ, in all the channels of all their pixels.
 pub fn difference(a: [TestColor], b: [TestColor]) -> Int {

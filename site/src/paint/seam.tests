@@ -2,9 +2,13 @@
 import test_tabs { TestColor, wait }
 import ../helpers { open_card }
 import ../rules/card { Fountain }
+import ../rules/drawing { Stroke }
+import ../rules/launch { show_of }
 import ../rules/link
+import ../rules/pose { pose_at }
+import ../rules/space { nearest_spot, point }
 import ../rules/stock { sample_card }
-import ./probes { Canvas, canvas_in, difference, middle_of_green, rising_discs }
+import ./probes { Canvas, canvas_in, difference, is_green, middle_of_green, rising_discs, spots_of }
 
 with test_tabs
 
@@ -28,6 +32,34 @@ test "a painted copy keeps its pace from the last frames into the first" {
     expect (canvas.height_of_disc() - y).abs() <= 12
     canvas.step()
   }
+}
+
+test "a painted copy keeps turning from the last frames into the first" {
+  set_time_limit(120s)
+  var card = rising_discs()
+  card.fountains[0].motion = :tumble
+  card.fountains[0].drawing = [
+    Stroke { ink: :green, nib: :brush, outline: spots_of([(0, 500), (1000, 500)]) },
+  ]
+  flight = copy show_of(card).flights[1]
+  expect flight.launch == 97
+  canvas = canvas_in(open_card(card))
+  canvas.go_to(118)
+  var angles = List<F64>()
+  for age in 21..25 {
+    angle = pose_at(flight.look, flight.track.spots, age).angle
+    for (turn, is_inked) in [(-0.25, false), (0.0, true), (0.25, false)] {
+      tip = flight.track.spots[age].to_point()
+        + point((angle + turn).cos(), (angle + turn).sin()) * 170.0
+      expect is_green(canvas.color(nearest_spot(tip))) == is_inked
+    }
+
+    angles.push(angle)
+    canvas.step()
+  }
+
+  // It's spinning fast enough for a pause to show.
+  expect (angles[3] - angles[0]).abs() > 0.25
 }
 
 // Every second pixel of the rows at these heights.
