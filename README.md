@@ -26,8 +26,8 @@ A card has room for five things, each with eight throws and 60 strokes. A throw 
 ## The rules that it keeps
 
 **The frame after the last is the first, with the same number in flight.**
-- Proved, for any card: those two frames list the same copies at the same points of their flights. From each frame to the next, even from the last to the first, a copy that's in sight is still there, and has moved at most a 24th of the card's width across or down.
-- Only tested: that the canvas shows those frames, that the crowd's cheering joins up too, and that a GIF has exactly one loop.
+- Proved, for any card: those two frames list the same copies at the same points of their flights. A frame lists each copy that's in flight just once, and copies keep their order from back to front. From each frame to the next, even from the last to the first, a copy that's in sight is still there, and has moved at most a 24th of the card's width across or down.
+- Only tested: that the canvas shows those frames, and that the player runs through them in order. A painted copy keeps its pace and its spin across the seam, and the sky and the cheering crowd change about as much there as in the steps beside it. A GIF has exactly one loop, its seam is as smooth, and its pixels are close to the card's at 1,200 points in each of three pictures.
 
 **Throws that head in opposing directions are separate streams.** Distances are on a card that's 4800 wide and 3000 high.
 - A throw is *leftward* or *rightward* by the farthest that it gets to either side of its start, if that's 300 or more. In a tie, the side that it reaches first counts. Otherwise it has no side.
@@ -35,8 +35,9 @@ A card has room for five things, each with eight throws and 60 strokes. A throw 
 - Two throws *oppose* if one is leftward and the other rightward. They also oppose if one climbs, the other dives, and their start-to-end directions are more than a right angle apart. No others oppose.
 - Throws that come from different places, such as the crowd and the sky, are separate too. A throw joins the first stream that it can.
 - A stream with a leftward or rightward throw in it is named for that side. Any other is named for where its first throw ends: "Upward" or "Downward" if that's 300 or more above or below its start, and otherwise "There and back". The list shows each stream in a box, with its name and all its throws.
-- Proved, for any throws: each is in a stream, and no stream has two that oppose or come from different places. A throw passes over a stream only if that already has one that opposes it or comes from another place. The throws that a stream's copies are launched from never oppose. A stream has a side just if one of its throws does, and it's that throw's side.
-- Only tested: working out where a throw comes from, that a copy's path is a blend of just those throws, and the words and layout of the list.
+- Proved, for any throws: each is in just one stream, and no stream has two that oppose or come from different places. A throw passes over a stream only if that already has one that opposes it or comes from another place. A stream has a side just if one of its throws does, and it's that throw's side.
+- Proved, for any card: every copy is planned from all the throws of one stream, and from no others. Redrawing the other throws doesn't change a stream's copies, so long as it's still a stream of the same throws, and the thing has as many in all. The path that's planned for a copy, before its flutter and coasting, is a scaled blend of three different throws of that stream, or of all if it has fewer. Their weights aren't negative, and add up to one.
+- Only tested: working out where a throw comes from, that the nearest throws are the ones chosen, the blend's arithmetic and timing, and that the copy's track is made from that path. These last three are compared with a plain model, on generated straight throws. The words and layout of the list are only tested too.
 
 No rule can read every hand, and this one has limits.
 - 300 is a sharp line. A toss that gets 299 to the left is blended with a rightward arc, and one that gets 300 isn't.
@@ -46,20 +47,27 @@ No rule can read every hand, and this one has limits.
 
 A card holds only its throws, so a saved card or a link is sorted by this rule whenever it's opened.
 
+**Every stream flies, at the rate that you set.**
+- Proved, for any card: each stream of a thing that has a drawing launches at least one copy in each loop, and nothing else flies. A thing's streams share its copies by how many throws each has, rounded up. So it has at least its rate times the loop's seconds, and less than one more for each throw.
+- Only tested: that the launches are spread over the loop and all along the crowd. A copy isn't promised to come into sight, since a throw may stay behind the crowd.
+
 **Copies appear and vanish only at the crowd or offscreen.** A throw that starts in midair is traced back to the crowd or to an edge, and one that ends there coasts on until it's hidden.
-- Proved, for any card: in a copy's first and last frames, the whole square round it is below the crowd's line or off the card.
-- Only tested: finding the crowd's height from the line that you drew, that a copy is painted inside that square, and that the crowd is painted solidly over it.
+- Proved, for any card: in a copy's first and last frames, the whole square round it is behind the card's own crowd or off the card. A route that already begins and ends so, and has no jump, is left just as it is.
+- Proved, for any line: the crowd stands in columns 20 wide. Between the line's ends, a column's top is within a unit of where the line crosses its middle highest, kept on the card. No column that has anyone in it is above the line's highest spot.
+- Only tested: the crowd's shape beyond the ends of its line, that a copy is painted inside that square, and that the crowd is painted solidly over it. The canvas is read on a level line, a slope, dips, a mound, cliffs, an overhang and a line that runs off the card, and with drawings that are large, tiny, off center, turned and flipped.
 
-These rules are about a card that's playing. When you change a card, its flights change at once.
+These rules are about a card that's playing. When you change a card, its flights change at once. The card's words are in front of the flights, so a small copy may pass behind a letter. A scribble that would move a copy more than 150 in a frame is scaled down.
 
-Everything else is only tested: that copies are launched all along the crowd, the blending, the flutter, the editor, saving, links and the GIF's encoding. The proofs say nothing about a call that panics, so generated throws and crowds are run through the planner too. The dialog that shows a link when the clipboard refuses it has no test.
+Everything else is only tested: the flutter, the coasting, the poses, the editor, saving, links and the GIF's encoding. The dialog that shows a link when the clipboard refuses it is tested with a stand-in for the clipboard.
+
+The proofs say nothing about a call that panics or never ends, so generated throws, flutters and crowds are run through the planner too, and so is the fullest card. The limits on a card, such as its eight throws, are checked at run time when it's read from storage or a link.
 
 ## The code
 
 | In site/src | What's there |
 |-|-|
-| rules/ | Plain functions, with no vars or views. `launch` turns a `card` into a `show`, by way of `streams`, `blend`, `coast`, `flutter` and `track`. The claims are in `crowd`, `track`, `show`, `streams` and `launch` |
-| paint/ | Paints a frame of a show on a 2D canvas |
+| rules/ | Plain functions, with no vars or views. `launch` turns a `card` into a `show`, by way of `streams`, `blend`, `coast`, `flutter` and `track`. The claims are in `crowd`, `track`, `show`, `streams`, `blend`, `coast` and `launch` |
+| paint/ | Paints a frame of a show on a 2D canvas. The tests in `cover` and `seam` read its pixels |
 | editor/ | The editor's views. `studio` has its state |
 | gif/ | Writes a GIF |
 | app, player, viewer | The page, the playback, and a card by itself |
