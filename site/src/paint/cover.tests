@@ -9,7 +9,7 @@ import ../rules/gesture { Gesture }
 import ../rules/launch { show_of }
 import ../rules/show { Show, Sighting }
 import ../rules/space { Spot }
-import ./probes { Canvas, canvas_in, disc, ring_round, spots_of }
+import ./probes { Canvas, canvas_in, disc, ring_round, rising_discs, spots_of }
 
 with test_tabs
 
@@ -139,4 +139,14 @@ test "a copy's ink stays within its reach, however it's drawn and turned" {
     expect pair.inked(seen, ring_round(at, reach + 9, 60)) == 0
     expect pair.inked(seen, ring_round(at, 0, 1)) == 1
   }
+}
+
+test "a small copy doesn't vanish behind a letter" {
+  set_time_limit(120s)
+  var card = Card { ..rising_discs(), greeting: "I" }
+  card.fountains[0].reach = 20
+  pair = pair_of(card)
+  spots = pair.show.flights[0].track.spots
+  age = spots.find_where(spot => spot.y <= 480) else panic("it never got up to the greeting")
+  expect pair.inked(Sighting { flight: 0, age }, ring_round(spots[age], 6, 4)) > 0
 }
