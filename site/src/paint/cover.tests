@@ -1,15 +1,15 @@
 // The proofs put a copy's square behind the crowd's line or off the card when it comes and goes.
-// These read the canvas, to check that it can't be seen then.
+// These read the canvas, to check that it can't be seen then, and that nothing else hides it.
 import test_tabs { TestColor }
 import ../helpers { open_card }
-import ../rules/card { Card, CrowdLine, Fountain, Motion, Reach }
+import ../rules/card { Card, CrowdLine, Fountain, Motion, Reach, Sky }
 import ../rules/crowd { Crowd }
 import ../rules/drawing { Drawing, Nib, Stroke }
 import ../rules/gesture { Gesture }
 import ../rules/launch { show_of }
 import ../rules/show { Show, Sighting }
 import ../rules/space { Spot }
-import ./probes { Canvas, canvas_in, disc, ring_round, rising_discs, spots_of }
+import ./probes { Canvas, canvas_in, disc, gap, ring_round, rising_discs, spots_of }
 
 with test_tabs
 
@@ -82,8 +82,8 @@ fn Pair.inked(self, seen: Sighting, spots: [Spot]) -> Int {
   others = @show.frame(frame).filter(other => other != seen)
   clear = spots.filter(spot => {
     others.all(other => {
-      gap = (@show.spot_of(other).to_point() - on_card(spot).to_point()).length()
-      gap > F64(@show.flights[other.flight].track.reach + 20)
+      apart = (@show.spot_of(other).to_point() - on_card(spot).to_point()).length()
+      apart > F64(@show.flights[other.flight].track.reach + 20)
     })
   })
 
@@ -149,4 +149,27 @@ test "a small copy doesn't vanish behind a letter" {
   spots = pair.show.flights[0].track.spots
   age = spots.find_where(spot => spot.y <= 480) else panic("it never got up to the greeting")
   expect pair.inked(Sighting { flight: 0, age }, ring_round(spots[age], 6, 4)) > 0
+}
+
+test "every copy that's in the open shows, whatever the sky and the words" {
+  set_time_limit(120s)
+  (sky, words) = each(
+    (Sky.noon, "Congratulations!"),
+    (Sky.sunset, "██████████████████████████████"),
+    (Sky.blossom, "WWWWWWWWWWWWWWWW"),
+    (Sky.night, "🎓🎉🎓🎉🎓🎉🎓🎉"),
+  )
+
+  var card = Card { ..rising_discs(), sky, greeting: words, message: words, crowd_line: [] }
+  card.fountains[0] = Fountain { ..card.fountains[0], rate: 30, reach: 20, speed: 30 }
+  pair = pair_of(card)
+  for frame in [0, 41, 83] {
+    pair.full.go_to(frame)
+    spots = pair.show.frame(frame).map(seen => pair.show.spot_of(seen))
+    in_the_open = spots.filter(spot => spot == on_card(spot))
+    expect in_the_open.size > 60
+    for spot in in_the_open {
+      expect gap(pair.full.color(spot), pair.empty.color(spot)) >= 40
+    }
+  }
 }
