@@ -54,9 +54,9 @@ A card holds only its throws, so a saved card or a link is sorted by this rule w
 **Copies appear and vanish only at the crowd or offscreen.** A throw that starts in midair is traced back to the crowd or to an edge, and one that ends there coasts on until it's hidden.
 - Proved, for any card: in a copy's first and last frames, the whole square round it is behind the card's own crowd or off the card. A route that already begins and ends so, and has no jump, is left just as it is.
 - Proved, for any line: the crowd stands in columns 20 wide. Between the line's ends, a column's top is within a unit of where the line crosses its middle highest, kept on the card. No column that has anyone in it is above the line's highest spot.
-- Only tested: the crowd's shape beyond the ends of its line, that a copy is painted inside that square, and that the crowd is painted solidly over it. The canvas is read on a level line, a slope, dips, a mound, cliffs, an overhang and a line that runs off the card, and with drawings that are large, tiny, off center, turned and flipped.
+- Only tested: the crowd's shape beyond the ends of its line, that a copy is painted inside that square, that the crowd is painted solidly over it, and that a copy shows through the card's words. The canvas is read on a level line, a slope, dips, a mound, cliffs, an overhang and a line that runs off the card, and with drawings that are large, tiny, off center, turned and flipped.
 
-These rules are about a card that's playing. When you change a card, its flights change at once. The card's words are in front of the flights, so a small copy may pass behind a letter. A scribble that would move a copy more than 150 in a frame is scaled down.
+These rules are about a card that's playing. When you change a card, its flights change at once. A scribble that would move a copy more than 150 in a frame is scaled down.
 
 Everything else is only tested: the flutter, the coasting, the poses, the editor, saving, links and the GIF's encoding. The dialog that shows a link when the clipboard refuses it is tested with a stand-in for the clipboard.
 

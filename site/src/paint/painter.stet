@@ -10,6 +10,10 @@ import ./lettering { lettering_height, paint_lettering }
 import ./people { People }
 import ./skies { Colors, colors_of }
 
+// The words are painted behind the flights, and again in front of everything with this opacity.
+// That keeps them readable over a cap or a tall crowd, and yet no copy vanishes behind a letter.
+const veil_opacity = 0.5
+
 // `stamps` has a picture of each fountain's thing in each party color.
 pub type Painter {
   pub readonly width: Int,
@@ -91,13 +95,16 @@ pub fn Painter.paint(self, pen: CanvasRenderingContext2D, frame: Int) {
   }
 
   pen.draw_image(@backdrop, 0, 0)
+  pen.draw_image(@lettering, 0, 0)
   pen.save()
   pen.scale(F64(@width) / F64(card_width), F64(@height) / F64(card_height))
   for seen in @show.frame(frame) { @paint_copy(pen, seen) }
 
   @people.paint(pen, @show, frame, @colors)
   pen.restore()
+  pen.global_alpha = veil_opacity
   pen.draw_image(@lettering, 0, 0)
+  pen.global_alpha = 1.0
 }
 
 // Paints every thing in every party color, with a row for each thing, over what's there.
