@@ -50,6 +50,14 @@ test "opening a link leaves one's own card alone, and editing a copy can be undo
   expect tab.value("Greeting") == "Theirs"
 }
 
+test "one press in a link's tab doesn't wipe out the card in another" {
+  tab = open_card(greeting("Mine"))
+  linked = open_tab("/#{link.fragment_for(greeting("Theirs"))}")
+  linked.click("Edit a copy")
+  linked.close()
+  expect saved_card(tab).greeting == "Mine" and tab.value("Greeting") == "Mine"
+}
+
 // This was made by the page's first version, and has two tosses straight up and back.
 const early_link = "/#card=hhYsHUJbax15PJ1cq0DA3HVAoQlUG4Uc3zDkMoVDdnWcogC8nN7AwtcYlkRDYXBzCOBiowKLrfiyGegDGWAJGfwDGYQDGRAEGX4JowKLrfiyGWAJGWAJGVEJGYQDGUIJGXQJYBhGGCiiAout-LIAGWAJGcASGWAJBQ"
 
