@@ -2,7 +2,7 @@ import test_tabs { css, open_tab, role, wait }
 import ./helpers { drag, has_toast, open_card, saved_card, streams, throw }
 import ./rules/card { Card }
 import ./rules/link
-import ./rules/stock { sample_card }
+import ./rules/stock { blank_card, sample_card }
 
 with test_tabs
 
@@ -56,6 +56,36 @@ test "one press in a link's tab doesn't wipe out the card in another" {
   linked.click("Edit a copy")
   linked.close()
   expect saved_card(tab).greeting == "Mine" and tab.value("Greeting") == "Mine"
+}
+
+// Each is a ready-made card with just one part changed.
+fn own_cards() -> List<Card> {
+  var drawn = blank_card(), thrown = sample_card(), crowded = blank_card()
+  drawn.fountains[0].drawing = thrown.fountains[0].drawing
+  thrown.fountains[0].throws.reverse()
+  crowded.crowd_line = thrown.crowd_line
+  [greeting("Mine"), drawn, thrown, crowded]
+}
+
+test "nothing in the New menu or under a linked card replaces one's own without a yes" {
+  set_time_limit(120s)
+  mine = copy own_cards()[each(0..4)]
+  tab = open_card(mine)
+  is_linked = each(false, true)
+  choices = if is_linked { css(".viewer button:not(.icon)") } else { role(:menuitem) }
+  for choice in 0..2 {
+    if is_linked {
+      tab.visit("/#{link.fragment_for(greeting("Theirs"))}")
+    } else {
+      tab.click("New")
+    }
+
+    expect tab.count(choices) == 2
+    tab.click(tab.texts(choices)[choice])
+    tab.press("escape")
+    tab.reload()
+    expect saved_card(tab) == mine
+  }
 }
 
 // This was made by the page's first version, and has two tosses straight up and back.
