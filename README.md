@@ -19,7 +19,7 @@ The page opens with a sample. Change that, or choose **New**, **Blank card** and
 4. **Scribble a flutter.** Things that tumble or twirl do it on their way down, and things that fly or float do it all the way.
 5. **Add** confetti, birds, balloons, stars or another drawing of your own.
 
-**Play card** shows it by itself. **Copy link** puts the whole card in a link, which is about 5,000 characters for the sample. **Save GIF** saves one loop, 720 pixels wide. The card is kept in your browser, and until you reload, Undo takes back the last 200 changes, including the start of a new card.
+**Play card** shows it by itself. **Copy link** puts the whole card in a link, which is about 5,000 characters for the sample. **Save GIF** saves one loop, 720 pixels wide. One card is kept in your browser, so **New** and **Edit a copy** ask before they replace one that you've worked on. Undo takes back the last 200 changes, including that one, until you reload or another tab changes the card.
 
 A card has room for five things, each with eight throws and 60 strokes. A throw or a scribble is slowed or hurried to take between a third of a second and six seconds. Drawing needs a mouse, a pen or a finger.
 

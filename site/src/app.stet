@@ -1,5 +1,6 @@
 // Shows the card in the page's link if it has one, and otherwise the editor.
 import router
+import widgets/dialog
 import widgets/shortcuts { Command }
 import widgets/toasts
 import widgets/tooltips
@@ -50,9 +51,10 @@ fn open_editor() {
   router.push("?")
 }
 
-fn edit_copy(card: Card) {
-  studio.start_from(card)
-  open_editor()
+action edit_copy(card: Card) {
+  skip if running
+
+  if await studio.start_from(card) { open_editor() }
 }
 
 view Page() {
@@ -77,6 +79,7 @@ view Page() {
         <Editor on.preview={preview()}/>
       }
     }
+    <dialog.ConfirmDialog/>
     <toasts.ToastList/>
     <tooltips.Tooltips/>
   </div>

@@ -43,6 +43,10 @@ test "opening a link leaves one's own card alone, and editing a copy can be undo
   expect tab.value("Greeting") == "Mine"
   tab.back()
   tab.click("Edit a copy")
+  tab.click("Keep mine")
+  expect tab.title() == "Theirs" and saved_card(tab) == greeting("Mine")
+  tab.click("Edit a copy")
+  tab.click("Replace it")
   expect tab.value("Greeting") == "Theirs" and has_toast(tab, "Undo brings back")
   tab.press("ctrl+z")
   expect tab.value("Greeting") == "Mine"
@@ -85,6 +89,19 @@ test "nothing in the New menu or under a linked card replaces one's own without 
     tab.press("escape")
     tab.reload()
     expect saved_card(tab) == mine
+  }
+}
+
+test "a yes starts a new card, and a ready-made one is replaced with no question" {
+  tab = open_card(greeting("Mine"))
+  tab.click("New")
+  tab.click("Blank card")
+  tab.click("Replace it")
+  expect saved_card(tab) == blank_card()
+  for (choice, card) in [("Sample card", sample_card()), ("Blank card", blank_card())] {
+    tab.click("New")
+    tab.click(choice)
+    expect saved_card(tab) == card
   }
 }
 

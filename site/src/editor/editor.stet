@@ -2,6 +2,7 @@
 import icons { Icon }
 import widgets/menus
 import ../player
+import ../rules/card { Card }
 import ../rules/stock { blank_card, sample_card }
 import ./dressing { Dressing }
 import ./fountains { FountainPanel }
@@ -54,10 +55,16 @@ view UndoButtons() {
   </button>
 }
 
+action start_over(fresh: Card) {
+  skip if running
+
+  _ = await studio.start_from(fresh)
+}
+
 view NewMenu() {
   <menus.Menu class="ghost">
     view label() { "New" <Icon name={icons.chevron_down}/> }
-    <menus.MenuItem on.click={studio.start_from(blank_card())}>"Blank card"</menus.MenuItem>
-    <menus.MenuItem on.click={studio.start_from(sample_card())}>"Sample card"</menus.MenuItem>
+    <menus.MenuItem on.click={start_over(blank_card())}>"Blank card"</menus.MenuItem>
+    <menus.MenuItem on.click={start_over(sample_card())}>"Sample card"</menus.MenuItem>
   </menus.Menu>
 }

@@ -1,13 +1,14 @@
 // The card that's being made, and every change to it. Each change is saved, and can be undone.
 import storage
 import extra/undo
+import widgets/dialog
 import widgets/toasts
 import ../rules/card { Card, CrowdLine, Fountain, most_crowd_spots, most_fountains, most_throws }
 import ../rules/drawing { thinned }
 import ../rules/gesture { Sample, record }
 import ../rules/launch { show_of }
 import ../rules/space { card_width }
-import ../rules/stock { sample_card }
+import ../rules/stock { blank_card, sample_card }
 import ../rules/streams { streams_of }
 
 const shortest_throw = 200.0
@@ -88,7 +89,12 @@ fn forget_history() {
   @history.clear()
 }
 
-pub fn start_from(fresh: Card) {
+// Only one card is saved, and Undo doesn't last, so this asks before it replaces anyone's work.
+// Returns false if they'd rather keep it.
+pub fn start_from(fresh: Card) -> Bool {
+  is_own_work = @card != fresh and @card != sample_card() and @card != blank_card()
+  if is_own_work and not await may_replace() { return false }
+
   if @saved.found is some(old_card) and old_card != fresh {
     toasts.show("Undo brings back the card that you had.")
   }
@@ -96,6 +102,17 @@ pub fn start_from(fresh: Card) {
   change(it => it = fresh)
   select(0)
   @tool = if fresh.crowd_line.is_empty() { :crowd } else { :throw }
+  true
+}
+
+fn may_replace() -> Bool {
+  await dialog.confirm(
+    "Replace the card that you made?",
+    detail: "This browser keeps only one card. To keep yours too, copy its link first.",
+    accept: "Replace it",
+    decline: "Keep mine",
+    is_destructive: true,
+  )
 }
 
 pub fn select(index: Int) {
