@@ -154,13 +154,29 @@ test "each copy follows a blend of the three nearest throws in its own stream" (
   expect next == flights.size
 }
 
+// It swings a copy 105 to each side, in a lap of 40 frames.
+fn sideways() -> Gesture { List.filled_by(11, i => Spot { x: 250 + 50 * i, y: 500 }) }
+
 test "every cap flutters on its way down, and not on its way up" {
-  sideways: Gesture = List.filled_by(11, i => Spot { x: 250 + 50 * i, y: 500 })
-  for flight in flights_of(Fountain { ..dots([arc(1000, 0, 1500, 90)]), flutter: sideways }) {
+  for flight in flights_of(Fountain { ..dots([arc(1000, 0, 1500, 90)]), flutter: sideways() }) {
     sways = flight.track.spots.map(spot => spot.x - flight.first().x)
     expect sways[..=flight.look.apex].all(sway => sway == 0)
     expect sways.min() == -105 and sways.max() == 105
   }
+}
+
+// Goes straight up or down from the crowd's line to each of these heights, in 80 frames for each.
+fn bobbing(heights: [Int]) -> Gesture {
+  ys = [2400][..] + heights.map(height => 2400 - height)
+  List.filled_by(40 * heights.size + 1, beat => {
+    (from, to) = (ys[beat / 40], ys[beat.ceil_div(40)])
+    Spot { x: 1000, y: from + (to - from) * (beat % 40) / 40 }
+  })
+}
+
+test "a cap flutters as it drops, even if it goes higher afterward" {
+  flight = flights_of(Fountain { ..dots([bobbing([1600, 400, 1700])]), flutter: sideways() })[0]
+  expect flight.track.spots[..flight.look.apex].any(spot => spot.x != flight.first().x)
 }
 
 test "a violent scribble doesn't slow the flight" {
