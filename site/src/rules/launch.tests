@@ -179,6 +179,28 @@ test "a cap flutters as it drops, even if it goes higher afterward" {
   expect flight.track.spots[..flight.look.apex].any(spot => spot.x != flight.first().x)
 }
 
+type Level = Int where 0 <= it <= 5
+type Levels = List<Level> where it.size <= 3
+
+test "whatever falls does the whole of its flutter in every long drop" (levels: Levels) {
+  heights = [1200][..] + levels.map(level => 400 * level)
+  motion = each(Motion.tumble, Motion.twirl)
+  fountain = Fountain { ..dots([bobbing(heights)]), flutter: sideways(), motion, rate: 1 }
+  for flight in flights_of(fountain) {
+    spots = flight.track.spots
+    var dropping = 0
+    for age in 1..spots.size {
+      dropping = if spots[age].y > spots[age - 1].y { dropping + 1 } else { 0 }
+
+      // It has had 24 frames to ease in, and then a lap.
+      if dropping >= 24 + 40 {
+        sways = spots[age - 39..=age].map(spot => spot.x - flight.first().x)
+        expect sways.min() == -105 and sways.max() == 105
+      }
+    }
+  }
+}
+
 test "a violent scribble doesn't slow the flight" {
   violent: Gesture = [Spot { x: 0, y: 0 }, Spot { x: 0, y: 996 }]
   still: Gesture = [Spot { x: 0, y: 0 }, Spot { x: 0, y: 0 }]
