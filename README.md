@@ -16,7 +16,7 @@ The page opens with a sample. Change that, or choose **New**, **Blank card** and
 1. **Draw one thing** on the pad. With the Mixed ink, each copy gets a color of its own.
 2. **Draw the crowd's line** across the card.
 3. **Throw** by dragging on the card, as fast or as slowly as it should fly. Start at the crowd, or near an edge for things that drift in. Escape abandons a drag.
-4. **Scribble a flutter.** Things that tumble or twirl do it on their way down, and things that fly or float do it all the way.
+4. **Scribble a flutter.** Things that tumble or twirl do it whenever they're coming down, and things that fly or float do it all the way.
 5. **Add** confetti, birds, balloons, stars or another drawing of your own.
 
 **Play card** shows it by itself. **Copy link** puts the whole card in a link, which is about 5,000 characters for the sample. **Save GIF** saves one loop, 720 pixels wide. One card is kept in your browser, so **New** and **Edit a copy** ask before they replace one that you've worked on. Undo takes back the last 200 changes, including that one, until you reload or another tab changes the card.

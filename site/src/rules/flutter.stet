@@ -10,7 +10,7 @@ const flutter_scale = 0.42
 // long step over two frames, so it would otherwise slow the whole flight.
 const longest_step = 150.0
 
-// A flutter takes this many frames to grow to its full size.
+// A flutter takes this many frames to grow to its full size, and as many to fade.
 const easing_frames = 24
 
 // One lap of the scribble on the pad, with a point for each frame. It glides from the scribble's
@@ -46,13 +46,17 @@ pub fn Flutter.new(scribble: Gesture?) -> Flutter {
   Flutter { offsets, reach: offsets.map(offset => offset.length()).max() else 0.0 }
 }
 
-// Adds the flutter to a path from the frame `from` on. `phase` is the fraction of a lap at which
-// this copy begins, so that the copies aren't all in step.
+// Adds the flutter to a path from the frame `from` on, and wherever it's coming down before then.
+// `phase` is the fraction of a lap at which this copy begins, so that they aren't all in step.
 pub fn Flutter.apply(self, edit path: [Point], from: Size, phase: F64) {
   first = (phase * F64(@offsets.size)).floor().to_int_clamped(0, @offsets.size)
-  for frame in from..path.size {
-    grown = min(F64(frame - from) / F64(easing_frames), 1.0)
+  var growth = 0, last_y = path[0].y
+  for frame in 1..path.size {
+    is_fluttering = frame > from or path[frame].y > last_y
+    last_y = path[frame].y
+    growth = if is_fluttering { min(growth + 1, easing_frames) } else { max(growth - 1, 0) }
+    grown = F64(growth) / F64(easing_frames)
     eased = grown * grown * (3.0 - 2.0 * grown)
-    path[frame] += @offsets[(first + frame - from) % @offsets.size] * eased
+    path[frame] += @offsets[(first + frame - from).floor_mod(@offsets.size)] * eased
   }
 }

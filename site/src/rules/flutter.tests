@@ -17,6 +17,13 @@ test "a flutter eases in, and then repeats the scribble about the path" {
   expect Flutter(dash()).reach.is_near(105.0, 0.001)
 }
 
+test "a flutter that began in an early drop fades on the next climb" {
+  heights = List.filled_by(120, frame => F64(1000 - 10 * (frame - 60).abs()))
+  var path = heights.map(y => point(1000.0, y))
+  Flutter(dash()).apply(edit path, 119, 0.0)
+  expect path[24..=60].any(at => at.x > 1100.0) and path[84..].all(at => at.x == 1000.0)
+}
+
 test "with no scribble, a path is left alone" {
   var path = List.filled(50, point(7.0, 9.0))
   Flutter(none).apply(edit path, 0, 0.9)
