@@ -217,6 +217,20 @@ test "half the speed takes twice as long" {
   expect flight.track.spots.count(spot => spot.y < 2400) == 239
 }
 
+// A straight throw from the middle of the crowd, which is as brief as a drawn one can be.
+fn flick(across: Int, up: Int) -> Gesture {
+  List.filled_by(11, beat => Spot { x: 2400 + across * beat, y: 2400 - up * beat })
+}
+
+test "turning up the speed doesn't slow a flick down" {
+  frames = [130, 150].map(speed => {
+    flight = flights_of(Fountain { ..dots([flick(50, 300)]), motion: :float, speed })[0]
+    flight.track.spots.count(spot => 0 < spot.y < 2400)
+  })
+
+  expect frames[1] <= frames[0]
+}
+
 test "each thing flies at its own rate, and earlier things are painted over later ones" {
   toss = arc(1000, 0, 1500, 60)
   three_streams = [toss, arc(2000, 900, 900, 30), arc(3000, -900, 900, 30), glide()]
