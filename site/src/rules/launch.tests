@@ -1,7 +1,7 @@
 import ./card { Motion, Percent, Reach, Speed }
 import ./drawing { Stroke }
 import ./gesture { Gesture }
-import ./space { Spot }
+import ./space { Spot, distance, point }
 
 fn level_line(from: Int, to: Int) -> List<Spot> {
   [Spot { x: from, y: 2400 }, Spot { x: to, y: 2400 }]
@@ -229,6 +229,26 @@ test "turning up the speed doesn't slow a flick down" {
   })
 
   expect frames[1] <= frames[0]
+}
+
+type FlickDrift = Int where -300 <= it <= 300
+type FlickRise = Int where 50 <= it <= 300
+
+test "a straight throw is flown straight and evenly, at its speed or else at the limit" (
+  across: FlickDrift,
+  up: FlickRise,
+  speed: Speed,
+) {
+  frames = (20.0 / (F64(speed) / 100.0)).round()
+  longest = F64(10 * max(across.abs(), up))
+  step = point(F64(10 * across), F64(-10 * up)) / max(frames, longest / 200.0)
+  spots = flights_of(Fountain { ..dots([flick(across, up)]), rate: 1, speed })[0].track.spots
+  start = spots.find_where(spot => spot.y <= 2400) else panic("it never left")
+
+  // The limit is kept with a unit to spare, and a spot is rounded by up to half of one.
+  for age in start..start + frames.to_int_clamped() - 1 {
+    expect distance(spots[age + 1].to_point() - spots[age].to_point(), step) < 3.0
+  }
 }
 
 test "each thing flies at its own rate, and earlier things are painted over later ones" {
