@@ -56,9 +56,9 @@ A card holds only its throws, so a saved card or a link is sorted by this rule w
 - Proved, for any line: the crowd stands in columns 20 wide. Between the line's ends, a column's top is within a unit of where the line crosses its middle highest, kept on the card. No column that has anyone in it is above the line's highest spot.
 - Only tested: the crowd's shape beyond the ends of its line, that a copy is painted inside that square, that the crowd is painted solidly over it, and that a copy shows through the card's words. The canvas is read on a level line, a slope, dips, a mound, cliffs, an overhang and a line that runs off the card, and with drawings that are large, tiny, off center, turned and flipped.
 
-These rules are about a card that's playing. When you change a card, its flights change at once. A scribble that would move a copy more than 150 in a frame is scaled down.
+These rules are about a card that's playing. When you change a card, its flights change at once. A copy moves at most 200 across or down in a frame, so the part of a throw that's faster is flown evenly at that limit. A scribble that would move a copy more than 150 in a frame is scaled down.
 
-Everything else is only tested: the flutter, the coasting, the poses, the editor, saving, links and the GIF's encoding. The dialog that shows a link when the clipboard refuses it is tested with a stand-in for the clipboard.
+Everything else is only tested: the flutter, the coasting, the slowing of a fast throw, the poses, the editor, saving, links and the GIF's encoding. The dialog that shows a link when the clipboard refuses it is tested with a stand-in for the clipboard.
 
 The proofs say nothing about a call that panics or never ends, so generated throws, flutters and crowds are run through the planner too, and so is the fullest card. The limits on a card, such as its eight throws, are checked at run time when it's read from storage or a link.
 
@@ -66,7 +66,7 @@ The proofs say nothing about a call that panics or never ends, so generated thro
 
 | In site/src | What's there |
 |-|-|
-| rules/ | Plain functions, with no vars or views. `launch` turns a `card` into a `show`, by way of `streams`, `blend`, `coast`, `flutter` and `track`. The claims are in `crowd`, `track`, `show`, `streams`, `blend`, `coast` and `launch` |
+| rules/ | Plain functions, with no vars or views. `launch` turns a `card` into a `show`, by way of `streams`, `blend`, `coast`, `flutter`, `pace` and `track`. The claims are in `crowd`, `track`, `show`, `streams`, `blend`, `coast` and `launch` |
 | paint/ | Paints a frame of a show on a 2D canvas. The tests in `cover` and `seam` read its pixels |
 | editor/ | The editor's views. `studio` has its state |
 | gif/ | Writes a GIF |

@@ -6,8 +6,8 @@ import ./space { Point, distance, point }
 // The card's units for each of the pad's.
 const flutter_scale = 0.42
 
-// A scribble that would move a copy farther than this in a frame is scaled down. A track spreads a
-// long step over two frames, so it would otherwise slow the whole flight.
+// A scribble that would move a copy farther than this in a frame is scaled down. A copy has a
+// speed limit, so it would otherwise slow the whole flight.
 const longest_step = 150.0
 
 // A flutter takes this many frames to grow to its full size, and as many to fade.

@@ -6,6 +6,7 @@ import ./coast { Cover, has_run }
 import ./crowd { Crowd }
 import ./drawing { party_colors }
 import ./flutter { Flutter }
+import ./pace { slowed }
 import ./pose { Look }
 import ./show { Flight, Show, frames_a_second }
 import ./space { Point, nearest_spot }
@@ -167,14 +168,18 @@ fn Launcher.flight(self, number: Int, loop_length: Size, crowd: Crowd) -> Flight
 
   var rng = random.stream(@seed, number)
   var path = @path(number, edit rng)
-  look = @look(path, edit rng)
+  var look = @look(path, edit rng)
   @flutter.apply(edit path, if look.motion.falls() { look.apex } else { 0 }, look.phase)
+
+  // Slowing the way up puts off the apex.
+  look.apex = slowed(path[..=look.apex]).size - 1
+  route = slowed(path).map(nearest_spot)
 
   shrinking = 1.0 - 0.45 * @variety() * rng.float()
   reach = (F64(@fountain.reach) * shrinking).round().to_int_clamped(1, @fountain.reach)
   moment = (F64(number) + spread(@seed)) / F64(@copies)
   launch = (moment * F64(loop_length)).floor().to_int_clamped(0, loop_length)
-  Flight { launch, track: Track.along(path.map(nearest_spot), reach, crowd), look }
+  Flight { launch, track: Track.along(route, reach, crowd), look }
 }
 
 fn spread(number: Int) -> F64 { (F64(number) * golden_step).floor_mod(1.0) }

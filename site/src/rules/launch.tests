@@ -231,6 +231,12 @@ test "turning up the speed doesn't slow a flick down" {
   expect frames[1] <= frames[0]
 }
 
+test "a flick that's slowed to the limit still stops spinning at its highest" {
+  flight = flights_of(Fountain { ..dots([arc(1000, 0, 2400, 10)]), speed: 150 })[0]
+  highest = flight.track.spots.min_by(spot => spot.y) else panic("it has no spots")
+  expect flight.track.spots[flight.look.apex - 1..=flight.look.apex].has(highest)
+}
+
 type FlickDrift = Int where -300 <= it <= 300
 type FlickRise = Int where 50 <= it <= 300
 
