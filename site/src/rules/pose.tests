@@ -15,6 +15,14 @@ test "a bird faces where it's going, and is never upside down" {
   expect leftward.width == -1.0 and leftward.angle.is_near(-tau / 8.0, 1e-9)
 }
 
+// How nearly the top of the drawing points up, from 1 when it's upright to -1 when it's inverted.
+fn Pose.uprightness(self) -> F64 { @angle.cos() * F64(1).copysign(@height) }
+
+test "a bird that turns back is still the right way up" {
+  out_and_back = List.filled_by(90, i => Spot { x: 1000 - 20 * (i - 50).abs(), y: 0 })
+  expect pose_at(Look { motion: :fly }, out_and_back, 70).uprightness() > 0.99
+}
+
 test "no pose makes a copy larger than its reach, or too thin to see" (
   motion: Motion,
   age: u8,
