@@ -33,11 +33,9 @@ pub fn pose_at(look: Look, spots: [Spot], age: Size) -> Pose {
     :float => Pose { angle: lean(velocity, 0.03) }
     :fly => {
       facing = if spots[spots.size - 1].x < spots[0].x { -1.0 } else { 1.0 }
-      Pose {
-        angle: (velocity.y * facing).atan2(velocity.x * facing),
-        width: facing,
-        height: 0.65 + 0.35 * wave(look, age, 26.0),
-      }
+      angle = (velocity.y * facing).atan2(velocity.x * facing)
+      flap = 0.65 + 0.35 * wave(look, age, 26.0)
+      Pose { angle, width: facing, height: never_edge_on(flap * roll(angle)) }
     }
   }
 }
@@ -56,6 +54,9 @@ fn spin(look: Look, age: Size) -> F64 {
 
 // A copy leans into its sideways movement, which makes a flutter rock it.
 fn lean(velocity: Point, strength: F64) -> F64 { (velocity.x * strength).tanh() * 0.9 }
+
+// A bird that has turned past the vertical rolls over, or it would fly back upside down.
+fn roll(angle: F64) -> F64 { (1.0 + 4.0 * angle.cos()).clamp(-1.0, 1.0) }
 
 // A copy that was exactly edge on would vanish in midair for a frame.
 fn never_edge_on(scale: F64) -> F64 { max(scale.abs(), 0.2).copysign(scale) }
