@@ -271,6 +271,13 @@ test "each thing flies at its own rate, and earlier things are painted over late
   expect flights.map(flight => flight.look.fountain) == [2, 2, 2, 0, 0, 0, 0, 0, 0]
 }
 
+test "birds that are thrown along the top of the sky all come into sight" {
+  high: Gesture = List.filled_by(61, beat => Spot { x: 80 * beat, y: 30 })
+  for flight in flights_of(Fountain { ..dots([high]), motion: :fly }) {
+    expect flight.track.spots.any(spot => 0 <= spot.x < 4800 and 0 <= spot.y < 2400)
+  }
+}
+
 test "nothing flies until there's both a drawing and a throw" {
   expect flights_of(dots([])).is_empty()
   expect flights_of(Fountain { ..dots([arc(1000, 0, 1500, 60)]), drawing: [] }).is_empty()
