@@ -16,6 +16,19 @@ pub fn place_of(throw: Gesture, source: Source) -> Int {
 
 // The first and last places that a stream launches from.
 pub fn launch_range(throws: [Gesture], source: Source, crowd: Crowd) -> (Int, Int) {
+  require not throws.is_empty()
+
+  // No copy is launched from beyond an end of its source, where it could miss the card.
+  spec length = if source is :crowd | :top { card_width } else { card_height }
+  claim 0 <= result.0 <= result.1 <= length
+
+  // A side launches from the height of every throw that starts on it.
+  claim if source is :left | :right {
+    every throw in throws {
+      if 0 <= throw[0].y <= card_height { result.0 <= throw[0].y <= result.1 }
+    }
+  }
+
   match source {
     :crowd => (crowd.left, crowd.right)
     :top => (0, card_width)
