@@ -49,7 +49,8 @@ A card holds only its throws, so a saved card or a link is sorted by this rule w
 
 **Every stream flies, at the rate that you set.**
 - Proved, for any card: each stream of a thing that has a drawing launches at least one copy in each loop, and nothing else flies. A thing's streams share its copies by how many throws each has, rounded up. So it has at least its rate times the loop's seconds, and less than one more for each throw.
-- Only tested: that the launches are spread over the loop and all along the crowd. A copy isn't promised to come into sight, since a throw may stay behind the crowd.
+- Proved, for any stream: the stretch of the crowd or of an edge that it launches from is within the card's width or height.
+- Only tested: that the launches are spread over the loop and all along the crowd. A copy isn't promised to come into sight, since a throw may stay behind the crowd, or carry a copy off the card before it's above the crowd.
 
 **Copies appear and vanish only at the crowd or offscreen.** A throw that starts in midair is traced back to the crowd or to an edge, and one that ends there coasts on until it's hidden.
 - Proved, for any card: in a copy's first and last frames, the whole square round it is behind the card's own crowd or off the card. A route that already begins and ends so, and has no jump, is left just as it is.

@@ -6,7 +6,7 @@ import ./streams { Source }
 
 const most_blended = 3
 
-// Copies that come from a side spread this far above and below the throws that were drawn there.
+// Copies that come from a side spread up to this far above and below the throws drawn there.
 const side_spread = 320
 
 // A place is a position along a source: an x for the crowd or the top, and a y for a side.
@@ -34,7 +34,9 @@ pub fn launch_range(throws: [Gesture], source: Source, crowd: Crowd) -> (Int, In
     :top => (0, card_width)
     :left | :right => {
       places = throws.map(throw => place_of(throw, source))
-      ((places.min() else 0) - side_spread, (places.max() else card_height) + side_spread)
+      first = (places.min() else panic("there's a throw")) - side_spread
+      last = (places.max() else panic("there's a throw")) + side_spread
+      (first.clamp(0, card_height), last.clamp(0, card_height))
     }
   }
 }
