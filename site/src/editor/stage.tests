@@ -31,6 +31,14 @@ test "an opposing throw starts a stream of its own" {
   expect has_toast(tab, "a stream of its own")
 }
 
+test "a throw that heads the same way from another place isn't said to head another way" {
+  tab = open_card()
+  tab.click("Remove throw 3")
+  drag(tab, "The card", [(50, 900), (1500, 800), (3000, 900)])
+  expect streams(tab) == [sample_streams[0], "Rightward from the left 3 0.3 s"]
+  expect has_toast(tab, "a stream of its own") and not has_toast(tab, "heads another way")
+}
+
 test "tosses straight up and back join one stream, with no word of another way" {
   tab = open_card()
   for _ in 0..3 { tab.click("Remove throw 1") }
