@@ -39,6 +39,17 @@ test "a throw that heads the same way from another place isn't said to head anot
   expect has_toast(tab, "a stream of its own") and not has_toast(tab, "heads another way")
 }
 
+test "a throw is told the true reason for a stream of its own, and only if it has one" {
+  set_time_limit(120s)
+  (start, is_from_the_crowd) = each(((2400, 2400), true), ((2400, 50), false))
+  is_leftward = each(false, true)
+  tab = open_card()
+  tab.click("Remove throw 3")
+  drag(tab, "The card", [start, (if is_leftward { 1600 } else { 3200 }, 1200)])
+  expect has_toast(tab, "comes from another place") == not is_from_the_crowd
+  expect has_toast(tab, "heads another way") == (is_from_the_crowd and is_leftward)
+}
+
 test "tosses straight up and back join one stream, with no word of another way" {
   tab = open_card()
   for _ in 0..3 { tab.click("Remove throw 1") }
