@@ -150,7 +150,10 @@ fn add_throw(samples: [Sample]) {
   streams_before = @streams.size
   change_fountain(it => it.throws.push(throw))
   if 0 < streams_before < @streams.size {
-    toasts.show("That throw heads another way, so it has a stream of its own.")
+    source = @streams[streams_before].course.source
+    has_rival = @streams[..streams_before].any(stream => stream.course.source == source)
+    reason = if has_rival { "heads another way" } else { "comes from another place" }
+    toasts.show("That throw {reason}, so it has a stream of its own.")
   }
 }
 
