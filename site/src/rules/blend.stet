@@ -119,8 +119,9 @@ pub fn blended_move(throws: [Gesture], shares: [Share], fraction: F64) -> Point 
 // One blend of some throws, scaled by `stretch` and spread over `frames` frames.
 pub data Toss { shares: List<Share>, start: Point, stretch: F64, frames: Size }
 
+// Without the limits on its scale, it could stand still, or go the opposite way to its throws.
 pub spec fn Toss.is_average_of(self, throws: [Gesture]) -> Bool {
-  are_shares_of(@shares, throws.size) and make_a_whole(@shares)
+  are_shares_of(@shares, throws.size) and make_a_whole(@shares) and 0.74 <= @stretch <= 1.26
 }
 
 pub fn Toss.path(self, throws: [Gesture]) -> List<Point> {
