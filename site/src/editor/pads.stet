@@ -20,7 +20,7 @@ fn add_stroke(samples: [Sample]) {
     return toasts.show("A drawing has room for {most_strokes} strokes.")
   }
 
-  outline = outline_of(samples.map(sample => sample.at)) else return
+  outline = outline_of(samples.map(sample => sample.at)) else panic("a drag stays on the pad")
   stroke = Stroke { ink: @ink, nib: @nib, outline }
   studio.change_fountain(it => it.drawing.push(stroke))
 }

@@ -43,7 +43,8 @@ pub fn Flutter.new(scribble: Gesture?) -> Flutter {
 
   scale = min(flutter_scale, longest_step / fastest)
   offsets = lap.map(at => (at - middle) * scale)
-  Flutter { offsets, reach: offsets.map(offset => offset.length()).max() else 0.0 }
+  reach = offsets.map(offset => offset.length()).max() else panic("a lap has a point")
+  Flutter { offsets, reach }
 }
 
 // Adds the flutter to a path from the frame `from` on, and wherever it's coming down before then.
