@@ -9,6 +9,13 @@ It's written in Stet, whose pages are experimental. This one has been tried only
     stet prove          # proves the claims
     stet release        # writes the site to site/dist
 
+## Open questions
+
+- **Should more throws count as opposing?** The rule below is the one that was asked for, and it lets some swings cancel. Two S-shaped throws that swing 1000 to each side, in opposite orders, can both be rightward, and a cap between them then swings about 140. Two birds that cross the card, one arching up and one dipping down, are blended too. The alternative is to compare throws all along their paths, which would split more cards into more streams.
+- **Should the browser keep more than one card?** It keeps one, and asks before replacing it. The alternative is a shelf of earlier cards. That could also use storage that survives a crash, which can now lose the last minute of changes.
+- **Should a card be drawable by keyboard?** A keyboard can add the ready-made things and change every setting, but can't draw, throw, scribble or move the crowd. The alternative is a cursor that the arrow keys steer.
+- **Should there be a limit on the copies in flight?** Each setting has a limit, but their total doesn't. Five things at the highest rate and the lowest speed put about 3,300 in the air. Without a GPU, that played at about 3 frames a second, and each change took about 2 seconds.
+
 ## Making a card
 
 The page opens with a sample. Change that, or choose **New**, **Blank card** and follow the hints.
