@@ -41,3 +41,8 @@ pub fn throw(tab: BrowserTab, from: Int, to: Int) {
 pub fn streams(tab: BrowserTab) -> List<Text> { tab.texts(css(".streams li")) }
 
 pub fn has_toast(tab: BrowserTab, text: Str) -> Bool { tab.count(css(".toast"), showing: text) > 0 }
+
+// The numbers of the throws that the list marks as hidden.
+pub fn marked(tab: BrowserTab) -> List<Text> {
+  tab.texts(css(".throw", showing: "hidden")).map(text => Text(text.cut(' ').0))
+}

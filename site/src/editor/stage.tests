@@ -1,5 +1,5 @@
 import test_tabs { css, role }
-import ../helpers { begin_drag, drag, has_toast, open_card, saved_card, streams, throw }
+import ../helpers { begin_drag, drag, has_toast, marked, open_card, saved_card, streams, throw }
 import ../rules/crowd { Crowd }
 import ../rules/stock { sample_card }
 
@@ -9,6 +9,8 @@ const sample_streams: List<Text> = [
   "Rightward from the crowd 1 1.8 s 2 2.4 s",
   "Leftward from the crowd 3 2.0 s",
 ]
+
+const hidden_message = "That throw stays behind the crowd, so its copies may never be seen."
 
 test "a throw joins the stream that heads its way, and keeps the hand's timing" {
   tab = open_card()
@@ -48,6 +50,23 @@ test "a throw is told the true reason for a stream of its own, and only if it ha
   drag(tab, "The card", [start, (if is_leftward { 1600 } else { 3200 }, 1200)])
   expect has_toast(tab, "comes from another place") == not is_from_the_crowd
   expect has_toast(tab, "heads another way") == (is_from_the_crowd and is_leftward)
+}
+
+test "a throw behind the crowd is taken with a message, and its mark outlasts a reload" {
+  tab = open_card()
+  drag(tab, "The card", [(1000, 2800), (3000, 2800)])
+  expect has_toast(tab, hidden_message)
+  expect streams(tab) == ["{sample_streams[0]} 4 0.3 s hidden", sample_streams[1]]
+  tab.reload()
+  expect marked(tab) == ["4"] and not has_toast(tab, hidden_message)
+}
+
+test "a hidden throw's message takes the place of the one about a stream of its own" {
+  tab = open_card()
+  tab.click("Remove throw 3")
+  drag(tab, "The card", [(3000, 2800), (1000, 2800)])
+  expect streams(tab) == [sample_streams[0], "Leftward from the crowd 3 0.3 s hidden"]
+  expect has_toast(tab, hidden_message) and not has_toast(tab, "heads another way")
 }
 
 test "tosses straight up and back join one stream, with no word of another way" {
