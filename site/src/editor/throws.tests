@@ -1,10 +1,19 @@
-import test_tabs { BoundingBox, BrowserTab, css }
-import ../helpers { open_card }
-import ../rules/card { Card, Fountain }
+import test_tabs { BoundingBox, BrowserTab, css, role }
+import ../helpers { drag, marked, open_card, saved_card }
+import ../rules/card { Card, CrowdLine, Fountain, Throws }
 import ../rules/gesture { Gesture }
+import ../rules/link
 import ../rules/space { Spot }
 
 with test_tabs
+
+fn through(corners: [(Int, Int)]) -> List<Spot> { corners.map(((x, y)) => Spot { x, y }) }
+
+fn level(y: Int) -> CrowdLine { through([(0, y), (4800, y)]) }
+
+fn open_over(crowd_line: CrowdLine, throws: Throws) -> BrowserTab {
+  open_card(Card { crowd_line, fountains: [Fountain { name: "Caps", throws }] })
+}
 
 // Opens a card with a one-second throw from the crowd for each of these drifts.
 fn open_with(drifts: [Int]) -> BrowserTab {
@@ -12,8 +21,7 @@ fn open_with(drifts: [Int]) -> BrowserTab {
     List.filled_by(31, i => Spot { x: 2400 + drift * i / 30, y: 2400 - 6 * i * (30 - i) })
   })
 
-  crowd_line = [Spot { x: 0, y: 2400 }, Spot { x: 4800, y: 2400 }]
-  open_card(Card { crowd_line, fountains: [Fountain { name: "Caps", throws }] })
+  open_over(level(2400), throws)
 }
 
 test "a stream's second throw isn't left on a line by itself" {
@@ -51,4 +59,58 @@ test "a stream's throws stay with its name, however many there are and however w
       }
     }
   }
+}
+
+test "a throw that's only level with the crowd's top is marked, for a screen reader too" {
+  throws: List<Gesture> = [2400, 2399].map(y => through([(1000, 2800), (2000, y), (3000, 2800)]))
+  tab = open_over(level(2400), throws)
+  expect marked(tab) == ["1"]
+  expect tab.name_of(css(".throw", showing: "hidden")) == "Remove throw 1, hidden"
+  expect marked(open_over([], throws)).is_empty()
+}
+
+test "a throw that rises only once it's off the card is marked" {
+  along = List.filled_by(12, i => (4000 + 100 * i, 2800))
+  up = List.filled_by(19, i => (5200, 2800 - 100 * i))
+  expect marked(open_over(level(2400), [through(along + up)])) == ["1"]
+}
+
+// These are in hundreds, so that a throw often just touches the crowd's top or the card's edge.
+type Across = Int where -6 <= it <= 54
+type Down = Int where -6 <= it <= 36
+type Ends = List<(Across, Down, Across, Down)> where 4 <= it.size <= 8
+
+test "a throw is marked just when none of it is in the open" (top: Down, ends: Ends) {
+  set_time_limit(120s)
+  var throws = List<Gesture>(), expected = List<Text>()
+  for i, (x, y, to_x, to_y) in ends {
+    // Each goes straight up or down and then across, so it's easy to list where it passes.
+    throws.push(through([(x, y), (x, to_y), (to_x, to_y)].map(at => (at.0 * 100, at.1 * 100))))
+    passed = List.filled_by((to_y - y).abs() + 1, step => (x, min(y, to_y) + step))
+      + List.filled_by((to_x - x).abs() + 1, step => (min(x, to_x) + step, to_y))
+    if not passed.any(at => 0 <= at.0 < 48 and 0 <= at.1 < min(top, 30)) {
+      expected.push("{i + 1}")
+    }
+  }
+
+  expect marked(open_over(level(top * 100), throws)).sorted() == expected
+}
+
+test "the marks follow the card as it is now, with no message" {
+  tab = open_card()
+  tab.click("Crowd line")
+  drag(tab, "The card", [(0, 900), (4790, 900)])
+  expect marked(tab) == ["1", "3"]
+  tab.click("Undo")
+  expect marked(tab).is_empty()
+  tab.click("Redo")
+  expect marked(tab) == ["1", "3"]
+  tab.click(role(:tab, "Confetti"))
+  expect marked(tab).is_empty() and tab.count(css(".toast")) == 0
+
+  friend = open_card(browser: "friend")
+  friend.visit("/#{link.fragment_for(saved_card(tab))}")
+  expect not friend.screen().contains("hidden")
+  friend.click("Edit a copy")
+  expect marked(friend) == ["1", "3"] and friend.count(css(".toast")) == 0
 }
