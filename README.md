@@ -59,6 +59,11 @@ A card holds only its throws, so a saved card or a link is sorted by this rule w
 - Proved, for any stream: the stretch of the crowd or of an edge that it launches from is within the card's width or height.
 - Only tested: that the launches are spread over the loop and all along the crowd. A copy isn't promised to come into sight, since a throw may stay behind the crowd, or carry a copy off the card before it's above the crowd.
 
+**A throw is marked hidden just when none of it is in the open.** A throw is *hidden* if no part of its guide is both on the card and above the crowd's top. Level with the top isn't above it, and heads and raised arms don't count. The card includes its left and top edges, at 0, but not its right and bottom ones, at 4800 and 3000.
+- A hidden throw is accepted, sorted and blended like any other. Drawing one shows a message, in place of any about a stream of its own. The list of throws marks it for as long as it's hidden. The playing card and the GIF show neither.
+- Proved, for any throw and crowd: it's found hidden just if no point on the straight steps between its spots is on the card and above the top of the crowd's column there. So none of a hidden throw's spots is in sight, and a throw that stays below all of the crowd is hidden.
+- Only tested: the message, and that the list shows that answer for the card as it is now.
+
 **Copies appear and vanish only at the crowd or offscreen.** A throw that starts in midair is traced back to the crowd or to an edge, and one that ends there coasts on until it's hidden.
 - Proved, for any card: in a copy's first and last frames, the whole square round it is behind the card's own crowd or off the card. A route that already begins and ends so, and has no jump, is left just as it is.
 - Proved, for any line: the crowd stands in columns 20 wide. Between the line's ends, a column's top is within a unit of where the line crosses its middle highest, kept on the card. No column that has anyone in it is above the line's highest spot.
@@ -74,7 +79,7 @@ The proofs say nothing about a call that panics or never ends, so generated thro
 
 | In site/src | What's there |
 |-|-|
-| rules/ | Plain functions, with no vars or views. `launch` turns a `card` into a `show`, by way of `streams`, `blend`, `coast`, `flutter`, `pace` and `track`. The claims are in `crowd`, `track`, `show`, `streams`, `blend`, `coast` and `launch` |
+| rules/ | Plain functions, with no vars or views. `launch` turns a `card` into a `show`, by way of `streams`, `blend`, `coast`, `flutter`, `pace` and `track`. `sight` finds hidden throws. The claims are in `crowd`, `track`, `show`, `streams`, `blend`, `coast`, `launch` and `sight` |
 | paint/ | Paints a frame of a show on a 2D canvas. The tests in `cover` and `seam` read its pixels |
 | editor/ | The editor's views. `studio` has its state |
 | gif/ | Writes a GIF |

@@ -306,6 +306,9 @@ h1, h2, p, ul { margin: 0 }
   .stage { width: min(100%, (100dvh - 100px) * 1.6) }
 }
 
+/* A warning is for whoever is editing, and doesn't linger over the card as it plays. */
+body:has(.viewer) .toast[data-kind="warning"] { display: none }
+
 /* On a narrow screen the panel goes under the card, and the whole page scrolls. */
 @media (width < 1000px) {
   .editor { display: block; height: auto; min-height: 100dvh }

@@ -134,6 +134,14 @@ test "a preview plays the card, and can't change it" {
   expect tab.count(css(".guide")) == 2
 }
 
+test "a card that plays by itself says nothing of a hidden throw that was just drawn" {
+  tab = open_card()
+  drag(tab, "The card", [(1000, 2800), (3000, 2800)])
+  expect tab.screen().contains("behind the crowd") and tab.screen().contains("hidden")
+  tab.click("Play card")
+  expect not tab.screen().contains("behind the crowd") and not tab.screen().contains("hidden")
+}
+
 test "two tabs share the card, and Undo in one doesn't erase the other's work" {
   first = open_card()
   second = open_tab("/")

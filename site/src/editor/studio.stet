@@ -7,6 +7,7 @@ import ../rules/card { Card, CrowdLine, Fountain, most_crowd_spots, most_fountai
 import ../rules/drawing { thinned }
 import ../rules/gesture { Sample, record }
 import ../rules/launch { show_of }
+import ../rules/sight { is_hidden }
 import ../rules/space { card_width }
 import ../rules/stock { blank_card, sample_card }
 import ../rules/streams { streams_of }
@@ -149,7 +150,12 @@ fn add_throw(samples: [Sample]) {
 
   streams_before = @streams.size
   change_fountain(it => it.throws.push(throw))
-  if 0 < streams_before < @streams.size {
+  if is_hidden(throw, @show.crowd) {
+    toasts.show(
+      "That throw stays behind the crowd, so its copies may never be seen.",
+      kind: :warning,
+    )
+  } else if 0 < streams_before < @streams.size {
     source = @streams[streams_before].course.source
     has_rival = @streams[..streams_before].any(stream => stream.course.source == source)
     reason = if has_rival { "heads another way" } else { "comes from another place" }

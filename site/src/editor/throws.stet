@@ -1,6 +1,7 @@
 // Lists the chosen fountain's throws, by stream.
 import icons { Icon }
-import ../rules/gesture { seconds_of }
+import ../rules/gesture { Gesture, seconds_of }
+import ../rules/sight
 import ./studio
 
 pub view ThrowList() {
@@ -16,20 +17,27 @@ pub view ThrowList() {
           <div class="members">
             for member in stream.members {
               throw = studio.fountain.throws.get(member) else continue
-              <button
-                class="plain throw"
-                aria-label="Remove throw {member + 1}"
-                data-tip="Remove this throw"
-                on.click={studio.remove_throw(member)}
-              >
-                <b>"{member + 1}"</b>
-                " {seconds_of(throw).to_fixed(1)} s"
-                <Icon name={icons.x}/>
-              </button>
+              <ThrowButton throw={throw} index={member}/>
             }
           </div>
         </li>
       }
     </ul>
   </section>
+}
+
+view ThrowButton(throw: Gesture, index: Int) {
+  live is_hidden = sight.is_hidden(throw, studio.show.crowd)
+
+  <button
+    class="plain throw"
+    aria-label="Remove throw {index + 1}{if @is_hidden { ", hidden" } else { "" }}"
+    data-tip="Remove this throw"
+    on.click={studio.remove_throw(index)}
+  >
+    <b>"{index + 1}"</b>
+    " {seconds_of(throw).to_fixed(1)} s"
+    if @is_hidden { <span class="warning">" hidden"</span> }
+    <Icon name={icons.x}/>
+  </button>
 }

@@ -69,6 +69,18 @@ test "a throw that's only level with the crowd's top is marked, for a screen rea
   expect marked(open_over([], throws)).is_empty()
 }
 
+test "eight hidden throws fit a phone, each on one line and clear of the others" {
+  tab = open_over(level(2400), List.filled(8, through([(1000, 2800), (3000, 2800)])))
+  tab.resize(360, 800)
+  expect marked(tab).size == 8
+  expect not tab.overflows_horizontally(css("html"))
+    and not tab.overflows_horizontally(css(".streams"))
+  boxes = tab.bounding_boxes(css(".streams .course, .streams .throw"))
+  for i, box in boxes {
+    expect box.height < 30.0 and not boxes[..i].any(other => other.overlaps(box))
+  }
+}
+
 test "a throw that rises only once it's off the card is marked" {
   along = List.filled_by(12, i => (4000 + 100 * i, 2800))
   up = List.filled_by(19, i => (5200, 2800 - 100 * i))
