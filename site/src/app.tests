@@ -1,4 +1,4 @@
-import test_tabs { css, open_tab, role, wait }
+import test_tabs { BrowserTab, css, open_tab, role, wait }
 import ./helpers { drag, has_toast, open_card, saved_card, streams, throw }
 import ./rules/card { Card }
 import ./rules/link
@@ -160,6 +160,45 @@ test "the page still works if its storage is damaged or full" {
   tab.set_storage_full(true)
   tab.click("Remove throw 1")
   expect tab.count(css(".guide")) == 2
+}
+
+const cut_short = `{"greeting":"Well done","fountains":[{"na`
+
+const unreadable_notice =
+  "Your saved card couldn't be read, so this is the sample. Your first change will replace it."
+
+fn open_saved(text: Str) -> BrowserTab {
+  tab = open_card()
+  tab.store(:local, "card", text)
+  tab.reload()
+  tab
+}
+
+test "a saved card that can't be read has a notice, until the first change replaces it" {
+  expect not open_card(browser: "newcomer").is_visible(unreadable_notice)
+  tab = open_saved(cut_short)
+  for _ in 0..2 {
+    expect tab.is_visible(unreadable_notice) and tab.value("Greeting") == "Congratulations!"
+    expect tab.stored(:local, "card") == cut_short
+    tab.reload()
+  }
+
+  tab.click("Night")
+  expect saved_card(tab) == Card { ..sample_card(), sky: :night }
+  expect not tab.is_visible(unreadable_notice)
+}
+
+test "Edit a copy asks before it replaces a saved card that can't be read" {
+  tab = open_saved(cut_short)
+  linked = open_tab("/#{link.fragment_for(greeting("Theirs"))}")
+  linked.click("Edit a copy")
+  expect tab.stored(:local, "card") == cut_short
+  linked.click("Keep mine")
+  expect tab.stored(:local, "card") == cut_short and tab.is_visible(unreadable_notice)
+  linked.click("Edit a copy")
+  linked.click("Replace it")
+  expect saved_card(tab) == greeting("Theirs") and not tab.is_visible(unreadable_notice)
+  expect not has_toast(linked, "Undo brings back")
 }
 
 test "the editor fits a phone, a tablet and a small laptop" {
