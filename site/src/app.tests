@@ -1,3 +1,4 @@
+import json
 import test_tabs { BrowserTab, css, open_tab, role, wait }
 import ./helpers { drag, has_toast, open_card, saved_card, streams, throw }
 import ./rules/card { Card }
@@ -199,6 +200,77 @@ test "Edit a copy asks before it replaces a saved card that can't be read" {
   linked.click("Replace it")
   expect saved_card(tab) == greeting("Theirs") and not tab.is_visible(unreadable_notice)
   expect not has_toast(linked, "Undo brings back")
+}
+
+fn link_to(card: Card) -> Text { "/#{link.fragment_for(card)}" }
+
+test "however a saved card is damaged, it and its notice stay through all that isn't a change" {
+  set_time_limit(120s)
+  whole = json.encode(greeting("Mine"))
+  damaged = [
+    whole.first_bytes(0),
+    whole.first_bytes(whole.size - 1),
+    "null",
+    whole.replace(`"sunset"`, `"dawn"`),
+    whole.replace(`"seconds":5`, `"seconds":9`),
+  ]
+
+  text = damaged[each(0..5)]
+  tab = open_saved(text)
+  errands: List<(Text, List<Text>)> = [
+    ("/", ["Play", "Pause", "Next frame", "Guides", "Crowd line", "Sunset", "Tumble"]),
+    ("/", ["Play card", "Back to editing"]),
+    ("/", ["New", "Blank card", "Keep mine", "New", "Sample card", "Keep mine"]),
+    (link_to(greeting("Theirs")), ["Make your own"]),
+    (link_to(sample_card()), ["Edit a copy", "Keep mine", "Make your own"]),
+  ]
+
+  for (address, buttons) in errands {
+    tab.visit(address)
+    for button in buttons {
+      tab.click(button)
+      expect tab.stored(:local, "card") == text
+    }
+
+    tab.press("ctrl+z")
+    expect tab.is_visible(unreadable_notice) and tab.stored(:local, "card") == text
+  }
+}
+
+test "a yes replaces a damaged card with any other, even the sample that's standing in" {
+  tab = open_saved(cut_short)
+  (choice, card) = each(
+    ("Blank card", blank_card()),
+    ("Sample card", sample_card()),
+    ("Edit a copy", sample_card()),
+  )
+
+  if choice == "Edit a copy" { tab.visit(link_to(card)) } else { tab.click("New") }
+  tab.click(choice)
+
+  // A link would hold only the sample.
+  expect not tab.screen().contains("copy its link")
+  tab.click("Replace it")
+  expect saved_card(tab) == card and not tab.is_visible(unreadable_notice)
+}
+
+test "a damaged card's notice stays if a change can't be saved" {
+  tab = open_saved(cut_short)
+  tab.set_storage_full(true)
+  tab.click("Night")
+  expect tab.is_visible(unreadable_notice) and tab.stored(:local, "card") == cut_short
+  tab.set_storage_full(false)
+  tab.click("Noon")
+  expect saved_card(tab).sky == :noon and not tab.is_visible(unreadable_notice)
+}
+
+test "a card that's damaged while it's open stays on show, and isn't called the sample" {
+  tab = open_card(greeting("Mine"))
+  tab.store(:local, "card", cut_short)
+  notice = "Your saved card couldn't be read. Your next change will replace it with this one."
+  expect tab.is_visible(notice) and tab.stored(:local, "card") == cut_short
+  tab.click("Night")
+  expect saved_card(tab) == Card { ..greeting("Mine"), sky: :night } and not tab.is_visible(notice)
 }
 
 test "the editor fits a phone, a tablet and a small laptop" {
