@@ -69,7 +69,9 @@ A card holds only its throws, so a saved card or a link is sorted by this rule w
 - Proved, for any line: the crowd stands in columns 20 wide. Between the line's ends, a column's top is within a unit of where the line crosses its middle highest, kept on the card. No column that has anyone in it is above the line's highest spot.
 - Only tested: the crowd's shape beyond the ends of its line, that a copy is painted inside that square, that the crowd is painted solidly over it, and that a copy shows through the card's words. The canvas is read on a level line, a slope, dips, a mound, cliffs, an overhang and a line that runs off the card, and with drawings that are large, tiny, off center, turned and flipped.
 
-These rules are about a card that's playing. When you change a card, its flights change at once. A copy moves at most 200 across or down in a frame, so the part of a throw that's faster is flown evenly at that limit. A scribble that would move a copy more than 150 in a frame is scaled down.
+The rules for copies are about a card that's playing. When you change a card, its flights change at once. A copy moves at most 200 across or down in a frame, so the part of a throw that's faster is flown evenly at that limit. A scribble that would move a copy more than 150 in a frame is scaled down.
+
+**A saved card that can't be read is never replaced without a word.** The editor shows the sample, with a notice that stays until a readable card is saved. Playing, reloading and viewing a link leave what's saved untouched. The first change replaces it, and **New** and **Edit a copy** ask first. A tab that was already open keeps the card that it had, and its notice says so. This is only tested, with five kinds of damage.
 
 Everything else is only tested: the flutter, the coasting, the slowing of a fast throw, the poses, the editor, saving, links and the GIF's encoding. The dialog that shows a link when the clipboard refuses it is tested with a stand-in for the clipboard.
 

@@ -9,6 +9,8 @@ with test_tabs
 
 fn greeting(words: Str) -> Card { Card { ..sample_card(), greeting: words, message: "" } }
 
+fn link_to(card: Card) -> Text { "/#{link.fragment_for(card)}" }
+
 test "the hints lead from a blank card to a finished one" {
   tab = open_card()
   tab.click("New")
@@ -39,7 +41,7 @@ test "a copied link plays the same card in another browser" {
 
 test "opening a link leaves one's own card alone, and editing a copy can be undone" {
   tab = open_card(greeting("Mine"))
-  tab.visit("/#{link.fragment_for(greeting("Theirs"))}")
+  tab.visit(link_to(greeting("Theirs")))
   tab.click("Make your own")
   expect tab.value("Greeting") == "Mine"
   tab.back()
@@ -57,7 +59,7 @@ test "opening a link leaves one's own card alone, and editing a copy can be undo
 
 test "one press in a link's tab doesn't wipe out the card in another" {
   tab = open_card(greeting("Mine"))
-  linked = open_tab("/#{link.fragment_for(greeting("Theirs"))}")
+  linked = open_tab(link_to(greeting("Theirs")))
   linked.click("Edit a copy")
   linked.close()
   expect saved_card(tab).greeting == "Mine" and tab.value("Greeting") == "Mine"
@@ -79,11 +81,7 @@ test "nothing in the New menu or under a linked card replaces one's own without 
   is_linked = each(false, true)
   choices = if is_linked { css(".viewer button:not(.icon)") } else { role(:menuitem) }
   for choice in 0..2 {
-    if is_linked {
-      tab.visit("/#{link.fragment_for(greeting("Theirs"))}")
-    } else {
-      tab.click("New")
-    }
+    if is_linked { tab.visit(link_to(greeting("Theirs"))) } else { tab.click("New") }
 
     expect tab.count(choices) == 2
     tab.click(tab.texts(choices)[choice])
@@ -191,7 +189,7 @@ test "a saved card that can't be read has a notice, until the first change repla
 
 test "Edit a copy asks before it replaces a saved card that can't be read" {
   tab = open_saved(cut_short)
-  linked = open_tab("/#{link.fragment_for(greeting("Theirs"))}")
+  linked = open_tab(link_to(greeting("Theirs")))
   linked.click("Edit a copy")
   expect tab.stored(:local, "card") == cut_short
   linked.click("Keep mine")
@@ -201,8 +199,6 @@ test "Edit a copy asks before it replaces a saved card that can't be read" {
   expect saved_card(tab) == greeting("Theirs") and not tab.is_visible(unreadable_notice)
   expect not has_toast(linked, "Undo brings back")
 }
-
-fn link_to(card: Card) -> Text { "/#{link.fragment_for(card)}" }
 
 test "however a saved card is damaged, it and its notice stay through all that isn't a change" {
   set_time_limit(120s)

@@ -26,6 +26,7 @@ pub view Editor(on.preview) {
       </div>
     </header>
     <main class="workbench">
+      if studio.notice is some(notice) { <p class="alert warning" role="alert">{notice}</p> }
       <Stage/>
       <player.Transport show={studio.show}/>
       <Dressing/>

@@ -1,4 +1,5 @@
 // The card that's being made, and every change to it. Each change is saved, and can be undone.
+import json
 import storage
 import extra/undo
 import widgets/dialog
@@ -32,6 +33,16 @@ var changing_field: Text? = none
 pub var tool = Tool.throw
 
 pub live card = @saved.value
+
+// A tab that was open when the saved card was damaged still has the card itself. One whose change
+// to the sample couldn't be saved keeps the notice that it had.
+pub live notice: Text? = if not @saved.is_unreadable {
+  none
+} else if @card == sample_card() or @saved.has_failed {
+  "Your saved card couldn't be read, so this is the sample. Your first change will replace it."
+} else {
+  "Your saved card couldn't be read. Your next change will replace it with this one."
+}
 
 // The words and the sky are left out, so that typing doesn't plan every flight again.
 live moving_parts = Card {
@@ -94,22 +105,32 @@ fn forget_history() {
 // Returns false if they'd rather keep it.
 pub fn start_from(fresh: Card) -> Bool {
   is_own_work = @card != fresh and @card != sample_card() and @card != blank_card()
-  if is_own_work and not await may_replace() { return false }
+  if (is_own_work or @saved.is_unreadable) and not await may_replace(is_own_work) { return false }
 
   if @saved.found is some(old_card) and old_card != fresh {
     toasts.show("Undo brings back the card that you had.")
   }
 
   change(it => it = fresh)
+
+  // A slot won't save the card that it's showing, even over an unreadable one. If this fails too,
+  // the notice stays.
+  if @saved.is_unreadable { _ = Storage.set(:local, "card", json.encode(fresh)) }
   select(0)
   @tool = if fresh.crowd_line.is_empty() { :crowd } else { :throw }
   true
 }
 
-fn may_replace() -> Bool {
+fn may_replace(is_on_show: Bool) -> Bool {
+  advice = if is_on_show {
+    "To keep yours too, copy its link first."
+  } else {
+    "Yours couldn't be read, but it's still saved."
+  }
+
   await dialog.confirm(
     "Replace the card that you made?",
-    detail: "This browser keeps only one card. To keep yours too, copy its link first.",
+    detail: "This browser keeps only one card. {advice}",
     accept: "Replace it",
     decline: "Keep mine",
     is_destructive: true,
