@@ -91,6 +91,17 @@ test "a stream of straight tosses takes the name of an arc that joins it" {
     == ["Rightward from the crowd 1 0.6 s 2 0.6 s", "Leftward from the crowd 3 0.6 s"]
 }
 
+test "a Downward stream is There and back for as long as it has a toss that climbs" {
+  tab = open_card()
+  for _ in 0..3 { tab.click("Remove throw 1") }
+
+  drag(tab, "The card", [(2000, 2100), (2000, 2950)])
+  drag(tab, "The card", [(2400, 2400), (2400, 900), (2400, 2800)])
+  expect streams(tab) == ["There and back from the crowd 1 0.3 s 2 0.3 s"]
+  tab.click("Remove throw 2")
+  expect streams(tab) == ["Downward from the crowd 1 0.3 s"]
+}
+
 test "a click isn't a throw, and nor is a ninth drag" {
   tab = open_card()
   drag(tab, "The card", [(2000, 1000)])

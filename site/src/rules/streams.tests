@@ -117,6 +117,14 @@ test "a stream with no side is named for where its first throw ends" {
   expect names([arc(1000, 1040), up]) == ["There and back from the crowd"]
 }
 
+test "a toss that climbs isn't called Downward, and nor is a stream that it joins" {
+  toss = through([(2400, 2400), (2400, 900), (2400, 2800)])
+  drop = through([(2000, 2100), (2000, 2950)])
+  expect names([toss]) == ["There and back from the crowd"]
+  expect names([drop]) == ["Downward from the crowd"]
+  expect names([drop, toss]) == ["There and back from the crowd"]
+}
+
 test "throws that come from different places are separate streams" {
   expect members([arc(500, 1500), through([(100, 900), (4000, 900)])]) == [[0], [1]]
 }
