@@ -13,7 +13,7 @@ pub view ThrowList() {
     <ul class="streams">
       for number, stream in studio.streams key number {
         <li class="stream-{number % 4}">
-          <span class="course">{stream.course.description()}</span>
+          <span class="course">{stream.description()}</span>
           <div class="members">
             for member in stream.members {
               throw = studio.fountain.throws.get(member) else continue

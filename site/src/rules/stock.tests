@@ -21,7 +21,7 @@ test "each stock fountain has the streams that it was drawn for" {
 
   listed = streams_of(stock.fountain(crowd).throws, crowd).map(stream => {
     members = stream.members.map(member => "{member}").join(" ")
-    "{stream.course.description()}: {members}"
+    "{stream.description()}: {members}"
   })
 
   expect listed.join(", ") == expected

@@ -186,6 +186,10 @@ pub fn streams_of(throws: [Gesture], crowd: Crowd) -> List<Stream> {
         == (any i in stream.members { heads_to(throws[i], 1) })
   }
 
+  claim every stream in result {
+    stream.course.side is not none or stream.course == course_of(throws[stream.members[0]], crowd)
+  }
+
   courses = throws.map(throw => course_of(throw, crowd))
   prove every i, a in throws {
     every j, b in throws {
@@ -216,6 +220,10 @@ pub fn streams_of(throws: [Gesture], crowd: Crowd) -> List<Stream> {
       courses[j].side is none or streams[numbers[j]].course.side == courses[j].side
     }
 
+    invariant every stream in streams {
+      stream.course.side is not none or stream.course == courses[stream.members[0]]
+    }
+
     if number == streams.size { streams.push(Stream { course: courses[i], members: [] }) }
     edit stream = streams[number]
     stream.members.push(i)
@@ -231,20 +239,41 @@ spec fn is_rising(numbers: [Int]) -> Bool {
   }
 }
 
-pub fn Course.description(self) -> Text {
-  direction = if @side == some(:rightward) {
-    "Rightward"
-  } else if @side == some(:leftward) {
-    "Leftward"
-  } else if @down <= -clear_drift {
-    "Upward"
-  } else if @down >= clear_drift {
-    "Downward"
-  } else {
-    "There and back"
-  }
+table Direction  | label: Str {
+  rightward      | "Rightward"
+  leftward       | "Leftward"
+  upward         | "Upward"
+  downward       | "Downward"
+  there_and_back | "There and back"
+}
 
-  "{direction} {@source.label}"
+fn Stream.direction(self) -> Direction {
+  if @course.side == some(:rightward) { return :rightward }
+  if @course.side == some(:leftward) { return :leftward }
+  if @course.down <= -clear_drift { return :upward }
+  if @course.down >= clear_drift { return :downward }
+
+  :there_and_back
+}
+
+pub fn Stream.description(self) -> Text { "{@direction().label} {@course.source.label}" }
+
+pub proof fn streams_are_named_truly(throws: [Gesture], crowd: Crowd, stream: Stream) {
+  require streams_of(throws, crowd).has(stream)
+
+  spec first = throws[stream.members[0]]
+  spec drop = first[first.size - 1].y - first[0].y
+  spec goes_left = any i in stream.members { heads_to(throws[i], -1) }
+  spec goes_right = any i in stream.members { heads_to(throws[i], 1) }
+  spec goes_up = any i in stream.members { climbs(throws[i]) }
+  claim (stream.direction() == :leftward) == goes_left
+  claim (stream.direction() == :rightward) == goes_right
+  claim (stream.direction() == :upward) == (drop <= -300 and not (goes_left or goes_right))
+  claim (stream.direction() == :downward)
+    == (drop >= 300 and not (goes_left or goes_right or goes_up))
+
+  // The harm is that someone reads "Downward" while they watch its copies rise.
+  claim if goes_up { not stream.description().starts_with("Downward") }
 }
 
 // The rule in README.md, stated of the throws themselves. `side` is -1 for left and 1 for right.

@@ -15,7 +15,7 @@ fn members(throws: [Gesture]) -> List<List<Int>> {
 }
 
 fn names(throws: [Gesture]) -> List<Text> {
-  streams_of(throws, level_crowd()).map(stream => stream.course.description())
+  streams_of(throws, level_crowd()).map(stream => stream.description())
 }
 
 test "throws that head the same way are one stream" {
