@@ -41,8 +41,8 @@ A card has room for five things, each with eight throws and 60 strokes. A throw 
 - A throw *climbs* if it ever gets 300 or more above its start. It *dives* if it doesn't climb, and gets 300 or more below its start.
 - Two throws *oppose* if one is leftward and the other rightward. They also oppose if one climbs, the other dives, and their start-to-end directions are more than a right angle apart. No others oppose.
 - Throws that come from different places, such as the crowd and the sky, are separate too. A throw joins the first stream that it can.
-- A stream with a leftward or rightward throw in it is named for that side. Any other is named for where its first throw ends: "Upward" or "Downward" if that's 300 or more above or below its start, and otherwise "There and back". The list shows each stream in a box, with its name and all its throws.
-- Proved, for any throws: each is in just one stream, and no stream has two that oppose or come from different places. A throw passes over a stream only if that already has one that opposes it or comes from another place. A stream has a side just if one of its throws does, and it's that throw's side.
+- A stream with a leftward or rightward throw in it is named for that side. Any other is named for where its first throw ends: "Upward" or "Downward" if that's 300 or more above or below its start, and otherwise "There and back". One that would be "Downward", but has any throw that climbs, is "There and back" too. The list shows each stream in a box, with its name and all its throws.
+- Proved, for any throws: each is in just one stream, and no stream has two that oppose or come from different places. A throw passes over a stream only if that already has one that opposes it or comes from another place. A stream has a side just if one of its throws does, and it's that throw's side. Its direction is the one that's given above, so no stream with a throw that climbs is named "Downward".
 - Proved, for any card: every copy is planned from all the throws of one stream, and from no others. Redrawing the other throws doesn't change a stream's copies, so long as it's still a stream of the same throws, and the thing has as many in all. The path that's planned for a copy, before its flutter and coasting, is a blend of three different throws of that stream, or of all if it has fewer, at between 74% and 126% of their size. Their weights aren't negative, and add up to one.
 - Only tested: working out where a throw comes from, that the nearest throws are the ones chosen, the blend's arithmetic and timing, and that the copy's track is made from that path. These last three are compared with a plain model, on generated straight throws. The words and layout of the list are only tested too.
 

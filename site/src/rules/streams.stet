@@ -138,8 +138,9 @@ fn has_rival(course: Course, stream: Size, courses: [Course], numbers: [Size]) -
 }
 
 // `members` has the indexes of the stream's throws. `course` is that of the throw that it's named
-// for, which is the first that has a side, or else the very first.
-pub data Stream { course: Course, members: List<Int> }
+// for, which is the first that has a side, or else the very first. `has_climb` is true if any of
+// its throws climbs.
+pub data Stream { course: Course, members: List<Int>, has_climb: Bool = false }
 
 pub fn streams_of(throws: [Gesture], crowd: Crowd) -> List<Stream> {
   claim every stream in result {
@@ -190,6 +191,10 @@ pub fn streams_of(throws: [Gesture], crowd: Crowd) -> List<Stream> {
     stream.course.side is not none or stream.course == course_of(throws[stream.members[0]], crowd)
   }
 
+  claim every stream in result {
+    stream.has_climb == any i in stream.members { climbs(throws[i]) }
+  }
+
   courses = throws.map(throw => course_of(throw, crowd))
   prove every i, a in throws {
     every j, b in throws {
@@ -224,10 +229,15 @@ pub fn streams_of(throws: [Gesture], crowd: Crowd) -> List<Stream> {
       stream.course.side is not none or stream.course == courses[stream.members[0]]
     }
 
+    invariant every stream in streams {
+      stream.has_climb == any j in stream.members { courses[j].slope == some(:climbing) }
+    }
+
     if number == streams.size { streams.push(Stream { course: courses[i], members: [] }) }
     edit stream = streams[number]
     stream.members.push(i)
     if stream.course.side is none and courses[i].side is not none { stream.course = courses[i] }
+    if courses[i].slope == some(:climbing) { stream.has_climb = true }
   }
 
   streams
@@ -251,7 +261,7 @@ fn Stream.direction(self) -> Direction {
   if @course.side == some(:rightward) { return :rightward }
   if @course.side == some(:leftward) { return :leftward }
   if @course.down <= -clear_drift { return :upward }
-  if @course.down >= clear_drift { return :downward }
+  if @course.down >= clear_drift and not @has_climb { return :downward }
 
   :there_and_back
 }
