@@ -119,9 +119,7 @@ proof fn middle_is_inside(axis: Axis, scale: Int, first: Int, last: Int, part: I
 
   // What's left isn't just a point on the edge that doesn't count.
   prove if axis.from < axis.to { first * whole < (axis.high - axis.from) * scale * whole }
-  prove if axis.from < axis.to { first < (axis.high - axis.from) * scale }
   prove if axis.from > axis.to { last * whole > (axis.from - axis.high) * scale * whole }
-  prove if axis.from > axis.to { last > (axis.from - axis.high) * scale }
   prove 0 <= first <= last
 
   scales_up(axis, first + last, 2 * scale)
