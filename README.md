@@ -9,13 +9,6 @@ It's written in Stet, whose pages are experimental. This one has been tried only
     stet prove          # proves the claims
     stet release        # writes the site to site/dist
 
-## Open questions
-
-- **Should more throws count as opposing?** The rule below is the one that was asked for, and it lets some swings cancel. Two S-shaped throws that swing 1000 to each side, in opposite orders, can both be rightward, and a cap between them then swings about 140. Two birds that cross the card, one arching up and one dipping down, are blended too. The alternative is to compare throws all along their paths, which would split more cards into more streams.
-- **Should the browser keep more than one card?** It keeps one, and asks before replacing it. The alternative is a shelf of earlier cards. That could also use storage that survives a crash, which can now lose the last minute of changes.
-- **Should a card be drawable by keyboard?** A keyboard can add the ready-made things and change every setting, but can't draw, throw, scribble or move the crowd. The alternative is a cursor that the arrow keys steer.
-- **Should there be a limit on the copies in flight?** Each setting has a limit, but their total doesn't. Five things at the highest rate and the lowest speed put about 3,300 in the air. Without a GPU, that played at about 3 frames a second, and each change took about 2 seconds.
-
 ## Making a card
 
 The page opens with a sample. Change that, or choose **New**, **Blank card** and follow the hints.
@@ -28,7 +21,13 @@ The page opens with a sample. Change that, or choose **New**, **Blank card** and
 
 **Play card** shows it by itself. **Copy link** puts the whole card in a link, which is about 5,000 characters for the sample. **Save GIF** saves one loop, 720 pixels wide. One card is kept in your browser, so **New** and **Edit a copy** ask before they replace one that you've worked on. Undo takes back the last 200 changes, including that one, until you reload or another tab changes the card.
 
-A card has room for five things, each with eight throws and 60 strokes. A throw or a scribble is slowed or hurried to take between a third of a second and six seconds. Drawing needs a mouse, a pen or a finger.
+A card has room for five things, each with eight throws and 60 strokes. A throw or a scribble is slowed or hurried to take between a third of a second and six seconds.
+
+## Limits
+
+- **The browser keeps one card.** To keep another, copy its link. A browser that crashes can lose the last minute of changes.
+- **Drawing needs a pointer:** a mouse, a pen or a finger. A keyboard can add the ready-made things and change every setting, but can't draw, throw, scribble or move the crowd.
+- **The total in flight has no limit.** The fullest card has five things, each with 60 strokes and eight six-second throws, at the highest rate, the largest size and the lowest speed. That puts about 3,700 copies in the air. In the built site, on four cores with no GPU, it played at about 10 frames a second, and a change took about a second. The sample played at 60.
 
 ## The rules that it keeps
 
@@ -50,6 +49,8 @@ No rule can read every hand, and this one has limits.
 - 300 is a sharp line. A toss that gets 299 to the left is blended with a rightward arc, and one that gets 300 isn't.
 - A throw with no side can join a stream of either side, so the order of the throws matters, and the copies near it swing less.
 - A throw that swings both ways counts only for its farther swing, and one that climbs and then plunges only as a climb. Blending may flatten the other part.
+- Some swings cancel. Two mirrored S shapes that swing 1000 to each side can both be rightward, and a cap between them then swings about 140. Two birds that cross the card, one arching up and one dipping down, are blended too.
+- Two streams may have one name. Each has its own box and numbers.
 - A throw is measured as its guide shows it, which is a little smoother than the hand was. The flutter doesn't count, and nor does the coasting before and after it.
 
 A card holds only its throws, so a saved card or a link is sorted by this rule whenever it's opened.
