@@ -3,7 +3,7 @@
 // open.
 import ./crowd { Crowd, column_count, column_width, is_out_of_sight }
 import ./gesture { Gesture }
-import ./space { Spot }
+import ./space { Spot, card_height }
 
 pub fn is_hidden(throw: Gesture, crowd: Crowd) -> Bool {
   claim result
@@ -21,6 +21,14 @@ fn step_shows(from: Spot, to: Spot, crowd: Crowd) -> Bool {
 
   first = max(min(from.x, to.x) / column_width, 0)
   last = min(max(from.x, to.x) / column_width, column_count - 1)
+  prove every column in 0..column_count {
+    if is_ever_in_box(across_sky(from, to, column), down_sky(from, to, crowd.tops[column])) {
+      first <= column <= last
+    }
+  } by {
+    stays_between_its_ends(across_sky(from, to, column), down_sky(from, to, crowd.tops[column]))
+  }
+
   for column in first..=last {
     left = column * column_width
     across = Axis { from: from.x, to: to.x, low: left, high: left + column_width }
@@ -77,16 +85,20 @@ fn meets_box(across: Axis, down: Axis) -> Bool {
 // The open is the sky over each column of the crowd, from the top of the card down to the crowd's.
 spec fn is_ever_in_the_open(from: Spot, to: Spot, crowd: Crowd) -> Bool {
   any column in 0..column_count {
-    is_ever_in_box(
-      Axis {
-        from: from.x,
-        to: to.x,
-        low: column * column_width,
-        high: (column + 1) * column_width,
-      },
-      Axis { from: from.y, to: to.y, low: 0, high: crowd.tops[column] },
-    )
+    is_ever_in_box(across_sky(from, to, column), down_sky(from, to, crowd.tops[column]))
   }
+}
+
+spec fn across_sky(from: Spot, to: Spot, column: Int) -> Axis {
+  require 0 <= column < column_count
+
+  Axis { from: from.x, to: to.x, low: column * column_width, high: (column + 1) * column_width }
+}
+
+spec fn down_sky(from: Spot, to: Spot, top: Int) -> Axis {
+  require 0 <= top <= card_height
+
+  Axis { from: from.y, to: to.y, low: 0, high: top }
 }
 
 spec fn is_ever_in_box(across: Axis, down: Axis) -> Bool {
@@ -102,6 +114,12 @@ spec fn is_ever_in_box(across: Axis, down: Axis) -> Bool {
 spec fn is_within(axis: Axis, part: Int, whole: Int) -> Bool {
   0 <= part <= whole
     and axis.low * whole <= axis.from * (whole - part) + axis.to * part < axis.high * whole
+}
+
+proof fn stays_between_its_ends(across: Axis, down: Axis) {
+  require is_ever_in_box(across, down)
+
+  claim across.low <= max(across.from, across.to) and min(across.from, across.to) < across.high
 }
 
 proof fn cut_loses_nothing(axis: Axis, scale: Int, part: Int, whole: Int) {
@@ -154,16 +172,8 @@ proof fn ends_count(from: Spot, to: Spot, crowd: Crowd) {
 
   prove every part in 0..=1 {
     every column in 0..column_count {
-      not (is_within(
-        Axis {
-          from: from.x,
-          to: to.x,
-          low: column * column_width,
-          high: (column + 1) * column_width,
-        },
-        part,
-        1,
-      ) and is_within(Axis { from: from.y, to: to.y, low: 0, high: crowd.tops[column] }, part, 1))
+      not is_within(across_sky(from, to, column), part, 1)
+        or not is_within(down_sky(from, to, crowd.tops[column]), part, 1)
     }
   }
 }

@@ -243,7 +243,9 @@ pub fn streams_of(throws: [Gesture], crowd: Crowd) -> List<Stream> {
   // This is why each throw passed over the streams before its own.
   prove every i in 0..throws.size {
     every earlier in 0..numbers[i] {
-      any j in 0..i { numbers[j] == earlier and must_part(throws[i], throws[j], crowd) }
+      any j in 0..i {
+        numbers[j] == earlier and must_part(throws[i], throws[j], crowd)
+      }
     }
   }
 
