@@ -19,6 +19,15 @@ The page opens with a sample. Change that, or choose **New**, **Blank card** and
 4. **Scribble a flutter.** Things that tumble or twirl do it whenever they're coming down, and things that fly or float do it all the way.
 5. **Add** confetti, birds, balloons, stars or another drawing of your own.
 
+**Arrange** changes a throw that you've drawn. Press its number, on the card or in the list, to select it. Only its × removes it.
+- **Move** it by dragging its number, or by 50 with an arrow key. It stops, unbent, where any of it would pass 600 beyond an edge, and across and down stop separately. The copies follow when you let go, and Escape abandons the drag. A slider, a field, a menu or the tabs keep the arrow keys while they have the focus.
+- **Time** sets how long it takes, from 0.4 to 6 seconds, and leaves its path alone. Speed applies on top.
+- **Add its mirror** adds its reflection across the card's middle, and selects that. It gets the same messages as a throw that's drawn there.
+
+The selection is cleared when you choose another thing or tool, remove a throw, or undo or redo a change to the number of things or of any thing's throws, and when another tab changes the card. A drag, a key press, a mirror or one slide of a slider is one step for Undo, and so is an arrow key that's held to move a throw.
+
+**Launch** says where a thing's copies start: **All along** the crowd or their edge, or **Near my throws**, within a distance of where each throw starts. The guides then show those stretches as bands.
+
 **Play card** shows it by itself. **Copy link** puts the whole card in a link, which is about 5,000 characters for the sample. **Save GIF** saves one loop, 720 pixels wide. One card is kept in your browser, so **New** and **Edit a copy** ask before they replace one that you've worked on. Undo takes back the last 200 changes, including that one, until you reload or another tab changes the card.
 
 A card has room for five things, each with eight throws and 60 strokes. A throw or a scribble is slowed or hurried to take between a third of a second and six seconds.
@@ -60,8 +69,14 @@ A card holds only its throws, so a saved card or a link is sorted by this rule w
 - Proved, for any stream: the stretch of the crowd or of an edge that it launches from is within the card's width or height.
 - Only tested: that the launches are spread over the loop and all along the crowd. A copy isn't promised to come into sight, since a throw may stay behind the crowd, or carry a copy off the card before it's above the crowd.
 
+**With Near my throws, every copy's place is in the stretch of a throw of its own stream.** A copy's *place* is where its blend starts, before coasting or flutter: an x for the crowd or the top, and a y for a side. A throw's *stretch* is the places within the thing's distance of its start, cut to the crowd's ends, or to the card's edge for the top or a side. A start beyond an end counts as at that end. A stream's stretches take turns, so their counts differ by one at most, even where they overlap.
+
+**Moving or retiming a throw never changes its shape, or any other throw.** It keeps its number, and is sorted, named and marked as if it had been drawn there.
+
+**Every older saved card and link opens, and plays just as before.** Its things launch All along.
+
 **A throw is marked hidden just when none of it is in the open.** A throw is *hidden* if no part of its guide is both on the card and above the crowd's top. Level with the top isn't above it, and heads and raised arms don't count. The card includes its left and top edges, at 0, but not its right and bottom ones, at 4800 and 3000.
-- A hidden throw is accepted, sorted and blended like any other. Drawing one shows a message, in place of any about a stream of its own. The list of throws marks it for as long as it's hidden. The playing card and the GIF show neither.
+- A hidden throw is accepted, sorted and blended like any other. Drawing one shows a message, in place of any about a stream of its own, and so does an edit that hides one. The list of throws marks it for as long as it's hidden. The playing card and the GIF show neither.
 - Proved, for any throw and crowd: it's found hidden just if no point on the straight steps between its spots is on the card and above the top of the crowd's column there. So none of a hidden throw's spots is in sight, and a throw that stays below all of the crowd is hidden.
 - Only tested: the message, and that the list shows that answer for the card as it is now.
 
