@@ -3,6 +3,7 @@ import test_tabs { BrowserTab, css, open_tab, role, wait }
 import ./helpers { drag, has_toast, open_card, saved_card, streams, throw }
 import ./rules/card { Card }
 import ./rules/link
+import ./rules/older { mixed_json }
 import ./rules/stock { blank_card, sample_card }
 
 with test_tabs
@@ -171,6 +172,15 @@ fn open_saved(text: Str) -> BrowserTab {
   tab.store(:local, "card", text)
   tab.reload()
   tab
+}
+
+test "a card that was saved before throws had their own times opens, and is saved anew whole" {
+  tab = open_saved(mixed_json)
+  expect tab.value("Greeting") == "Bravo" and tab.count(role(:alert)) == 0
+  expect streams(tab)
+    == ["Rightward from the crowd 1 0.1 s 3 0.2 s", "Leftward from the crowd 2 0.1 s"]
+  tab.click("Noon")
+  expect saved_card(tab) == Card { ..json.decode<Card>(mixed_json), sky: :noon }
 }
 
 test "a saved card that can't be read has a notice, until the first change replaces it" {

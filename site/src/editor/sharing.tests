@@ -6,6 +6,7 @@ import ../rules/card { Fountain }
 import ../rules/launch { show_of }
 import ../rules/space { Spot }
 import ../rules/stock { sample_card }
+import ../rules/throw { Throw }
 
 with test_tabs
 
@@ -144,7 +145,9 @@ test "a thing that's only in sight for a moment keeps its color in a GIF" {
   card.seconds = 3
   card.fountains.insert(0, Fountain { name: "Nothing" })
   card.fountains[1].speed = 150
-  card.fountains[1].throws = [List.filled_by(11, beat => Spot { x: 2400, y: 2400 - 200 * beat })]
+  card.fountains[1].throws = [
+    Throw(List.filled_by(11, beat => Spot { x: 2400, y: 2400 - 200 * beat })),
+  ]
 
   // It's out of the air at each whole second, and so at each third of the loop.
   show = show_of(card)

@@ -53,7 +53,7 @@ pub view Stage() {
         for number, stream in studio.streams key number {
           for member in stream.members {
             if studio.fountain.throws.get(member) is some(throw) {
-              <Guide throw={throw} number={member + 1} stream={number}/>
+              <Guide throw={throw.path} number={member + 1} stream={number}/>
             }
           }
         }

@@ -20,7 +20,7 @@ test "a throw joins the stream that heads its way, and keeps the hand's timing" 
   expect tab.texts(css(".guide.stream-1 text")) == ["3", "4"]
   expect not has_toast(tab, "a stream of its own")
 
-  added = saved_card(tab).fountains[0].throws[3]
+  added = saved_card(tab).fountains[0].throws[3].path
   expect (added[0].x - 3000).abs() < 10 and (added[added.size - 1].x - 2000).abs() < 10
 }
 
@@ -141,7 +141,7 @@ test "a second finger is ignored, and an interrupted touch throws nothing" {
 test "a throw may run off the card" {
   tab = open_card()
   drag(tab, "The card", [(4000, 2450), (4600, 1500), (6000, 900)])
-  expect saved_card(tab).fountains[0].throws[3].last()?.x == 5400
+  expect saved_card(tab).fountains[0].throws[3].path.last()?.x == 5400
 }
 
 test "the crowd moves to a new line, and then a drag throws again" {

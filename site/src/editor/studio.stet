@@ -12,6 +12,7 @@ import ../rules/sight { is_hidden }
 import ../rules/space { card_width }
 import ../rules/stock { blank_card, sample_card }
 import ../rules/streams { streams_of }
+import ../rules/throw { Throw }
 
 const shortest_throw = 200.0
 const narrowest_crowd = 300
@@ -56,7 +57,7 @@ pub live show = Frozen.of(show_of(@moving_parts))
 // Undo may take away the fountain that was chosen.
 pub live selected = min(@chosen, @card.fountains.size - 1)
 pub live fountain = @card.fountains[@selected]
-pub live streams = streams_of(@fountain.throws, @show.crowd)
+pub live streams = streams_of(@fountain.paths(), @show.crowd)
 pub live can_undo = @history.can_undo()
 pub live can_redo = @history.can_redo()
 
@@ -163,15 +164,15 @@ pub fn finish_drag(samples: [Sample]) {
 }
 
 fn add_throw(samples: [Sample]) {
-  throw = record(samples, shortest_throw)
+  path = record(samples, shortest_throw)
     else return toasts.show("To throw, hold and sweep across the card.")
   if @fountain.throws.size == most_throws {
     return toasts.show("There's room for {most_throws} throws. Remove one to add another.")
   }
 
   streams_before = @streams.size
-  change_fountain(it => it.throws.push(throw))
-  if is_hidden(throw, @show.crowd) {
+  change_fountain(it => it.throws.push(Throw(path)))
+  if is_hidden(path, @show.crowd) {
     toasts.show(
       "That throw stays behind the crowd, so its copies may never be seen.",
       kind: :warning,

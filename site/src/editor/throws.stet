@@ -1,7 +1,7 @@
 // Lists the chosen fountain's throws, by stream.
 import icons { Icon }
-import ../rules/gesture { Gesture, seconds_of }
 import ../rules/sight
+import ../rules/throw { Throw }
 import ./studio
 
 pub view ThrowList() {
@@ -26,8 +26,8 @@ pub view ThrowList() {
   </section>
 }
 
-view ThrowButton(throw: Gesture, index: Int) {
-  live is_hidden = sight.is_hidden(throw, studio.show.crowd)
+view ThrowButton(throw: Throw, index: Int) {
+  live is_hidden = sight.is_hidden(throw.path, studio.show.crowd)
 
   <button
     class="plain throw"
@@ -36,7 +36,7 @@ view ThrowButton(throw: Gesture, index: Int) {
     on.click={studio.remove_throw(index)}
   >
     <b>"{index + 1}"</b>
-    " {seconds_of(throw).to_fixed(1)} s"
+    " {throw.seconds().to_fixed(1)} s"
     if @is_hidden { <span class="warning">" hidden"</span> }
     <Icon name={icons.x}/>
   </button>

@@ -4,6 +4,7 @@ import ../rules/card { Card, CrowdLine, Fountain, Throws }
 import ../rules/gesture { Gesture }
 import ../rules/link
 import ../rules/space { Spot }
+import ../rules/throw { Throw }
 
 with test_tabs
 
@@ -11,7 +12,8 @@ fn through(corners: [(Int, Int)]) -> List<Spot> { corners.map(((x, y)) => Spot {
 
 fn level(y: Int) -> CrowdLine { through([(0, y), (4800, y)]) }
 
-fn open_over(crowd_line: CrowdLine, throws: Throws) -> BrowserTab {
+fn open_over(crowd_line: CrowdLine, paths: [Gesture]) -> BrowserTab {
+  throws: Throws = paths.map(path => Throw(path))
   open_card(Card { crowd_line, fountains: [Fountain { name: "Caps", throws }] })
 }
 

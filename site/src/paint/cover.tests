@@ -9,6 +9,7 @@ import ../rules/gesture { Gesture }
 import ../rules/launch { show_of }
 import ../rules/show { Show, Sighting }
 import ../rules/space { Spot }
+import ../rules/throw { Throw }
 import ./probes { Canvas, canvas_in, disc, gap, ring_round, rising_discs, spots_of }
 
 with test_tabs
@@ -32,7 +33,16 @@ fn Ground.line(self) -> CrowdLine {
 fn tossed(drawing: Drawing, reach: Reach, motion: Motion, crowd_line: CrowdLine) -> Card {
   y = Crowd.along(crowd_line).top_at(2400)
   toss: Gesture = List.filled_by(31, i => Spot { x: 2400 + 12 * i, y: y - 3 * i * (40 - i) })
-  fountain = Fountain { name: "Thing", drawing, throws: [toss], motion, reach, rate: 1, variety: 0 }
+  fountain = Fountain {
+    name: "Thing",
+    drawing,
+    throws: [Throw(toss)],
+    motion,
+    reach,
+    rate: 1,
+    variety: 0,
+  }
+
   Card { seconds: 2, crowd_line, fountains: [fountain] }
 }
 

@@ -5,6 +5,7 @@ import ../rules/drawing { Drawing }
 import ../rules/gesture { Gesture }
 import ../rules/launch { show_of }
 import ../rules/space { Spot }
+import ../rules/throw { Throw }
 
 with test_tabs
 
@@ -22,7 +23,7 @@ fn squares() -> Card {
       Fountain {
         name: "Squares",
         drawing,
-        throws: [toss],
+        throws: [Throw(toss)],
         rate: 1,
         reach: 200,
         speed: 100,

@@ -5,6 +5,7 @@ import ../rules/card { Card, Fountain }
 import ../rules/drawing { Drawing, Ink, Stroke }
 import ../rules/gesture { Gesture }
 import ../rules/space { Spot, nearest_spot, point }
+import ../rules/throw { Throw }
 
 // The card's canvas in a tab, and its size in pixels.
 pub data Canvas { tab: BrowserTab, width: Int, height: Int }
@@ -55,7 +56,7 @@ pub fn rising_discs() -> Card {
   discs = Fountain {
     name: "Discs",
     drawing: disc(:green),
-    throws: [rise],
+    throws: [Throw(rise)],
     motion: :float,
     rate: 1,
     reach: 200,

@@ -1,8 +1,9 @@
 // Makes a new throw, at any place, out of the drawn throws that start nearest to it.
 import ./crowd { Crowd }
-import ./gesture { Gesture, point_along, seconds_of }
+import ./gesture { point_along }
 import ./space { Point, card_height, card_width, point }
 import ./streams { Source }
+import ./throw { Throw }
 
 const most_blended = 3
 
@@ -10,12 +11,12 @@ const most_blended = 3
 const side_spread = 320
 
 // A place is a position along a source: an x for the crowd or the top, and a y for a side.
-pub fn place_of(throw: Gesture, source: Source) -> Int {
-  if source is :crowd | :top { throw[0].x } else { throw[0].y }
+pub fn place_of(throw: Throw, source: Source) -> Int {
+  if source is :crowd | :top { throw.path[0].x } else { throw.path[0].y }
 }
 
 // The first and last places that a stream launches from.
-pub fn launch_range(throws: [Gesture], source: Source, crowd: Crowd) -> (Int, Int) {
+pub fn launch_range(throws: [Throw], source: Source, crowd: Crowd) -> (Int, Int) {
   require not throws.is_empty()
 
   // No copy is launched from beyond an end of its source, where it could miss the card.
@@ -25,7 +26,7 @@ pub fn launch_range(throws: [Gesture], source: Source, crowd: Crowd) -> (Int, In
   // A side launches from the height of every throw that starts on it.
   claim if source is :left | :right {
     every throw in throws {
-      if 0 <= throw[0].y <= card_height { result.0 <= throw[0].y <= result.1 }
+      if 0 <= throw.path[0].y <= card_height { result.0 <= throw.path[0].y <= result.1 }
     }
   }
 
@@ -100,17 +101,17 @@ proof fn parts_of_a_total(a: F64, b: F64, c: F64, total: F64) {
   claim (a / total + b / total + c / total - 1.0).abs() <= 1e-9
 }
 
-pub fn blended_seconds(throws: [Gesture], shares: [Share]) -> F64 {
-  shares.sum(share => seconds_of(throws[share.throw]) * share.weight)
+pub fn blended_seconds(throws: [Throw], shares: [Share]) -> F64 {
+  shares.sum(share => throws[share.throw].seconds() * share.weight)
 }
 
 // How far the blend has moved after this fraction of its time. Throws are matched by time and not
 // by distance, so it hurries and lingers where they do.
-pub fn blended_move(throws: [Gesture], shares: [Share], fraction: F64) -> Point {
+pub fn blended_move(throws: [Throw], shares: [Share], fraction: F64) -> Point {
   var move = point(0.0, 0.0)
   for share in shares {
     throw = throws[share.throw]
-    move += (point_along(throw, fraction) - throw[0].to_point()) * share.weight
+    move += (point_along(throw.path, fraction) - throw.path[0].to_point()) * share.weight
   }
 
   move
@@ -120,11 +121,11 @@ pub fn blended_move(throws: [Gesture], shares: [Share], fraction: F64) -> Point 
 pub data Toss { shares: List<Share>, start: Point, stretch: F64, frames: Size }
 
 // Without the limits on its scale, it could stand still, or go the opposite way to its throws.
-pub spec fn Toss.is_average_of(self, throws: [Gesture]) -> Bool {
+pub spec fn Toss.is_average_of(self, throws: [Throw]) -> Bool {
   are_shares_of(@shares, throws.size) and make_a_whole(@shares) and 0.74 <= @stretch <= 1.26
 }
 
-pub fn Toss.path(self, throws: [Gesture]) -> List<Point> {
+pub fn Toss.path(self, throws: [Throw]) -> List<Point> {
   List.filled_by(@frames + 1, frame => {
     @start + blended_move(throws, @shares, F64(frame) / F64(@frames)) * @stretch
   })
@@ -132,14 +133,14 @@ pub fn Toss.path(self, throws: [Gesture]) -> List<Point> {
 
 // A copy from the crowd starts as far above the crowd as its throws did, however uneven that is.
 pub fn blended_start(
-  throws: [Gesture],
+  throws: [Throw],
   shares: [Share],
   source: Source,
   place: Int,
   crowd: Crowd,
 ) -> Point {
   depth = shares.sum(share => {
-    start = throws[share.throw][0]
+    start = throws[share.throw].path[0]
     share.weight * F64(match source {
       :crowd => start.y - crowd.top_at(start.x) + crowd.top_at(place)
       :top => start.y

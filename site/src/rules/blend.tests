@@ -1,3 +1,4 @@
+import ./gesture { Gesture }
 import ./space { Spot, nearest_spot }
 
 // A toss from x on the line y = 2400, which rises steadily to `height` and drifts by `drift`.
@@ -5,7 +6,9 @@ fn toss(x: Int, height: Int, drift: Int, beats: Size) -> Gesture {
   List.filled_by(beats + 1, i => Spot { x: x + drift * i / beats, y: 2400 - height * i / beats })
 }
 
-fn low_and_high() -> List<Gesture> { [toss(1000, 600, 300, 30), toss(3000, 1800, 900, 60)] }
+fn low_and_high() -> List<Throw> {
+  [Throw(toss(1000, 600, 300, 30)), Throw(toss(3000, 1800, 900, 60))]
+}
 
 fn rounded(shares: [Share]) -> List<(Int, F64)> {
   shares.map(share => (share.throw, share.weight.round_to(3)))
@@ -44,5 +47,5 @@ test "copies launch all along the crowd or the top, but only near the throws at 
   glide: Gesture = [Spot { x: 100, y: 700 }, Spot { x: 4000, y: 500 }]
   expect launch_range(low_and_high(), :crowd, crowd) == (900, 3500)
   expect launch_range(low_and_high(), :top, crowd) == (0, 4800)
-  expect launch_range([glide], :left, crowd) == (380, 1020)
+  expect launch_range([Throw(glide)], :left, crowd) == (380, 1020)
 }

@@ -5,6 +5,7 @@ import json { Json }
 import ./drawing { Drawing, is_on_pad }
 import ./gesture { Gesture }
 import ./space { Spot, is_near_card }
+import ./throw { Throw }
 
 pub const most_fountains = 5
 pub const most_throws = 8
@@ -26,7 +27,7 @@ pub type Sky = noon | sunset | blossom | night
 
 pub type Name = Text where it.char_count() <= longest_name
 pub type Words = Text where it.char_count() <= longest_words
-pub type Throws = List<Gesture> where it.size <= most_throws
+pub type Throws = List<Throw> where it.size <= most_throws
 pub type Scribble = Gesture where it.all(is_on_pad)
 pub type CrowdLine = List<Spot> where it.size <= most_crowd_spots and it.all(is_near_card)
 pub type Rate = Int where 1 <= it <= 30
@@ -49,6 +50,43 @@ pub data Fountain {
   variety: Percent = 40,
 }
 
+pub Fountain is Json, Bytes {
+  version = 2
+  fn upgrade(take old: FountainV1) -> Fountain {
+    Fountain {
+      name: old.name,
+      drawing: old.drawing,
+      throws: old.throws.map(path => Throw(path)),
+      flutter: old.flutter,
+      motion: old.motion,
+      rate: old.rate,
+      reach: old.reach,
+      speed: old.speed,
+      variety: old.variety,
+    }
+  }
+}
+
+// Older cards and links have this, in which a throw is only its path.
+data FountainV1 {
+  name: Name,
+  drawing: Drawing = [],
+  throws: Paths = [],
+  flutter: Scribble? = none,
+  motion: Motion = :tumble,
+  rate: Rate = 8,
+  reach: Reach = 150,
+  speed: Speed = 70,
+  variety: Percent = 40,
+}
+
+pub FountainV1 is Json, Bytes
+
+type Paths = List<Gesture> where it.size <= most_throws
+
+// Throws are sorted into streams by these alone.
+pub fn Fountain.paths(self) -> List<Gesture> { @throws.map(throw => throw.path) }
+
 pub fn Fountain.title(self) -> Text {
   if @name.is_blank() { "Unnamed" } else { @name }
 }
@@ -65,4 +103,4 @@ pub data Card {
   fountains: Fountains,
 }
 
-pub Card is Json, Bytes
+pub Card is Json, Bytes { is_saved = true }

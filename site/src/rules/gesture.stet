@@ -3,7 +3,7 @@ import ./space { Point, Spot, distance, is_near_card, nearest_spot }
 
 pub const beats_a_second = 30
 const fewest_beats = 10
-const most_beats = 6 * beats_a_second
+pub const most_beats = 6 * beats_a_second
 
 // Where the hand was at each beat, so the spots are far apart wherever it moved fast.
 pub type Gesture = List<Spot> where 2 <= it.size <= most_beats + 1 and it.all(is_near_card)

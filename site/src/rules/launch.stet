@@ -109,12 +109,12 @@ type Launcher {
 }
   claim not @fountain.throws.is_empty() and @copies >= 1
   claim every a in @fountain.throws {
-    every b in @fountain.throws { not oppose(a, b) }
+    every b in @fountain.throws { not oppose(a.path, b.path) }
   }
 
 // The streams share the fountain's copies by how many throws each has, rounded up.
 fn launchers_of(fountain: Fountain, index: Int, seconds: Seconds, crowd: Crowd) -> List<Launcher> {
-  spec streams = streams_of(fountain.throws, crowd)
+  spec streams = streams_of(fountain.paths(), crowd)
   claim result.size == streams.size
   claim every number, launcher in result { has_just(launcher, streams[number], fountain) }
   claim every number, launcher in result {
@@ -132,7 +132,7 @@ fn launchers_of(fountain: Fountain, index: Int, seconds: Seconds, crowd: Crowd) 
       <= launcher.copies * fountain.throws.size
   }
 
-  streams_of(fountain.throws, crowd)
+  streams_of(fountain.paths(), crowd)
     .map(stream => Launcher(fountain, index, stream, seconds, crowd))
 }
 
@@ -143,7 +143,7 @@ fn Launcher.new(
   seconds: Seconds,
   crowd: Crowd,
 ) -> Launcher {
-  proved require streams_of(fountain.throws, crowd).has(stream)
+  proved require streams_of(fountain.paths(), crowd).has(stream)
 
   flutter = Flutter(fountain.flutter)
   Launcher {
@@ -321,7 +321,8 @@ pub proof fn other_throws_make_no_difference(
   crowd: Crowd,
 ) {
   require redrawn.size == fountain.throws.size
-  require streams_of(fountain.throws, crowd).has(stream) and streams_of(redrawn, crowd).has(stream)
+  require streams_of(fountain.paths(), crowd).has(stream)
+  require streams_of(Fountain { ..fountain, throws: redrawn }.paths(), crowd).has(stream)
   require every i in stream.members { redrawn[i] == fountain.throws[i] }
 
   claim if Launcher(fountain, index, stream, seconds, crowd) returns before {

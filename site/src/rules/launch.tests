@@ -2,6 +2,7 @@ import ./card { Motion, Percent, Reach, Speed }
 import ./drawing { Stroke }
 import ./gesture { Gesture }
 import ./space { Spot, distance, point }
+import ./throw { Throw }
 
 fn level_line(from: Int, to: Int) -> List<Spot> {
   [Spot { x: from, y: 2400 }, Spot { x: to, y: 2400 }]
@@ -18,7 +19,8 @@ fn arc(x: Int, drift: Int, height: Int, beats: Size) -> Gesture {
 fn glide() -> Gesture { [Spot { x: 0, y: 900 }, Spot { x: 2000, y: 800 }] }
 
 // Ten dots a second that follow these throws exactly.
-fn dots(throws: List<Gesture>) -> Fountain {
+fn dots(paths: List<Gesture>) -> Fountain {
+  throws: Throws = paths.map(path => Throw(path))
   dot = Stroke { ink: :black, nib: :pen, outline: [Spot { x: 500, y: 500 }] }
   Fountain { name: "Dots", drawing: [dot], throws, rate: 10, reach: 100, speed: 100, variety: 0 }
 }

@@ -5,6 +5,7 @@ import ./crowd { Crowd }
 import ./drawing { Drawing, Ink, Nib, Stroke }
 import ./gesture { Gesture }
 import ./space { Point, Spot, card_width, nearest_spot, point }
+import ./throw { Throw }
 
 pub table Stock | label: Str {
   caps          | "Caps"
@@ -150,17 +151,18 @@ fn curve(steps: Size, at: fn(F64) -> Point) -> List<Spot> {
 fn on_top(crowd: Crowd, x: Int) -> Point { point(F64(x), F64(crowd.top_at(x))) }
 
 // It rises quickly and comes down slowly, as something light does.
-fn toss(crowd: Crowd, x: Int, drift: Int, height: Int, beats: Size) -> Gesture {
+fn toss(crowd: Crowd, x: Int, drift: Int, height: Int, beats: Size) -> Throw {
   (start, end) = (on_top(crowd, x), on_top(crowd, x + drift))
   rise = min(F64(height), min(start.y, end.y))
-  curve(beats, t => {
+  Throw(curve(beats, t => {
     progress = t * (1.9 - 1.5 * t + 0.6 * t * t)
     start.mix(end, progress) - point(0.0, 4.0 * rise * progress * (1.0 - progress))
-  })
+  }))
 }
 
-fn glide(from: Point, to: Point, beats: Size) -> Gesture {
-  curve(beats, t => from.mix(to, t) + (to - from).perpendicular() * (0.025 * (tau * t).sin()))
+fn glide(from: Point, to: Point, beats: Size) -> Throw {
+  sideways = (to - from).perpendicular()
+  Throw(curve(beats, t => from.mix(to, t) + sideways * (0.025 * (tau * t).sin())))
 }
 
 fn figure_of_eight(beats: Size) -> Gesture {

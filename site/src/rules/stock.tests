@@ -4,7 +4,7 @@ import ./streams { streams_of }
 test "the sample's caps are two streams, and its sky is never empty" {
   card = sample_card()
   show = show_of(card)
-  expect streams_of(card.fountains[0].throws, show.crowd).map(stream => stream.members)
+  expect streams_of(card.fountains[0].paths(), show.crowd).map(stream => stream.members)
     == [[0, 1], [2]]
   for frame in 0..show.length { expect show.frame(frame).size > 50 }
 }
@@ -19,7 +19,7 @@ test "each stock fountain has the streams that it was drawn for" {
     (Stock.stars, "Leftward from the crowd: 0, Rightward from the crowd: 1"),
   )
 
-  listed = streams_of(stock.fountain(crowd).throws, crowd).map(stream => {
+  listed = streams_of(stock.fountain(crowd).paths(), crowd).map(stream => {
     members = stream.members.map(member => "{member}").join(" ")
     "{stream.description()}: {members}"
   })
