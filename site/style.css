@@ -121,6 +121,50 @@ h1, h2, p, ul { margin: 0 }
   path { fill: none; stroke: var(--stream); stroke-width: 8; opacity: 0.75 }
   .edging { stroke: var(--ink); stroke-width: 20; opacity: 0.22 }
   text { fill: var(--ink); stroke: none; font-size: 78px; font-weight: 700; text-anchor: middle }
+
+  &.selected path { stroke-width: 22; opacity: 1 }
+  &.selected .edging { stroke-width: 44; opacity: 0.6 }
+}
+
+.arranger {
+  container-type: inline-size;
+  isolation: isolate;
+  touch-action: none;
+  user-select: none;
+
+  .surface { display: block; width: 100%; height: 100%; cursor: default }
+}
+
+/* A throw may start off the card, but its number stays in view. */
+.handle {
+  --inset: max(16px, 1.7cqw);
+  position: absolute;
+  left: clamp(var(--inset), var(--x), 100% - var(--inset));
+  top: clamp(var(--inset), var(--y), 100% - var(--inset));
+  translate: -50% -50%;
+  display: grid;
+  place-items: center;
+  width: max(26px, 2.6cqw);
+  height: max(26px, 2.6cqw);
+  min-height: 0;
+  padding: 0;
+  border-radius: 50%;
+  background: var(--stream);
+  box-shadow: 0 0 0 1px #1b1b2f99;
+  color: var(--ink);
+  font-weight: 700;
+  cursor: move;
+  touch-action: none;
+  transition: none;
+
+  &[aria-pressed="true"] {
+    z-index: 1;
+    background: var(--ink);
+    box-shadow: inset 0 0 0 2px var(--stream), 0 0 0 3px var(--primary), 0 0 0 4px var(--ink);
+    color: var(--stream);
+  }
+
+  &:focus-visible { outline: 2px solid #fff; outline-offset: 5px }
 }
 
 .transport {
@@ -152,17 +196,17 @@ h1, h2, p, ul { margin: 0 }
 
 .throw {
   display: inline-flex;
-  align-items: center;
-  gap: 5px;
-  width: auto;
-  padding: 3px 7px 3px 3px;
   border-radius: 99px;
   background: var(--line);
   font-size: 12px;
 
+  button { display: inline-flex; align-items: center; min-height: 0; border-radius: 99px }
+  .pick { gap: 5px; width: auto; padding: 3px 0 3px 3px }
+  .remove { justify-content: center; width: 24px; padding: 0 }
   b { width: 20px; line-height: 20px; border-radius: 50%; background: var(--stream); color: var(--ink); text-align: center }
   svg { width: 13px; height: 13px; opacity: 0.6 }
-  &:hover svg { opacity: 1 }
+  .remove:hover svg { opacity: 1 }
+  &:has([aria-pressed="true"]) { background: var(--accent); box-shadow: 0 0 0 2px var(--primary) }
 }
 
 /* The pads. */
@@ -324,6 +368,7 @@ body:has(.viewer) .toast[data-kind="warning"] { display: none }
   .top .row { flex: 1 0 100%; justify-content: space-between }
   .top .gif { min-width: 0 }
   .toolbar { flex-wrap: wrap; justify-content: space-between }
+  .toolbar .segmented svg { display: none }
 
   /* The hint always has room for two lines, so the card doesn't move when it changes. */
   .toolbar .hint { flex-basis: 100%; order: 1; min-height: 2.5em }

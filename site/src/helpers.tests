@@ -1,7 +1,10 @@
 // What the page tests share.
 import json
 import test_tabs { BrowserTab, css, open_blank_tab, role, wait }
-import ./rules/card { Card }
+import ./rules/card { Card, CrowdLine, Fountain, Throws }
+import ./rules/gesture { Gesture }
+import ./rules/space { Spot }
+import ./rules/throw { Throw }
 
 // Opens the page paused, and with few frames a second, which makes a test much quicker.
 pub fn open_card(card: Card? = none, browser: Str = "tab") -> BrowserTab {
@@ -11,6 +14,15 @@ pub fn open_card(card: Card? = none, browser: Str = "tab") -> BrowserTab {
   tab.visit("/")
   tab.set_frame_rate(10)
   tab
+}
+
+pub fn through(corners: [(Int, Int)]) -> List<Spot> { corners.map(((x, y)) => Spot { x, y }) }
+
+pub fn level(y: Int) -> CrowdLine { through([(0, y), (4800, y)]) }
+
+pub fn open_over(crowd_line: CrowdLine, paths: [Gesture]) -> BrowserTab {
+  throws: Throws = paths.map(path => Throw(path))
+  open_card(Card { crowd_line, fountains: [Fountain { name: "Caps", throws }] })
 }
 
 pub fn saved_card(tab: BrowserTab) -> Card {
@@ -45,4 +57,12 @@ pub fn has_toast(tab: BrowserTab, text: Str) -> Bool { tab.count(css(".toast"), 
 // The numbers of the throws that the list marks as hidden.
 pub fn marked(tab: BrowserTab) -> List<Text> {
   tab.texts(css(".throw", showing: "hidden")).map(text => Text(text.cut(' ').0))
+}
+
+// The numbers of the selected throws, on which the list, the card and the guides have to agree.
+pub fn selected(tab: BrowserTab) -> List<Text> {
+  numbers = tab.texts(css(".pick[aria-pressed=true] b"))
+  expect tab.texts(css(".handle[aria-pressed=true]")) == numbers
+  expect tab.count(css(".guide.selected")) == numbers.size
+  numbers
 }

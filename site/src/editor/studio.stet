@@ -17,10 +17,11 @@ import ../rules/throw { Throw }
 const shortest_throw = 200.0
 const narrowest_crowd = 300
 
-// What a drag on the card draws.
+// What a drag on the card does.
 pub table Tool | label: Str {
   throw        | "Throw"
   crowd        | "Crowd line"
+  arrange      | "Arrange"
 }
 
 live saved = storage.slot("card", sample_card(), on.outside_change: forget_history())
@@ -32,6 +33,9 @@ var open_step: Text? = none
 var changing_field: Text? = none
 
 pub var tool = Tool.throw
+
+// The index of the throw that's being arranged. There's none with any other tool.
+pub var selection: Size? = none
 
 pub live card = @saved.value
 
@@ -67,8 +71,16 @@ pub fn change(make_change: fn(edit Card)) {
   if changed == @card { return }
   if @changing_field is none or @changing_field != @open_step { @history.record(@card) }
   @open_step = @changing_field
+  save(changed)
+}
+
+// Once a throw or a fountain has come or gone, the selection might be of another throw.
+fn save(changed: Card) {
+  if throw_counts(changed) != throw_counts(@card) { @selection = none }
   @saved.set(changed)
 }
+
+fn throw_counts(card: Card) -> List<Int> { card.fountains.map(fountain => fountain.throws.size) }
 
 // Runs a field's handler. Its change joins the last step, if that came from the same field.
 pub fn from_field(field: Str, handle: fn()) {
@@ -87,19 +99,20 @@ pub fn change_fountain(make_change: fn(edit Fountain)) {
 pub fn undo_change() {
   end_step()
   var earlier = copy @card
-  if @history.undo(edit earlier) { @saved.set(earlier) }
+  if @history.undo(edit earlier) { save(earlier) }
 }
 
 pub fn redo_change() {
   end_step()
   var later = copy @card
-  if @history.redo(edit later) { @saved.set(later) }
+  if @history.redo(edit later) { save(later) }
 }
 
 // Another tab has changed the card, and Undo mustn't erase its work.
 fn forget_history() {
   end_step()
   @history.clear()
+  @selection = none
 }
 
 // Only one card is saved, and Undo doesn't last, so this asks before it replaces anyone's work.
@@ -118,7 +131,7 @@ pub fn start_from(fresh: Card) -> Bool {
   // the notice stays.
   if @saved.is_unreadable { _ = Storage.set(:local, "card", json.encode(fresh)) }
   select(0)
-  @tool = if fresh.crowd_line.is_empty() { :crowd } else { :throw }
+  pick_tool(if fresh.crowd_line.is_empty() { :crowd } else { :throw })
   true
 }
 
@@ -140,6 +153,7 @@ fn may_replace(is_on_show: Bool) -> Bool {
 
 pub fn select(index: Int) {
   end_step()
+  if index != @selected { @selection = none }
   @chosen = index
 }
 
@@ -154,12 +168,22 @@ pub fn remove_fountain() {
   if @card.fountains.size > 1 { change(it => _ = it.fountains.remove(index)) }
 }
 
-pub fn pick_tool(picked: Tool) { @tool = picked }
+pub fn pick_tool(picked: Tool) {
+  if picked != @tool { @selection = none }
+  @tool = picked
+}
+
+pub fn select_throw(index: Size) {
+  end_step()
+  @tool = :arrange
+  @selection = index
+}
 
 pub fn finish_drag(samples: [Sample]) {
   match @tool {
     :throw => add_throw(samples)
     :crowd => draw_crowd(samples)
+    :arrange => {}
   }
 }
 

@@ -17,7 +17,7 @@ pub view ThrowList() {
           <div class="members">
             for member in stream.members {
               throw = studio.fountain.throws.get(member) else continue
-              <ThrowButton throw={throw} index={member}/>
+              <ThrowButtons throw={throw} index={member}/>
             }
           </div>
         </li>
@@ -26,18 +26,30 @@ pub view ThrowList() {
   </section>
 }
 
-view ThrowButton(throw: Throw, index: Int) {
+view ThrowButtons(throw: Throw, index: Int) {
   live is_hidden = sight.is_hidden(throw.path, studio.show.crowd)
+  live mark = if @is_hidden { ", hidden" } else { "" }
 
-  <button
-    class="plain throw"
-    aria-label="Remove throw {index + 1}{if @is_hidden { ", hidden" } else { "" }}"
-    data-tip="Remove this throw"
-    on.click={studio.remove_throw(index)}
-  >
-    <b>"{index + 1}"</b>
-    " {throw.seconds().to_fixed(1)} s"
-    if @is_hidden { <span class="warning">" hidden"</span> }
-    <Icon name={icons.x}/>
-  </button>
+  <span class="throw">
+    <button
+      class="plain pick"
+      aria-label="Throw {index + 1}, {time_of(throw)}{@mark}"
+      aria-pressed={studio.selection == index}
+      on.click={studio.select_throw(index)}
+    >
+      <b>"{index + 1}"</b>
+      " {time_of(throw)}"
+      if @is_hidden { <span class="warning">" hidden"</span> }
+    </button>
+    <button
+      class="plain remove"
+      aria-label="Remove throw {index + 1}{@mark}"
+      data-tip="Remove this throw"
+      on.click={studio.remove_throw(index)}
+    >
+      <Icon name={icons.x}/>
+    </button>
+  </span>
 }
+
+fn time_of(throw: Throw) -> Text { "{throw.seconds().to_fixed(1)} s" }

@@ -1,21 +1,10 @@
 import test_tabs { BoundingBox, BrowserTab, css, role }
-import ../helpers { drag, marked, open_card, saved_card }
-import ../rules/card { Card, CrowdLine, Fountain, Throws }
+import ../helpers { drag, level, marked, open_card, open_over, saved_card, through }
 import ../rules/gesture { Gesture }
 import ../rules/link
 import ../rules/space { Spot }
-import ../rules/throw { Throw }
 
 with test_tabs
-
-fn through(corners: [(Int, Int)]) -> List<Spot> { corners.map(((x, y)) => Spot { x, y }) }
-
-fn level(y: Int) -> CrowdLine { through([(0, y), (4800, y)]) }
-
-fn open_over(crowd_line: CrowdLine, paths: [Gesture]) -> BrowserTab {
-  throws: Throws = paths.map(path => Throw(path))
-  open_card(Card { crowd_line, fountains: [Fountain { name: "Caps", throws }] })
-}
 
 // Opens a card with a one-second throw from the crowd for each of these drifts.
 fn open_with(drifts: [Int]) -> BrowserTab {
@@ -67,7 +56,8 @@ test "a throw that's only level with the crowd's top is marked, for a screen rea
   throws: List<Gesture> = [2400, 2399].map(y => through([(1000, 2800), (2000, y), (3000, 2800)]))
   tab = open_over(level(2400), throws)
   expect marked(tab) == ["1"]
-  expect tab.name_of(css(".throw", showing: "hidden")) == "Remove throw 1, hidden"
+  expect tab.name_of(css(".throw:has(.warning) .remove")) == "Remove throw 1, hidden"
+  expect tab.name_of(css(".pick", showing: "hidden")) == "Throw 1, 0.1 s, hidden"
   expect marked(open_over([], throws)).is_empty()
 }
 
