@@ -14,7 +14,7 @@ import ./viewer { Viewer }
 
 with Copier = BrowserCopier {}
 
-type Shortcut = undo | redo | leave_preview
+type Shortcut = undo | redo | leave_preview | nudge(across: Int, down: Int)
 
 var is_previewing = false
 var listener = shortcuts.Listener()
@@ -30,14 +30,32 @@ live commands: List<Command<Shortcut>> = if @received is not :nothing {
     Command { id: :undo, label: "Undo", keys: "mod+z" },
     Command { id: :redo, label: "Redo", keys: "mod+shift+z" },
     Command { id: :redo, label: "Redo", keys: "mod+y" },
+  ] + @arrow_commands
+}
+
+live arrow_commands: List<Command<Shortcut>> = if studio.selection is none {
+  []
+} else {
+  [
+    Command { id: :nudge(-1, 0), label: "Move left", keys: "left" },
+    Command { id: :nudge(1, 0), label: "Move right", keys: "right" },
+    Command { id: :nudge(0, -1), label: "Move up", keys: "up" },
+    Command { id: :nudge(0, 1), label: "Move down", keys: "down" },
   ]
 }
 
-fn run(shortcut: Shortcut) {
+fn is_focus_using_arrows() -> Bool {
+  Window.find("input, [role=tab], [role=menuitem], [aria-haspopup]", "").any(found => found.1)
+}
+
+fn press(event: KeyEvent) {
+  if event.key.starts_with("Arrow") and is_focus_using_arrows() { return }
+  shortcut = @listener.press(event, @commands) else return
   match shortcut {
     :undo => studio.undo_change()
     :redo => studio.redo_change()
     :leave_preview => @is_previewing = false
+    :nudge(across, down) => studio.nudge_selected(across, down, event.repeat)
   }
 }
 
@@ -58,7 +76,7 @@ action edit_copy(card: Card) {
 }
 
 view Page() {
-  <div class="dark" on.keydown={if @listener.press(event, @commands) is some(id) { run(id) }}>
+  <div class="dark" on.keydown={press(event)}>
     match @received {
       :card(card) => <Viewer card={card}>
         <button class="ghost" on.click={edit_copy(card)}>"Edit a copy"</button>

@@ -52,6 +52,8 @@ pub fn throw(tab: BrowserTab, from: Int, to: Int) {
 
 pub fn streams(tab: BrowserTab) -> List<Text> { tab.texts(css(".streams li")) }
 
+pub const hidden_message = "That throw stays behind the crowd or off the card, so its copies may never be seen."
+
 pub fn has_toast(tab: BrowserTab, text: Str) -> Bool { tab.count(css(".toast"), showing: text) > 0 }
 
 // The numbers of the throws that the list marks as hidden.
@@ -65,4 +67,10 @@ pub fn selected(tab: BrowserTab) -> List<Text> {
   expect tab.texts(css(".handle[aria-pressed=true]")) == numbers
   expect tab.count(css(".guide.selected")) == numbers.size
   numbers
+}
+
+// Where a saved throw of the first thing starts and ends.
+pub fn ends(tab: BrowserTab, number: Int) -> List<(Int, Int)> {
+  path = saved_card(tab).fountains[0].throws[number - 1].path
+  [path[0], path[path.size - 1]].map(spot => (spot.x, spot.y))
 }

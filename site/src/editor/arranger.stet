@@ -1,26 +1,85 @@
 // What lies over the card while its throws are arranged. Their numbers are buttons, and not part of
 // the picture, so they keep their size on a small screen and can take the focus.
-import ../rules/space { card_height, card_width }
+import ../rules/arrange { move_throw }
+import ../rules/card { Fountain }
+import ../rules/space { Point, Spot, card_height, card_width, nearest_spot, point }
+import ../rules/streams { streams_of }
 import ./guides { Guides }
 import ./studio
+import ./surface { Interruptions }
+
+data Drag { pointer: Int, throw: Size, from: Point, to: Point }
+
+fn Drag.shift(self) -> Spot { nearest_spot(@to - @from) }
+
+fn point_of(event: PointerEvent) -> Point {
+  point(event.x / event.width * F64(card_width), event.y / event.height * F64(card_height))
+}
+
+// Only the guides follow a drag. The card is changed once, when it ends.
+fn as_dragged(fountain: Fountain, drag: Drag?) -> Fountain {
+  var dragged = copy fountain
+  if drag is some(held) and held.throw < fountain.throws.size {
+    move_throw(edit dragged, held.throw, held.shift().x, held.shift().y)
+  }
+
+  dragged
+}
 
 pub view Arranger() {
-  <div class="arranger">
+  // A number says that it was pressed, and then the whole card hears where.
+  var pressed: Size? = none
+  var drag: Drag? = none
+
+  // A drag is over if its throw is no longer the selected one.
+  live held = if @drag is some(it) and studio.selection == it.throw { @drag } else { none }
+  live fountain = as_dragged(studio.fountain, @held)
+  live streams = streams_of(@fountain.paths(), studio.show.crowd)
+
+  fn begin(event: PointerEvent) {
+    throw = @pressed.take() else return
+    if event.button != 0 or (@held is some(other) and other.pointer != event.id) { return }
+    studio.select_throw(throw)
+    Window.focus("number-{throw}")
+    @drag = Drag { pointer: event.id, throw, from: point_of(event), to: point_of(event) }
+  }
+
+  fn follow(event: PointerEvent) {
+    if edit @drag is some(it) and it.pointer == event.id { it.to = point_of(event) }
+  }
+
+  fn finish(event: PointerEvent) {
+    if @drag?.pointer != event.id { return }
+    shift = @held.map(it => it.shift())
+    @drag = none
+    if shift is some(by) { studio.move_selected(by.x, by.y) }
+  }
+
+  <div
+    class="arranger"
+    on.pointerdown={begin(event)}
+    on.pointermove={follow(event)}
+    on.pointerup={finish(event)}
+    on.pointercancel={if @drag?.pointer == event.id { @drag = none }}
+  >
     <svg class="surface" viewBox="0 0 {card_width} {card_height}" role="img" aria-label="The card">
-      <Guides fountain={studio.fountain} streams={studio.streams} has_numbers={false}/>
+      <Guides fountain={@fountain} streams={@streams} has_numbers={false}/>
     </svg>
-    for index, throw in studio.fountain.throws key index {
-      stream = studio.streams.find_where(it => it.members.has(index)) else continue
+    for index, throw in @fountain.throws key index {
+      stream = @streams.find_where(it => it.members.has(index)) else continue
       <button
+        id="number-{index}"
         class="plain handle stream-{stream % 4}"
         style.--x="{100.0 * F64(throw.path[0].x) / F64(card_width)}%"
         style.--y="{100.0 * F64(throw.path[0].y) / F64(card_height)}%"
         aria-label="Move throw {index + 1}"
         aria-pressed={studio.selection == index}
+        on.pointerdown={@pressed = index}
         on.click={studio.select_throw(index)}
       >
         "{index + 1}"
       </button>
     }
+    if @drag is not none { <Interruptions on.interrupt={@drag = none}/> }
   </div>
 }

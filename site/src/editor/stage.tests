@@ -1,5 +1,7 @@
 import test_tabs { css, role }
-import ../helpers { begin_drag, drag, has_toast, marked, open_card, saved_card, streams, throw }
+import ../helpers {
+  begin_drag, drag, has_toast, hidden_message, marked, open_card, saved_card, streams, throw,
+}
 import ../rules/crowd { Crowd }
 import ../rules/stock { sample_card }
 
@@ -9,8 +11,6 @@ const sample_streams: List<Text> = [
   "Rightward from the crowd 1 1.8 s 2 2.4 s",
   "Leftward from the crowd 3 2.0 s",
 ]
-
-const hidden_message = "That throw stays behind the crowd, so its copies may never be seen."
 
 test "a throw joins the stream that heads its way, and keeps the hand's timing" {
   tab = open_card()

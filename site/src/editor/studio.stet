@@ -4,6 +4,7 @@ import storage
 import extra/undo
 import widgets/dialog
 import widgets/toasts
+import ../rules/arrange
 import ../rules/card { Card, CrowdLine, Fountain, most_crowd_spots, most_fountains, most_throws }
 import ../rules/drawing { thinned }
 import ../rules/gesture { Sample, record }
@@ -16,6 +17,7 @@ import ../rules/throw { Throw }
 
 const shortest_throw = 200.0
 const narrowest_crowd = 300
+const nudge = 50
 
 // What a drag on the card does.
 pub table Tool | label: Str {
@@ -197,16 +199,33 @@ fn add_throw(samples: [Sample]) {
   streams_before = @streams.size
   change_fountain(it => it.throws.push(Throw(path)))
   if is_hidden(path, @show.crowd) {
-    toasts.show(
-      "That throw stays behind the crowd, so its copies may never be seen.",
-      kind: :warning,
-    )
+    warn_of_hiding()
   } else if 0 < streams_before < @streams.size {
     source = @streams[streams_before].course.source
     has_rival = @streams[..streams_before].any(stream => stream.course.source == source)
     reason = if has_rival { "heads another way" } else { "comes from another place" }
     toasts.show("That throw {reason}, so it has a stream of its own.")
   }
+}
+
+fn warn_of_hiding() {
+  toasts.show(
+    "That throw stays behind the crowd or off the card, so its copies may never be seen.",
+    kind: :warning,
+  )
+}
+
+pub fn move_selected(across: Int, down: Int) {
+  index = @selection else return
+  was_hidden = is_hidden(@fountain.throws[index].path, @show.crowd)
+  change_fountain(it => arrange.move_throw(edit it, index, across, down))
+  if not was_hidden and is_hidden(@fountain.throws[index].path, @show.crowd) { warn_of_hiding() }
+}
+
+// A key that's held down is one press, and so one step for Undo.
+pub fn nudge_selected(across: Int, down: Int, is_repeat: Bool) {
+  if not is_repeat { end_step() }
+  from_field("arrow key", () => move_selected(across * nudge, down * nudge))
 }
 
 pub fn remove_throw(index: Int) { change_fountain(it => _ = it.throws.remove(index)) }

@@ -37,21 +37,6 @@ pub view Surface(
     if @drag.take() is some(held) { on.finish(held.samples) }
   }
 
-  task cancel_on_escape {
-    run while @drag is not none
-
-    await Window.wait_for_key("Escape")
-    @drag = none
-  }
-
-  // A button that's let go in another window may never be reported.
-  task cancel_on_leaving {
-    run while @drag is not none
-
-    await Window.wait_for(["blur"])
-    @drag = none
-  }
-
   <svg
     viewBox="0 0 {width} {height}"
     role="img"
@@ -63,6 +48,23 @@ pub view Surface(
     ...
   >
     children()
-    if @drag is some(held) { trail(held.samples.map(sample => nearest_spot(sample.at))) }
+    if @drag is some(held) {
+      trail(held.samples.map(sample => nearest_spot(sample.at)))
+      <Interruptions on.interrupt={@drag = none}/>
+    }
   </svg>
+}
+
+// It shows nothing, and is drawn during a drag to hear of whatever should abandon that.
+pub view Interruptions(on.interrupt) {
+  task hear_escape {
+    await Window.wait_for_key("Escape")
+    await on.interrupt()
+  }
+
+  // A button that's let go in another window may never be reported.
+  task hear_leaving {
+    await Window.wait_for(["blur"])
+    await on.interrupt()
+  }
 }

@@ -30,12 +30,21 @@ view ThrowButtons(throw: Throw, index: Int) {
   live is_hidden = sight.is_hidden(throw.path, studio.show.crowd)
   live mark = if @is_hidden { ", hidden" } else { "" }
 
+  // Not every browser focuses a button that's pressed, and a slider would keep the arrow keys.
+  fn select() {
+    studio.select_throw(index)
+    Window.focus("throw-{index}")
+  }
+
   <span class="throw">
     <button
+      id="throw-{index}"
       class="plain pick"
       aria-label="Throw {index + 1}, {time_of(throw)}{@mark}"
       aria-pressed={studio.selection == index}
-      on.click={studio.select_throw(index)}
+      on.click={select()}
+      // A move may take the throw to another stream's box, and the focus goes with it.
+      on.keydown={if event.key.starts_with("Arrow") { Window.focus("throw-{index}") }}
     >
       <b>"{index + 1}"</b>
       " {time_of(throw)}"
