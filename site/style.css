@@ -209,6 +209,8 @@ h1, h2, p, ul { margin: 0 }
   &:has([aria-pressed="true"]) { background: var(--accent); box-shadow: 0 0 0 2px var(--primary) }
 }
 
+.edits { display: grid; grid-template-columns: minmax(0, 1fr) auto; align-items: center; gap: 18px }
+
 /* The pads. */
 
 .panel .with-pad { grid-template-columns: auto minmax(0, 1fr); gap: 14px }

@@ -183,22 +183,28 @@ pub fn select_throw(index: Size) {
 
 pub fn finish_drag(samples: [Sample]) {
   match @tool {
-    :throw => add_throw(samples)
+    :throw => draw_throw(samples)
     :crowd => draw_crowd(samples)
     :arrange => {}
   }
 }
 
-fn add_throw(samples: [Sample]) {
+fn draw_throw(samples: [Sample]) {
   path = record(samples, shortest_throw)
     else return toasts.show("To throw, hold and sweep across the card.")
+  _ = add_throw(Throw(path))
+}
+
+// Returns false if there's no room.
+fn add_throw(throw: Throw) -> Bool {
   if @fountain.throws.size == most_throws {
-    return toasts.show("There's room for {most_throws} throws. Remove one to add another.")
+    toasts.show("There's room for {most_throws} throws. Remove one to add another.")
+    return false
   }
 
   streams_before = @streams.size
-  change_fountain(it => it.throws.push(Throw(path)))
-  if is_hidden(path, @show.crowd) {
+  change_fountain(it => it.throws.push(throw))
+  if is_hidden(throw.path, @show.crowd) {
     warn_of_hiding()
   } else if 0 < streams_before < @streams.size {
     source = @streams[streams_before].course.source
@@ -206,6 +212,8 @@ fn add_throw(samples: [Sample]) {
     reason = if has_rival { "heads another way" } else { "comes from another place" }
     toasts.show("That throw {reason}, so it has a stream of its own.")
   }
+
+  true
 }
 
 fn warn_of_hiding() {
@@ -226,6 +234,18 @@ pub fn move_selected(across: Int, down: Int) {
 pub fn nudge_selected(across: Int, down: Int, is_repeat: Bool) {
   if not is_repeat { end_step() }
   from_field("arrow key", () => move_selected(across * nudge, down * nudge))
+}
+
+pub fn retime_selected(tenths: arrange.Tenths) {
+  index = @selection else return
+  change_fountain(it => arrange.retime_throw(edit it, index, tenths))
+}
+
+pub fn mirror_selected() {
+  index = @selection else return
+  if add_throw(arrange.mirror_of(@fountain.throws[index])) {
+    select_throw(@fountain.throws.size - 1)
+  }
 }
 
 pub fn remove_throw(index: Int) { change_fountain(it => _ = it.throws.remove(index)) }

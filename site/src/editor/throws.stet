@@ -1,7 +1,9 @@
 // Lists the chosen fountain's throws, by stream.
 import icons { Icon }
+import ../rules/arrange { fewest_tenths, most_tenths }
 import ../rules/sight
 import ../rules/throw { Throw }
+import ./controls { Slider }
 import ./studio
 
 pub view ThrowList() {
@@ -23,7 +25,30 @@ pub view ThrowList() {
         </li>
       }
     </ul>
+    if studio.selection is some(index) and studio.fountain.throws.get(index) is some(throw) {
+      <Edits throw={throw} index={index}/>
+    }
   </section>
+}
+
+view Edits(throw: Throw, index: Int) {
+  live tenths = (throw.seconds() * 10.0).round().to_int_clamped()
+
+  <div class="edits" role="group" aria-label="Selected throw {index + 1}">
+    // A flick may be briefer than Time can set. It starts below the range, so 0.4 is a step away.
+    <Slider
+      label="Time"
+      amount={@tenths}
+      low={min(@tenths, fewest_tenths)}
+      high={most_tenths}
+      shown={time_of(throw)}
+      on.slide={studio.retime_selected(max(value, fewest_tenths))}
+    />
+    <button class="small" on.click={studio.mirror_selected()}>
+      <Icon name={icons.flip_horizontal_2}/>
+      "Add its mirror"
+    </button>
+  </div>
 }
 
 view ThrowButtons(throw: Throw, index: Int) {

@@ -1,8 +1,17 @@
 import test_tabs { BoundingBox, BrowserTab, css, role }
-import ../helpers { drag, level, marked, open_card, open_over, saved_card, through }
+import ../helpers {
+  drag, ends, has_toast, hidden_message, level, marked, open_card, open_over, saved_card, selected,
+  streams, through,
+}
+import ../paint/probes { disc }
+import ../rules/card { Card, Fountain }
 import ../rules/gesture { Gesture }
+import ../rules/launch { show_of }
 import ../rules/link
+import ../rules/older { card_in }
 import ../rules/space { Spot }
+import ../rules/stock { sample_card }
+import ../rules/throw { Throw }
 
 with test_tabs
 
@@ -117,4 +126,106 @@ test "the marks follow the card as it is now, with no message" {
   expect not friend.screen().contains("hidden")
   friend.click("Edit a copy")
   expect marked(friend) == ["1", "3"] and friend.count(css(".toast")) == 0
+}
+
+test "a mirror is added last and selected, until there's no room" {
+  tab = open_card()
+  tab.click("Throw 1, 1.8 s")
+  tab.press_in("Add its mirror", "enter")
+  expect selected(tab) == ["4"] and ends(tab, 4) == [(4350, 2478), (3200, 2368)]
+  expect streams(tab)[1] == "Leftward from the crowd 3 2.0 s 4 1.8 s"
+  for _ in 0..4 { tab.press("enter") }
+
+  expect selected(tab) == ["8"] and tab.count(css(".toast")) == 0
+  tab.press("enter")
+  expect has_toast(tab, "There's room for 8 throws. Remove one to add another.")
+  expect selected(tab) == ["8"] and tab.count(css(".throw")) == 8
+  tab.click("Undo")
+  expect tab.count(css(".throw")) == 7 and not tab.is_visible("Add its mirror")
+}
+
+test "a mirror has its throw's new time, and gets the message if it's hidden" {
+  hill = through([(0, 2800), (4800, 1000)])
+  tab = open_over(hill, [through([(400, 2600), (900, 2000), (1400, 2300)])])
+  tab.click(css(".pick"))
+  tab.type("Time", "25")
+  tab.click("Add its mirror")
+  expect tab.texts(css(".throw")) == ["1 2.5 s", "2 2.5 s hidden"]
+    and has_toast(tab, hidden_message)
+}
+
+// Where each copy is in each frame, from when it leaves the crowd until it's at its throw's height.
+fn rises_of(card: Card) -> List<List<Spot>> {
+  show_of(card).flights.map(flight => {
+    spots = flight.track.spots
+    start = spots.find_where(spot => spot.y <= 2400) else panic("it never left")
+    end = spots.find_where(spot => spot.y <= 600) else panic("it never got there")
+    List.filled_by(end - start + 1, frame => spots[start + frame])
+  })
+}
+
+test "Time stretches every copy's blend along the same path, and can be put back exactly" {
+  // It starts slowly, and then hurries.
+  path = through(List.filled_by(46, i => (1000 + 10 * i, 2400 - 20 * i - 4 * i * i / 9)))
+  caps = Fountain {
+    name: "Caps",
+    drawing: disc(:green),
+    throws: [Throw(path)],
+    speed: 100,
+    variety: 0,
+  }
+
+  first = Card { crowd_line: level(2400), fountains: [caps] }
+  tab = open_card(first)
+  tab.click("Throw 1, 1.5 s")
+  tab.type("Time", "30")
+  tab.reload()
+  expect streams(tab) == ["Rightward from the crowd 1 3.0 s"]
+  tab.click("Copy link")
+  expect card_in((tab.copied() else "").cut('#').1 else "") == saved_card(tab)
+
+  (quick, slow) = (rises_of(first), rises_of(saved_card(tab)))
+  expect quick.size == 40 and slow.size == 40
+  for i, rise in quick {
+    expect rise.size == 90 + 1 and slow[i].size == 180 + 1
+    expect List.filled_by(91, frame => slow[i][2 * frame]) == rise
+  }
+
+  tab.click("Throw 1, 3.0 s")
+  tab.press_in("Time", "home")
+  expect tab.texts(css(".edits output")) == ["0.4 s"]
+  tab.press("end")
+  tab.press("left")
+  expect tab.attribute("Time", "aria-valuetext") == "5.9 s"
+  tab.type("Time", "15")
+  expect saved_card(tab) == first
+}
+
+test "one slide of Time is one step, and changes just the selected throw" {
+  tab = open_card()
+  tab.resize(1280, 800)
+  tab.click("Throw 2, 2.4 s")
+  slider = tab.bounding_box("Time")
+  for i, part in [0.5, 0.7, 0.99] {
+    tab.point_at("Time", slider.width * part, slider.height / 2.0)
+    if i == 0 { tab.pointer_down() }
+  }
+
+  tab.pointer_up()
+  expect tab.texts(css(".throw")) == ["1 1.8 s", "2 6.0 s", "3 2.0 s"]
+  tab.click("Throw 3, 2.0 s")
+  expect tab.value("Time") == "20"
+  tab.click("Undo")
+  expect saved_card(tab) == sample_card() and tab.is_disabled("Undo")
+}
+
+test "a throw that's briefer than Time's least goes up to that, and no lower again" {
+  (beats, shown) = each((10, "0.3 s"), (2, "0.1 s"))
+  tab = open_over(level(2400), [through(List.filled_by(beats + 1, i => (1000, 2400 - 100 * i)))])
+  tab.click(css(".pick"))
+  expect tab.texts(css(".edits output")) == [shown] and tab.is_disabled("Undo")
+  for key in ["right", "left", "home"] {
+    tab.press_in("Time", key)
+    expect tab.texts(css(".throw")) == ["1 0.4 s"]
+  }
 }
