@@ -1,4 +1,5 @@
 // Makes a new throw, at any place, out of the drawn throws that start nearest to it.
+import ./card { Distance }
 import ./crowd { Crowd }
 import ./gesture { point_along }
 import ./space { Point, card_height, card_width, point }
@@ -15,7 +16,7 @@ pub fn place_of(throw: Throw, source: Source) -> Int {
   if source is :crowd | :top { throw.path[0].x } else { throw.path[0].y }
 }
 
-// The first and last places that a stream launches from.
+// The first and last places that a stream launches from, if it launches all along.
 pub fn launch_range(throws: [Throw], source: Source, crowd: Crowd) -> (Int, Int) {
   require not throws.is_empty()
 
@@ -40,6 +41,35 @@ pub fn launch_range(throws: [Throw], source: Source, crowd: Crowd) -> (Int, Int)
       (first.clamp(0, card_height), last.clamp(0, card_height))
     }
   }
+}
+
+// The first and last places that are near a throw.
+pub fn stretch_of(throw: Throw, distance: Distance, source: Source, crowd: Crowd) -> (Int, Int) {
+  claim 0 <= result.0 <= result.1 <= card_width
+  claim every place: Int {
+    (result.0 <= place <= result.1) == is_in_stretch(place, throw, distance, source, crowd)
+  }
+
+  (low, high) = match source {
+    :crowd => (crowd.left, crowd.right)
+    :top => (0, card_width)
+    :left | :right => (0, card_height)
+  }
+
+  start = place_of(throw, source).clamp(low, high)
+  (max(start - distance, low), min(start + distance, high))
+}
+
+// The rule in README.md. A start that's beyond an end counts as at that end.
+pub spec fn is_in_stretch(place: Int, throw: Throw, distance: Int, source: Source, crowd: Crowd) -> Bool {
+  (start, low, high) = match source {
+    :crowd => (throw.path[0].x, crowd.left, crowd.right)
+    :top => (throw.path[0].x, 0, 4800)
+    :left | :right => (throw.path[0].y, 0, 3000)
+  }
+
+  counted = if start < low { low } else if start > high { high } else { start }
+  low <= place <= high and (place - counted).abs() <= distance
 }
 
 // `throw` is an index, and the weights of a blend's shares add up to 1.
@@ -123,6 +153,10 @@ pub data Toss { shares: List<Share>, start: Point, stretch: F64, frames: Size }
 // Without the limits on its scale, it could stand still, or go the opposite way to its throws.
 pub spec fn Toss.is_average_of(self, throws: [Throw]) -> Bool {
   are_shares_of(@shares, throws.size) and make_a_whole(@shares) and 0.74 <= @stretch <= 1.26
+}
+
+pub spec fn Toss.starts_at(self, place: Int, source: Source) -> Bool {
+  identical(if source is :crowd | :top { @start.x } else { @start.y }, F64(place))
 }
 
 pub fn Toss.path(self, throws: [Throw]) -> List<Point> {

@@ -12,6 +12,8 @@ pub const most_throws = 8
 pub const most_crowd_spots = 120
 pub const longest_name = 16
 pub const longest_words = 60
+pub const longest_distance = 1500
+pub const distance_step = 50
 
 // How a thing turns in the air, and what it does once its throw has run out.
 pub table Motion | label: Str | hint: Str {
@@ -22,6 +24,12 @@ pub table Motion | label: Str | hint: Str {
 }
 
 pub fn Motion.falls(self) -> Bool { self is :tumble | :twirl }
+
+// Where along the crowd, or their edge, a thing's copies start.
+pub table Launch | label: Str {
+  all_along | "All along"
+  near_throws | "Near my throws"
+}
 
 pub type Sky = noon | sunset | blossom | night
 
@@ -35,9 +43,10 @@ pub type Reach = Int where 20 <= it <= 320
 pub type Speed = Int where 30 <= it <= 150
 pub type Percent = Int where 0 <= it <= 100
 pub type Seconds = Int where 2 <= it <= 8
+pub type Distance = Int where 0 <= it <= longest_distance and it % distance_step == 0
 
 // One thing, and all the ways that it's thrown. `rate` is in copies a second, `reach` is half the
-// size of the largest copy, and `speed` is a percentage of the hand's.
+// size of the largest copy, and `speed` is a percentage of the hand's. `distance` is how near is near its throws, and is kept while it launches all along.
 pub data Fountain {
   name: Name,
   drawing: Drawing = [],
@@ -48,6 +57,8 @@ pub data Fountain {
   reach: Reach = 150,
   speed: Speed = 70,
   variety: Percent = 40,
+  launch: Launch = :all_along,
+  distance: Distance = 300,
 }
 
 pub Fountain is Json, Bytes {
@@ -63,6 +74,7 @@ pub Fountain is Json, Bytes {
       reach: old.reach,
       speed: old.speed,
       variety: old.variety,
+      launch: :all_along,
     }
   }
 }

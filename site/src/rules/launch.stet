@@ -9,7 +9,7 @@ import ./flutter { Flutter }
 import ./pace { slowed }
 import ./pose { Look }
 import ./show { Flight, Show, frames_a_second }
-import ./space { Point, nearest_spot }
+import ./space { Point, card_width, nearest_spot }
 import ./streams { Source, Stream, oppose, streams_of }
 import ./track { Track, has_hidden_ends }
 
@@ -160,7 +160,7 @@ fn Launcher.new(
   }
 }
 
-fn Launcher.flight(self, number: Int, loop_length: Size, crowd: Crowd) -> Flight {
+fn Launcher.flight(self, number: Size, loop_length: Size, crowd: Crowd) -> Flight {
   claim has_hidden_ends(result.track, crowd)
   claim result.look.fountain == @fountain_index
   claim 0 <= result.look.tint < party_colors.size
@@ -191,18 +191,45 @@ fn Launcher.wobble(self, most: F64, edit rng: Rng) -> F64 {
   1.0 + most * @variety() * (2.0 * rng.float() - 1.0)
 }
 
-// Where a copy would be in each frame, if it didn't flutter.
-fn Launcher.path(self, number: Int, edit rng: Rng) -> List<Point> {
-  // Apart from the coasting at its ends, it's an average of the stream's throws.
-  claim any toss: Toss {
-    toss.is_average_of(@fountain.throws) and has_run(result, toss.path(@fountain.throws))
+// Where along its source a copy's blend starts. Near the throws, their stretches take turns, which
+// shares the copies evenly and spreads each stretch's over the loop.
+fn Launcher.place(self, number: Size) -> Int {
+  claim 0 <= result <= card_width
+  claim if @fountain.launch == :near_throws {
+    throw = @fountain.throws[number % @fountain.throws.size]
+    blend.is_in_stretch(result, throw, @fountain.distance, @source, @cover.crowd)
   }
 
   throws = @fountain.throws
-  (first, last) = blend.launch_range(throws, @source, @cover.crowd)
-  place =
-    first + (F64(last - first) * spread(number + @seed)).round().to_int_clamped(0, last - first)
-  prove -1000 <= first <= place <= last <= 5000
+  match @fountain.launch {
+    :all_along => place_in(blend.launch_range(throws, @source, @cover.crowd), number + @seed)
+    :near_throws => {
+      (turn, round) = (number % throws.size, number / throws.size)
+      stretch = blend.stretch_of(throws[turn], @fountain.distance, @source, @cover.crowd)
+
+      // Each has its own run of steps, so stretches that overlap don't launch from the same places.
+      place_in(stretch, turn * @copies.ceil_div(throws.size) + round + @seed)
+    }
+  }
+}
+
+// Any run of steps is spread along the whole range.
+fn place_in(range: (Int, Int), step: Int) -> Int {
+  (first, last) = range
+  first + (F64(last - first) * spread(step)).round().to_int_clamped(0, last - first)
+}
+
+// Where a copy would be in each frame, if it didn't flutter.
+fn Launcher.path(self, number: Size, edit rng: Rng) -> List<Point> {
+  // Apart from the coasting at its ends, it's an average of the stream's throws, from its place.
+  claim any toss: Toss {
+    toss.is_average_of(@fountain.throws)
+      and toss.starts_at(@place(number), @source)
+      and has_run(result, toss.path(@fountain.throws))
+  }
+
+  throws = @fountain.throws
+  place = @place(number)
   var distances = List<F64>()
   for throw in throws {
     invariant blend.are_in_range(distances)
@@ -220,7 +247,7 @@ fn Launcher.path(self, number: Int, edit rng: Rng) -> List<Point> {
   seconds = blend.blended_seconds(throws, shares) / pace
   frames = (seconds * F64(frames_a_second)).round().to_int_clamped(1, 10_000)
   toss = Toss { shares, start, stretch, frames }
-  prove toss.is_average_of(throws)
+  prove toss.is_average_of(throws) and toss.starts_at(place, @source)
   coast.completed(toss.path(throws), @source, @fountain.motion, pace, @cover)
 }
 

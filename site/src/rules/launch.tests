@@ -1,6 +1,7 @@
-import ./card { Motion, Percent, Reach, Speed }
+import ./card { Distance, Launch, Motion, Percent, Reach, Speed }
 import ./drawing { Stroke }
 import ./gesture { Gesture }
+import ./older { arch_link, card_in }
 import ./space { Spot, distance, point }
 import ./throw { Throw }
 
@@ -134,14 +135,20 @@ fn goes_straight(spots: [Spot], across: F64, up: F64, frames: Int) -> Bool {
   true
 }
 
-test "each copy follows a blend of the three nearest throws in its own stream" (darts: Darts) {
+test "each copy follows a blend of the three nearest throws in its own stream" (
+  darts: Darts,
+  launch: Launch,
+  steps: DistanceSteps,
+) {
   throws = darts.map(dart => dart.gesture())
-  flights = flights_of(Fountain { ..dots(throws), rate: 4 })
+  flights = flights_of(Fountain { ..dots(throws), rate: 4, launch, distance: 50 * steps })
   var next = 0
   for stream in streams_of(throws, Crowd.along(level_line(0, 4800))) {
     for _ in 0..(20 * stream.members.size).ceil_div(darts.size) {
       spots = flights[next].track.spots
       start = spots.find_where(spot => spot.y <= 2400) else panic("it never left")
+      expect launch == :all_along
+        or stream.members.any(i => (darts[i].x - spots[start].x).abs() <= 50 * steps)
       (across, up, duration) = blend_at(spots[start].x, stream.members.map(i => darts[i]))
 
       // A duration of just half a frame over may be rounded either way.
@@ -290,6 +297,7 @@ type Down = Int where -600 <= it <= 3600
 data Corner { x: Across, y: Down }
 type Corners = List<Corner> where it.size <= 5
 type WildThrows = List<(Corner, Corner, Corners)> where it.size <= 4
+type DistanceSteps = Int where 0 <= it <= 30
 type OnPad = Int where 0 <= it <= 1000
 type Wiggle = List<(OnPad, OnPad)> where it.size <= 5
 
@@ -315,10 +323,23 @@ test "however wild the throws and the crowd, flights end soon and out of sight" 
   variety: Percent,
   reach: Reach,
   wiggle: Wiggle,
+  launch: Launch,
+  steps: DistanceSteps,
 ) {
   throws: List<Gesture> = wild.map(((from, to, between)) => spots_of([from][..] + between + [to]))
   flutter = Gesture.of(wiggle.map(((x, y)) => Spot { x, y }))
-  fountain = Fountain { ..dots(throws), rate: 2, motion, speed, variety, reach, flutter }
+  fountain = Fountain {
+    ..dots(throws),
+    rate: 2,
+    motion,
+    speed,
+    variety,
+    reach,
+    flutter,
+    launch,
+    distance: 50 * steps,
+  }
+
   show = show_of(Card { seconds: 2, crowd_line: spots_of(line), fountains: [fountain] })
   for flight in show.flights {
     expect not is_showing(show, flight, flight.first())
@@ -354,4 +375,96 @@ test "the fullest and slowest card is planned, with as many copies after its sea
   }
 
   expect count == show.frame(0).size
+}
+
+fn near(card: Card, within: Distance) -> Card {
+  fountain = Fountain { ..card.fountains[0], launch: :near_throws, distance: within }
+  Card { ..card, fountains: [fountain] }
+}
+
+// The places of the copies in each of the first thing's streams.
+fn places_of(card: Card) -> List<List<Int>> {
+  launchers_of(card.fountains[0], 0, card.seconds, Crowd.along(card.crowd_line))
+    .map(launcher => List.filled_by(launcher.copies, number => launcher.place(number)))
+}
+
+fn ends_off_a_side(flight: Flight) -> Bool { not (0 <= flight.last().x < 4800) }
+
+test "two throws inward from the corners make an arch, once they launch near my throws" {
+  arch = card_in(arch_link)
+  expect show_of(arch).flights.count(ends_off_a_side) > 10
+  [rightward, leftward] = places_of(near(arch, 300)) else panic("there are two streams")
+  expect rightward.size == 20 and rightward.all(place => 0 <= place <= 600)
+  expect leftward.size == 20 and leftward.all(place => 4200 <= place <= 4800)
+  expect show_of(near(arch, 300)).flights.count(ends_off_a_side) == 0
+
+  // The distance counts for nothing once it's back on All along.
+  var back = near(arch, 1500)
+  back.fountains[0].launch = :all_along
+  expect show_of(back).flights == show_of(arch).flights
+}
+
+test "a start beyond the crowd counts as at its end, and each stretch launches all through the loop" {
+  throws: Throws = [800, 2400].map(x => Throw(arc(x, 0, 1500, 60)))
+  caps = Fountain { name: "Caps", drawing: dots([]).drawing, throws }
+  card = Card { crowd_line: level_line(1000, 3800), fountains: [caps] }
+
+  // These go straight up and down, so a flight's x is its place.
+  flights = show_of(near(card, 200)).flights
+  expect flights.size == 40
+  for (first, last) in [(1000, 1200), (2200, 2600)] {
+    own = flights.filter(flight => first <= flight.first().x <= last)
+    expect own.size == 20
+    for second in 0..5 {
+      expect own.count(flight => flight.launch / 60 == second) == 4
+    }
+  }
+
+  xs = show_of(near(card, 0)).flights.map(flight => flight.first().x)
+  expect xs.count(x => x == 1000) == 20 and xs.count(x => x == 2400) == 20
+}
+
+test "a stretch is cut to the card's edge at the top and the sides" {
+  (start, step, first, last) = each(
+    (Spot { x: 4700, y: 0 }, Spot { x: 0, y: 100 }, 4400, 4800),
+    (Spot { x: 0, y: -200 }, Spot { x: 100, y: 0 }, 0, 300),
+    (Spot { x: 4800, y: 2900 }, Spot { x: -100, y: 0 }, 2600, 3000),
+  )
+
+  path: Gesture = List.filled_by(21, i => Spot { x: start.x + step.x * i, y: start.y + step.y * i })
+  card = Card { crowd_line: level_line(2000, 2800), fountains: [dots([path])] }
+
+  // They keep going straight, and so start level with their places.
+  places = show_of(near(card, 300)).flights
+    .map(it => if step.x == 0 { it.first().x } else { it.first().y })
+  expect places.all(place => first <= place <= last)
+  expect places.any(place => place < first + 20) and places.any(place => place > last - 20)
+}
+
+test "each stretch's copies are spread along it and over the loop, however many throws there are" {
+  count = each(1..=8)
+  rate = each(3, 8, 29)
+  throws: List<Gesture> = List.filled_by(count, i => arc(300 + 600 * i, 0, 1500, 10))
+  card = Card { crowd_line: level_line(0, 4800), fountains: [Fountain { ..dots(throws), rate }] }
+  flights = show_of(near(card, 250)).flights
+  expect flights.size == 5 * rate
+  for i in 0..count {
+    own = flights.filter(flight => (flight.first().x - 300 - 600 * i).abs() <= 250)
+    expect flights.size / count <= own.size <= flights.size.ceil_div(count)
+
+    // No gap is more than twice an even share.
+    xs = ([50, 550][..] + own.map(flight => flight.first().x - 600 * i)).sorted()
+    times = own.map(flight => flight.launch) + [own[0].launch + 300]
+    for j in 1..xs.size { expect (xs[j] - xs[j - 1]) * own.size <= 2 * 500 }
+
+    for j in 1..times.size { expect (times[j] - times[j - 1]) * own.size <= 2 * 300 }
+  }
+}
+
+test "stretches that overlap each have their share, and don't launch in pairs" {
+  throws: List<Gesture> = [1000, 1000, 3000].map(x => arc(x, 0, 1500, 10))
+  card = Card { seconds: 3, crowd_line: level_line(0, 4800), fountains: [dots(throws)] }
+  xs = show_of(near(card, 300)).flights.map(flight => flight.first().x)
+  expect xs.count(x => 700 <= x <= 1300) == 20 and xs.count(x => 2700 <= x <= 3300) == 10
+  expect Set.of(xs).size == 30
 }
