@@ -126,6 +126,8 @@ h1, h2, p, ul { margin: 0 }
   &.selected .edging { stroke-width: 44; opacity: 0.6 }
 }
 
+.band { fill: var(--stream); fill-opacity: 0.35; stroke: var(--stream); stroke-width: 10 }
+
 .arranger {
   container-type: inline-size;
   isolation: isolate;
@@ -298,10 +300,21 @@ h1, h2, p, ul { margin: 0 }
   align-items: end;
   gap: 8px 18px;
 
-  .segmented { grid-column: 1 / -1 }
+  > .segmented { grid-column: 1 / -1 }
   > button { justify-self: end }
   label:not(.slider) { display: flex; align-items: center; gap: 8px }
   label:not(.slider) input { min-width: 0 }
+}
+
+.launch {
+  grid-column: 1 / -1;
+  display: grid;
+  grid-template-columns: auto minmax(0, 1fr);
+  align-items: center;
+  gap: 8px;
+
+  > span { font-weight: 500 }
+  .slider { grid-column: 1 / -1 }
 }
 
 .slider {

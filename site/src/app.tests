@@ -286,12 +286,22 @@ test "the editor fits a phone, a tablet and a small laptop" {
     tab.click(role(:menuitem, thing))
   }
 
+  tab.click("Near my throws")
+  tab.click(css(".stream-0 .throw:first-child .pick"))
   for (width, height) in [(360, 700), (820, 1100), (1024, 640)] {
     tab.resize(width, height)
     expect not tab.overflows_horizontally(css("html"))
       and not tab.overflows_horizontally(css(".panel"))
     expect tab.bounding_box(css(".top")).height < 110.0
   }
+}
+
+test "random arranging doesn't break the page" {
+  set_time_limit(120s)
+  tab = open_card()
+  for button in ["Near my throws", "Throw 1, 1.8 s", "Add its mirror"] { tab.click(button) }
+
+  tab.run_random_steps(40)
 }
 
 test "random use doesn't break the page" {

@@ -2,7 +2,7 @@
 // Undo.
 import ./studio
 
-pub view Slider(label: Str, amount: Int, low: Int, high: Int, shown: Str, on.slide: Int) {
+pub view Slider(label: Str, amount: Int, low: Int, high: Int, step: Int = 1, shown: Str, on.slide: Int) {
   <label class="slider">
     <span>{label}</span>
     <output aria-hidden="true">{shown}</output>
@@ -12,6 +12,7 @@ pub view Slider(label: Str, amount: Int, low: Int, high: Int, shown: Str, on.sli
       aria-valuetext={shown}
       min={low}
       max={high}
+      step={step}
       value={amount}
       on.input={studio.from_field(label, () => on.slide(value))}
       on.change={studio.end_step()}

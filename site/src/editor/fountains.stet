@@ -2,7 +2,9 @@
 import icons { Icon }
 import widgets/menus
 import widgets/tabs
-import ../rules/card { Fountain, Motion, Name, longest_name, most_fountains }
+import ../rules/card {
+  Fountain, Launch, Motion, Name, distance_step, longest_distance, longest_name, most_fountains,
+}
 import ../rules/stock { Stock }
 import ./controls { Slider, TextField }
 import ./pads { DrawingPad, FlutterPad }
@@ -107,6 +109,7 @@ view Settings() {
       shown="{@fountain.variety}%"
       on.slide={studio.change_fountain(it => it.variety = value)}
     />
+    <LaunchSettings/>
     <TextField
       label="Name"
       text={@fountain.name}
@@ -123,4 +126,33 @@ view Settings() {
       "Remove"
     </button>
   </section>
+}
+
+view LaunchSettings() {
+  live fountain = studio.fountain
+
+  <div class="launch">
+    <span>"Launch"</span>
+    <div class="segmented" role="group" aria-label="Launch">
+      for launch in Launch.all {
+        <button
+          aria-pressed={@fountain.launch == launch}
+          on.click={studio.change_fountain(it => it.launch = launch)}
+        >
+          {launch.label}
+        </button>
+      }
+    </div>
+    if @fountain.launch == :near_throws {
+      <Slider
+        label="Distance"
+        amount={@fountain.distance}
+        low={0}
+        high={longest_distance}
+        step={distance_step}
+        shown="{@fountain.distance}"
+        on.slide={studio.change_fountain(it => it.distance = value)}
+      />
+    }
+  </div>
 }

@@ -1,5 +1,6 @@
 import test_tabs { BrowserTab, css, role }
 import ../helpers { drag, open_card, saved_card, streams, throw }
+import ../rules/older { arch_link, card_in }
 
 with test_tabs
 
@@ -73,4 +74,35 @@ test "the card's words, sky and loop can be changed" {
   expect tab.name_of(css("canvas")) == "An animated card with Caps, Confetti. Bravo, Zoë Love, Gran"
   expect tab.texts(css(".frame-number")) == ["Frame 60 of 120"]
   expect saved_card(tab).sky == :night
+}
+
+test "Launch is each thing's own, and is All along for the sample and for a new thing" {
+  tab = open_card()
+  expect tab.attribute("All along", "aria-pressed") == "true" and not tab.is_visible("Distance")
+  tab.click("Near my throws")
+  expect tab.value("Distance") == "300"
+  for (key, distance) in [("right", "350"), ("home", "0"), ("end", "1500")] {
+    tab.press_in("Distance", key)
+    expect tab.attribute("Distance", "aria-valuetext") == distance
+  }
+
+  add(tab, "Birds")
+  add(tab, "Draw my own")
+  expect saved_card(tab).fountains.map(fountain => (fountain.launch, fountain.distance))
+    == [(:near_throws, 1500), (:all_along, 300), (:all_along, 300), (:all_along, 300)]
+}
+
+test "Launch outlasts a reload and reaches a link, and All along gives an older card back" {
+  tab = open_card()
+  tab.visit("/#{arch_link}")
+  tab.click("Edit a copy")
+  tab.click("Near my throws")
+  tab.reload()
+  tab.click("Copy link")
+  linked = card_in((tab.copied() else "").cut('#').1 else "")
+  expect linked == saved_card(tab) and linked.fountains[0].launch == :near_throws
+  tab.click("All along")
+  expect saved_card(tab) == card_in(arch_link)
+  tab.click("Undo")
+  expect saved_card(tab) == linked
 }

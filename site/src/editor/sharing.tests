@@ -1,6 +1,6 @@
 import test_tabs { BrowserTab, TestColor, becomes_true, css, role, wait }
 import ../gif/lzw { expand }
-import ../helpers { has_toast, open_card }
+import ../helpers { has_toast, level, open_card, saved_card }
 import ../paint/probes { Canvas, canvas_in, gap, middle_of_green, rising_discs }
 import ../rules/card { Fountain }
 import ../rules/launch { show_of }
@@ -157,6 +157,29 @@ test "a thing that's only in sight for a moment keeps its color in a GIF" {
   film = film_from(open_card(card))
   green = TestColor { r: 0x30, g: 0xa4, b: 0x6c, a: 255 }
   expect gap(film.pixel(frame / 2, at.x * 720 / 4800, at.y * 450 / 3000), green) <= 12
+}
+
+test "a GIF has a throw's new place and time, launches near it, and has no band" {
+  set_time_limit(120s)
+  tab = open_card(Card { ..rising_discs(), crowd_line: level(2400) })
+  tab.click(css(".pick"))
+  for _ in 0..20 { tab.press("left") }
+
+  tab.type("Time", "10")
+  tab.click("Near my throws")
+  tab.type("Distance", "0")
+  film = film_from(tab)
+
+  // A disc rises from x = 1400, and by 50 in a frame, which is 100 in a picture.
+  heights = [0, 1, 5].map(
+    picture => middle_of_green(List.filled_by(450, row => film.pixel(picture, 210, row)))
+  )
+  expect (heights[0] - heights[1] - 100).abs() <= 7 and (heights[0] - heights[2] - 500).abs() <= 7
+
+  // The same card makes the same GIF with its guides put away.
+  plain = open_card(saved_card(tab), browser: "friend")
+  plain.click("Guides")
+  expect film_from(plain) == film
 }
 
 type RefusingCopier {}

@@ -45,7 +45,7 @@ view Edits(throw: Throw, index: Int) {
       on.slide={studio.retime_selected(max(value, fewest_tenths))}
     />
     <button class="small" on.click={studio.mirror_selected()}>
-      <Icon name={icons.flip_horizontal_2}/>
+      <Icon name={icons.flip_vertical_2}/>
       "Add its mirror"
     </button>
   </div>
