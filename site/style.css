@@ -126,7 +126,7 @@ h1, h2, p, ul { margin: 0 }
   &.selected .edging { stroke-width: 44; opacity: 0.6 }
 }
 
-.band { fill: var(--stream); fill-opacity: 0.35; stroke: var(--stream); stroke-width: 10 }
+.band { fill: var(--stream); fill-opacity: 0.35; stroke: var(--stream); stroke-width: 1.5px; vector-effect: non-scaling-stroke }
 
 .arranger {
   container-type: inline-size;

@@ -52,7 +52,8 @@ pub fn throw(tab: BrowserTab, from: Int, to: Int) {
 
 pub fn streams(tab: BrowserTab) -> List<Text> { tab.texts(css(".streams li")) }
 
-pub const hidden_message = "That throw stays behind the crowd or off the card, so its copies may never be seen."
+pub const hidden_message =
+  "That throw stays behind the crowd or off the card, so its copies may never be seen."
 
 pub fn has_toast(tab: BrowserTab, text: Str) -> Bool { tab.count(css(".toast"), showing: text) > 0 }
 

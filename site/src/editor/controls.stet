@@ -2,7 +2,15 @@
 // Undo.
 import ./studio
 
-pub view Slider(label: Str, amount: Int, low: Int, high: Int, step: Int = 1, shown: Str, on.slide: Int) {
+pub view Slider(
+  label: Str,
+  amount: Int,
+  low: Int,
+  high: Int,
+  step: Int = 1,
+  shown: Str,
+  on.slide: Int,
+) {
   <label class="slider">
     <span>{label}</span>
     <output aria-hidden="true">{shown}</output>

@@ -61,7 +61,13 @@ pub fn stretch_of(throw: Throw, distance: Distance, source: Source, crowd: Crowd
 }
 
 // The rule in README.md. A start that's beyond an end counts as at that end.
-pub spec fn is_in_stretch(place: Int, throw: Throw, distance: Int, source: Source, crowd: Crowd) -> Bool {
+pub spec fn is_in_stretch(
+  place: Int,
+  throw: Throw,
+  distance: Int,
+  source: Source,
+  crowd: Crowd,
+) -> Bool {
   (start, low, high) = match source {
     :crowd => (throw.path[0].x, crowd.left, crowd.right)
     :top => (throw.path[0].x, 0, 4800)

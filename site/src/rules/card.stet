@@ -27,8 +27,8 @@ pub fn Motion.falls(self) -> Bool { self is :tumble | :twirl }
 
 // Where along the crowd, or their edge, a thing's copies start.
 pub table Launch | label: Str {
-  all_along | "All along"
-  near_throws | "Near my throws"
+  all_along      | "All along"
+  near_throws    | "Near my throws"
 }
 
 pub type Sky = noon | sunset | blossom | night
@@ -46,7 +46,8 @@ pub type Seconds = Int where 2 <= it <= 8
 pub type Distance = Int where 0 <= it <= longest_distance and it % distance_step == 0
 
 // One thing, and all the ways that it's thrown. `rate` is in copies a second, `reach` is half the
-// size of the largest copy, and `speed` is a percentage of the hand's. `distance` is how near is near its throws, and is kept while it launches all along.
+// size of the largest copy, and `speed` is a percentage of the hand's. `distance` is how near is
+// near its throws, and is kept while it launches all along.
 pub data Fountain {
   name: Name,
   drawing: Drawing = [],
@@ -63,17 +64,22 @@ pub data Fountain {
 
 pub Fountain is Json, Bytes {
   version = 2
-  fn upgrade(take old: FountainV1) -> Fountain {
+  fn upgrade(take older: FountainV1) -> Fountain {
+    claim result.launch == :all_along and result.throws.size == older.throws.size
+    claim every i, path in older.throws {
+      result.throws[i].path == path and result.throws[i].beats == path.size - 1
+    }
+
     Fountain {
-      name: old.name,
-      drawing: old.drawing,
-      throws: old.throws.map(path => Throw(path)),
-      flutter: old.flutter,
-      motion: old.motion,
-      rate: old.rate,
-      reach: old.reach,
-      speed: old.speed,
-      variety: old.variety,
+      name: older.name,
+      drawing: older.drawing,
+      throws: older.throws.map(path => Throw(path)),
+      flutter: older.flutter,
+      motion: older.motion,
+      rate: older.rate,
+      reach: older.reach,
+      speed: older.speed,
+      variety: older.variety,
       launch: :all_along,
     }
   }

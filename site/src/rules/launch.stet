@@ -196,7 +196,7 @@ fn Launcher.wobble(self, most: F64, edit rng: Rng) -> F64 {
 fn Launcher.place(self, number: Size) -> Int {
   claim 0 <= result <= card_width
   claim if @fountain.launch == :near_throws {
-    throw = @fountain.throws[number % @fountain.throws.size]
+    throw = @fountain.throws[turn_of(number, @fountain.throws.size)]
     blend.is_in_stretch(result, throw, @fountain.distance, @source, @cover.crowd)
   }
 
@@ -336,6 +336,37 @@ proof fn shares_add_up(launchers: [Launcher], wanted: Int, throws: Size) {
   if launchers.size > 0 {
     shares_add_up(launchers[..launchers.size - 1], wanted, throws)
   }
+}
+
+// Which throw's stretch a copy is launched from.
+spec fn turn_of(number: Int, throws: Int) -> Int {
+  require throws >= 1
+
+  number % throws
+}
+
+spec fn count_for(throw: Int, throws: Int, copies: Int) -> Int {
+  require throws >= 1
+
+  range_list(0, copies).count(number => turn_of(number, throws) == throw)
+}
+
+pub proof fn stretches_share_evenly(throws: Size, copies: Size, a: Size, b: Size) {
+  require a < throws and b < throws
+
+  claim (count_for(a, throws, copies) - count_for(b, throws, copies)).abs() <= 1
+
+  turns_add_up(a, throws, copies)
+  turns_add_up(b, throws, copies)
+}
+
+proof fn turns_add_up(throw: Size, throws: Size, copies: Size) {
+  require throw < throws
+
+  claim count_for(throw, throws, copies)
+    == copies / throws + if throw < copies % throws { 1 } else { 0 }
+
+  if copies > 0 { turns_add_up(throw, throws, copies - 1) }
 }
 
 // However the other throws are redrawn, a stream has the same launcher, and so the same copies.

@@ -1,4 +1,5 @@
 import bytes { Bytes }
+import json
 import ./stock { blank_card, sample_card }
 
 test "a link gives back its card" {
@@ -25,4 +26,17 @@ fn opens(rates: [Int]) -> Bool {
 test "a link can't ask for more than the page allows" {
   expect opens([30])
   expect not opens([31]) and not opens([]) and not opens([1, 1, 1, 1, 1, 1])
+}
+
+test "a card can't have a time or a distance that the page doesn't allow" {
+  whole = json.encode(sample_card())
+  for (usual, good, bad) in [
+    (`"beats":54`, `"beats":180`, `"beats":181`),
+    (`"beats":54`, `"beats":1`, `"beats":0`),
+    (`"distance":300`, `"distance":1500`, `"distance":1550`),
+    (`"distance":300`, `"distance":0`, `"distance":25`),
+  ] {
+    expect json.try_decode<Card>(whole.replace(usual, good)) is not none
+    expect json.try_decode<Card>(whole.replace(usual, bad)) is none
+  }
 }
