@@ -356,6 +356,7 @@ pub proof fn stretches_share_evenly(throws: Size, copies: Size, a: Size, b: Size
 
   claim (count_for(a, throws, copies) - count_for(b, throws, copies)).abs() <= 1
 
+  // Each has a copy from every whole round, and at most one from the last.
   turns_add_up(a, throws, copies)
   turns_add_up(b, throws, copies)
 }
