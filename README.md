@@ -30,12 +30,12 @@ The selection is cleared when you choose another thing or tool, remove a throw, 
 
 **Play card** shows it by itself. **Copy link** puts the whole card in a link, which is about 5,000 characters for the sample. **Save GIF** saves one loop, 720 pixels wide. One card is kept in your browser, so **New** and **Edit a copy** ask before they replace one that you've worked on. Undo takes back the last 200 changes, including that one, until you reload or another tab changes the card.
 
-A card has room for five things, each with eight throws and 60 strokes. A throw or a scribble is slowed or hurried to take between a third of a second and six seconds.
+A card has room for five things, each with eight throws and 60 strokes. A throw or a scribble is slowed or hurried to take between a third of a second and six seconds. A throw that was drawn in less than 0.4 seconds keeps that time until you set another.
 
 ## Limits
 
 - **The browser keeps one card.** To keep another, copy its link. A browser that crashes can lose the last minute of changes.
-- **Drawing needs a pointer:** a mouse, a pen or a finger. A keyboard can add the ready-made things and change every setting, but can't draw, throw, scribble or move the crowd.
+- **Drawing needs a pointer:** a mouse, a pen or a finger. A keyboard can add the ready-made things, arrange their throws and change every setting, but can't draw, throw, scribble or move the crowd.
 - **The total in flight has no limit.** The fullest card has five things, each with 60 strokes and eight six-second throws, at the highest rate, the largest size and the lowest speed. That puts about 3,700 copies in the air. In the built site, on four cores with no GPU, it played at about 10 frames a second, and a change took about a second. The sample played at 60.
 
 ## The rules that it keeps
@@ -66,14 +66,22 @@ A card holds only its throws, so a saved card or a link is sorted by this rule w
 
 **Every stream flies, at the rate that you set.**
 - Proved, for any card: each stream of a thing that has a drawing launches at least one copy in each loop, and nothing else flies. A thing's streams share its copies by how many throws each has, rounded up. So it has at least its rate times the loop's seconds, and less than one more for each throw.
-- Proved, for any stream: the stretch of the crowd or of an edge that it launches from is within the card's width or height.
-- Only tested: that the launches are spread over the loop and all along the crowd. A copy isn't promised to come into sight, since a throw may stay behind the crowd, or carry a copy off the card before it's above the crowd.
+- Proved, for any stream: the part of the crowd or of an edge that it launches from is within the card's width or height.
+- Only tested: that the launches are spread over the loop and, with All along, all along the crowd. A copy isn't promised to come into sight, since a throw may stay behind the crowd, or carry a copy off the card before it's above the crowd.
 
-**With Near my throws, every copy's place is in the stretch of a throw of its own stream.** A copy's *place* is where its blend starts, before coasting or flutter: an x for the crowd or the top, and a y for a side. A throw's *stretch* is the places within the thing's distance of its start, cut to the crowd's ends, or to the card's edge for the top or a side. A start beyond an end counts as at that end. A stream's stretches take turns, so their counts differ by one at most, even where they overlap.
+**With Near my throws, every copy's place is in the stretch of a throw of its own stream.** A copy's *place* is where its blend starts, before coasting or flutter: an x for the crowd or the top, and a y for a side. A throw's *stretch* is the places within the thing's distance of its start, cut to the crowd's ends, or to the card's edge for the top or a side. A start beyond an end counts as at that end. A stream's stretches take turns, so their counts differ by one at most, even where they overlap. If it has fewer copies than throws, its last stretches get none.
+- Proved, for any card: the blend in the path that's planned for a copy starts at its place, and that's in the stretch of the throw of its stream whose turn it is. The turns are shared evenly, to within one. The stretch that's worked out for a throw has just the places that are given above.
+- Only tested: that a stretch's copies are spread along it and over the loop, that the copy's track is made from that path, and the bands.
 
 **Moving or retiming a throw never changes its shape, or any other throw.** It keeps its number, and is sorted, named and marked as if it had been drawn there.
+- Proved, for any thing: a move shifts all of one throw's spots alike, and keeps its time. Across and down, it goes as far as was asked, or else just until some of it is 600 beyond an edge. Retiming gives one throw the time that was asked, and keeps its spots. Neither changes the other throws, their order or the thing's settings. A mirror has its throw's time, and each spot is reflected.
+- Only tested: that a drag, a key or the slider asks for the right edit of the right throw, the selection, and Undo.
 
 **Every older saved card and link opens, and plays just as before.** Its things launch All along.
+- Proved: an older thing is read with the same throws, each with its own path and time, and with All along.
+- Only tested: the rest. Two older links, a saved card and the sample plan the same flights as they did before, in every frame.
+
+It doesn't work the other way. A tab that still runs the older page can't read a card or a link that this one has written.
 
 **A throw is marked hidden just when none of it is in the open.** A throw is *hidden* if no part of its guide is both on the card and above the crowd's top. Level with the top isn't above it, and heads and raised arms don't count. The card includes its left and top edges, at 0, but not its right and bottom ones, at 4800 and 3000.
 - A hidden throw is accepted, sorted and blended like any other. Drawing one shows a message, in place of any about a stream of its own, and so does an edit that hides one. The list of throws marks it for as long as it's hidden. The playing card and the GIF show neither.
@@ -97,7 +105,7 @@ The proofs say nothing about a call that panics or never ends, so generated thro
 
 | In site/src | What's there |
 |-|-|
-| rules/ | Plain functions, with no vars or views. `launch` turns a `card` into a `show`, by way of `streams`, `blend`, `coast`, `flutter`, `pace` and `track`. `sight` finds hidden throws. The claims are in `crowd`, `track`, `show`, `streams`, `blend`, `coast`, `launch` and `sight` |
+| rules/ | Plain functions, with no vars or views. `launch` turns a `card` into a `show`, by way of `streams`, `blend`, `coast`, `flutter`, `pace` and `track`. `sight` finds hidden throws, and `arrange` edits a `throw`. The claims are in `card`, `throw`, `arrange`, `crowd`, `track`, `show`, `streams`, `blend`, `coast`, `launch` and `sight` |
 | paint/ | Paints a frame of a show on a 2D canvas. The tests in `cover` and `seam` read its pixels |
 | editor/ | The editor's views. `studio` has its state |
 | gif/ | Writes a GIF |
@@ -105,4 +113,4 @@ The proofs say nothing about a call that panics or never ends, so generated thro
 
 The code that shapes a flight uses floats, and only proposes a route. `Track.along` then makes any route safe, in whole numbers, and a `Show` can't hold a track whose ends are in sight.
 
-The page uses Stet's look, icons, tabs, menus, dialog, toasts, tooltips, shortcuts and undo. It leaves out extra/sortable, since five things hardly need reordering, and extra/data_table, since the list of throws has nothing to sort or filter.
+The page uses Stet's look, icons, tabs, menus, dialog, toasts, tooltips, shortcuts and undo. It leaves out extra/sortable, since five things hardly need reordering, and extra/data_table, since the list of throws has nothing to sort or filter. It leaves out extra/gestures too, which is for panning and zooming a whole picture, where a drag here moves one throw.
