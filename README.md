@@ -20,13 +20,15 @@ The page opens with a sample. Change that, or choose **New**, **Blank card** and
 5. **Add** confetti, birds, balloons, stars or another drawing of your own.
 
 **Arrange** changes a throw that you've drawn. Press its number, on the card or in the list, to select it. Only its × removes it.
-- **Move** it by dragging its number, or by 50 with an arrow key. It stops, unbent, where any of it would pass 600 beyond an edge, and across and down stop separately. The copies follow when you let go, and Escape abandons the drag. A slider, a field, a menu or the tabs keep the arrow keys while they have the focus.
+- **Move** it by dragging its number, or by 50 with an arrow key. It stops, unbent, where any of it would pass 600 beyond an edge, and across and down stop separately. The copies follow when you let go, and Escape abandons the drag. A slider, a field, a menu or the tabs keep the arrow keys while they have the focus, and a switch doesn't.
 - **Time** sets how long it takes, from 0.4 to 6 seconds, and leaves its path alone. Speed applies on top.
 - **Add its mirror** adds its reflection across the card's middle, and selects that. It gets the same messages as a throw that's drawn there.
 
 The selection is cleared when you choose another thing or tool, remove a throw, or undo or redo a change to the number of things or of any thing's throws, and when another tab changes the card. A drag, a key press, a mirror or one slide of a slider is one step for Undo, and so is an arrow key that's held to move a throw.
 
 **Launch** says where a thing's copies start: **All along** the crowd or their edge, or **Near my throws**, within a distance of where each throw starts. The guides then show those stretches as bands.
+
+**In front of the crowd** paints a thing's copies over the crowd, and over every thing that has it off. The words show over them as they do over any copy. It's off at first, and switching is one step for Undo, with no message. The crowd can't hide such a copy, so it comes and goes off the card: one that's thrown from the crowd rises from the bottom edge, and one whose throw ends in the crowd goes on as its motion says, by falling, flying on or floating away.
 
 **Play card** shows it by itself. **Copy link** puts the whole card in a link, which is about 5,000 characters for the sample. **Save GIF** saves one loop, 720 pixels wide. One card is kept in your browser, so **New** and **Edit a copy** ask before they replace one that you've worked on. Undo takes back the last 200 changes, including that one, until you reload or another tab changes the card.
 
@@ -77,18 +79,22 @@ A card holds only its throws, so a saved card or a link is sorted by this rule w
 - Proved, for any thing: a move shifts all of one throw's spots alike, and keeps its time. Across and down, it goes as far as was asked, or else just until some of it is 600 beyond an edge. Retiming gives one throw the time that was asked, and keeps its spots. Neither changes the other throws, their order or the thing's settings. A mirror has its throw's time, and each spot is reflected.
 - Only tested: that a drag, a key or the slider asks for the right edit of the right throw, the selection, and Undo.
 
-**Every older saved card and link opens, and plays just as before.** Its things launch All along.
+**The crowd never covers a copy of a thing that's in front of it.** From back to front come the things that have the switch off, the crowd, and the things that have it on. Among things with the same setting, the earlier flies in front.
+
+**Switching one thing never changes another thing's flights.** Its own copies follow the same throws, in the same streams, at the same rate, size and speed. They may coast for longer at each end, and so reach a spot later in the loop.
+
+**Every older saved card and link opens, and plays just as before.** Its things are behind the crowd, and launch All along if it's older than Launch.
 - Proved: an older thing is read with the same throws, each with its own path and time, and with All along.
 - Only tested: the rest. Two older links, a saved card and the sample plan the same flights as they did before, in every frame.
 
 It doesn't work the other way. A tab that still runs the older page can't read a card or a link that this one has written.
 
-**A throw is marked hidden just when none of it is in the open.** A throw is *hidden* if no part of its guide is both on the card and above the crowd's top. Level with the top isn't above it, and heads and raised arms don't count. The card includes its left and top edges, at 0, but not its right and bottom ones, at 4800 and 3000.
-- A hidden throw is accepted, sorted and blended like any other. Drawing one shows a message, in place of any about a stream of its own, and so does an edit that hides one. The list of throws marks it for as long as it's hidden. The playing card and the GIF show neither.
+**A throw is marked hidden just when none of it is in the open.** A throw is *hidden* if no part of its guide is both on the card and above the crowd's top. Level with the top isn't above it, and heads and raised arms don't count. If its thing is in front of the crowd, it's hidden only if no part of its guide is on the card. The card includes its left and top edges, at 0, but not its right and bottom ones, at 4800 and 3000.
+- A hidden throw is accepted, sorted and blended like any other. Drawing one shows a message, in place of any about a stream of its own, and so does a move that hides one. The list of throws marks it for as long as it's hidden. The playing card and the GIF show neither.
 - Proved, for any throw and crowd: it's found hidden just if no point on the straight steps between its spots is on the card and above the top of the crowd's column there. So none of a hidden throw's spots is in sight, and a throw that stays below all of the crowd is hidden.
 - Only tested: the message, and that the list shows that answer for the card as it is now.
 
-**Copies appear and vanish only at the crowd or offscreen.** A throw that starts in midair is traced back to the crowd or to an edge, and one that ends there coasts on until it's hidden.
+**Copies appear and vanish only at the crowd or offscreen.** A throw that starts in midair is traced back to the crowd or to an edge, and one that ends there coasts on until it's hidden. A copy that's in front of the crowd appears and vanishes only offscreen.
 - Proved, for any card: in a copy's first and last frames, the whole square round it is behind the card's own crowd or off the card. A route that already begins and ends so, and has no jump, is left just as it is.
 - Proved, for any line: the crowd stands in columns 20 wide. Between the line's ends, a column's top is within a unit of where the line crosses its middle highest, kept on the card. No column that has anyone in it is above the line's highest spot.
 - Only tested: the crowd's shape beyond the ends of its line, that a copy is painted inside that square, that the crowd is painted solidly over it, and that a copy shows through the card's words. The canvas is read on a level line, a slope, dips, a mound, cliffs, an overhang and a line that runs off the card, and with drawings that are large, tiny, off center, turned and flipped.
