@@ -47,7 +47,7 @@ pub type Distance = Int where 0 <= it <= longest_distance and it % distance_step
 
 // One thing, and all the ways that it's thrown. `rate` is in copies a second, `reach` is half the
 // size of the largest copy, and `speed` is a percentage of the hand's. `distance` is how near is
-// near its throws, and is kept while it launches all along.
+// near its throws, and is kept while it launches all along. `is_in_front` puts it before the crowd.
 pub data Fountain {
   name: Name,
   drawing: Drawing = [],
@@ -60,6 +60,7 @@ pub data Fountain {
   variety: Percent = 40,
   launch: Launch = :all_along,
   distance: Distance = 300,
+  is_in_front: Bool = false,
 }
 
 pub Fountain is Json, Bytes {
@@ -111,7 +112,7 @@ pub fn Fountain.title(self) -> Text {
 
 pub type Fountains = List<Fountain> where 1 <= it.size <= most_fountains
 
-// Earlier fountains fly in front of later ones.
+// On each side of the crowd, earlier fountains fly in front of later ones.
 pub data Card {
   greeting: Words = "",
   message: Words = "",

@@ -1,4 +1,4 @@
-// The crowd stands in front of everything that flies, and fills the card from its line downward.
+// The crowd fills the card from its line downward, and hides whatever flies behind it there.
 import ./space { Spot, card_height, card_width }
 
 pub const column_width = 20
@@ -54,6 +54,11 @@ pub fn Crowd.along(line: [Spot]) -> Crowd {
 
 fn nobody() -> Crowd {
   Crowd { tops: List.filled(column_count, card_height), left: 0, right: card_width }
+}
+
+// Who stands between a thing and the viewer. Only the card's edges can hide one that's in front.
+pub fn Crowd.covering(self, is_in_front: Bool) -> Crowd {
+  if is_in_front { nobody() } else { self }
 }
 
 // A line that doubles back crosses the same x more than once.

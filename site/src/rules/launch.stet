@@ -11,7 +11,7 @@ import ./pose { Look }
 import ./show { Flight, Show, frames_a_second }
 import ./space { Point, card_width, nearest_spot }
 import ./streams { Source, Stream, oppose, streams_of }
-import ./track { Track, has_hidden_ends }
+import ./track { Track }
 
 // Stepping by this fraction leaves no part of a range empty for long, and never falls into a rut.
 const golden_step = 0.6180339887498949
@@ -72,7 +72,7 @@ pub fn show_of(card: Card) -> Show {
 
 // All of one fountain's flights, in a loop of this many seconds.
 fn copies_of(fountain: Fountain, index: Int, seconds: Seconds, crowd: Crowd) -> List<Flight> {
-  claim every flight in result { has_hidden_ends(flight.track, crowd) }
+  claim every flight in result { flight.has_hidden_ends(crowd) }
   claim every flight in result {
     flight.look.fountain == index and is_copy_of(flight, fountain, seconds, crowd)
   }
@@ -97,11 +97,13 @@ fn copies_of(fountain: Fountain, index: Int, seconds: Seconds, crowd: Crowd) -> 
 }
 
 // One stream of a fountain, ready to launch. Its `fountain` has only that stream's throws, so no
-// others can get into a blend. `seed` makes its chances the same every time.
+// others can get into a blend. `seed` makes its chances the same every time. Its copies start
+// along `crowd`, even if that isn't their `cover`.
 type Launcher {
   fountain: Fountain,
   fountain_index: Int,
   source: Source,
+  crowd: Crowd,
   flutter: Flutter,
   cover: Cover,
   copies: Int,
@@ -121,9 +123,7 @@ fn launchers_of(fountain: Fountain, index: Int, seconds: Seconds, crowd: Crowd) 
     identical(launcher, Launcher(fountain, index, streams[number], seconds, crowd))
   }
 
-  claim every launcher in result {
-    launcher.fountain_index == index and launcher.cover.crowd == crowd
-  }
+  claim every launcher in result { launcher.fountain_index == index and launcher.crowd == crowd }
 
   claim result.sum(launcher => launcher.fountain.throws.size) == fountain.throws.size
   claim every launcher in result {
@@ -153,15 +153,19 @@ fn Launcher.new(
     },
     fountain_index: index,
     source: stream.course.source,
+    crowd,
     flutter,
-    cover: Cover { crowd, reach: fountain.reach + flutter.reach.to_int_clamped(0, 1000) + 1 },
+    cover: Cover {
+      crowd: crowd.covering(fountain.is_in_front),
+      reach: fountain.reach + flutter.reach.to_int_clamped(0, 1000) + 1,
+    },
     copies: (fountain.rate * seconds * stream.members.size).ceil_div(fountain.throws.size),
     seed: 1 + index * 100 + stream.members[0],
   }
 }
 
 fn Launcher.flight(self, number: Size, loop_length: Size, crowd: Crowd) -> Flight {
-  claim has_hidden_ends(result.track, crowd)
+  claim result.has_hidden_ends(crowd) and result.is_in_front == @fountain.is_in_front
   claim result.look.fountain == @fountain_index
   claim 0 <= result.look.tint < party_colors.size
   claim 1 <= result.track.reach <= @fountain.reach
@@ -179,7 +183,9 @@ fn Launcher.flight(self, number: Size, loop_length: Size, crowd: Crowd) -> Fligh
   reach = (F64(@fountain.reach) * shrinking).round().to_int_clamped(1, @fountain.reach)
   moment = (F64(number) + spread(@seed)) / F64(@copies)
   launch = (moment * F64(loop_length)).floor().to_int_clamped(0, loop_length)
-  Flight { launch, track: Track.along(route, reach, crowd), look }
+  is_in_front = @fountain.is_in_front
+  track = Track.along(route, reach, crowd.covering(is_in_front))
+  Flight { launch, track, look, is_in_front }
 }
 
 fn spread(number: Int) -> F64 { (F64(number) * golden_step).floor_mod(1.0) }
@@ -197,15 +203,15 @@ fn Launcher.place(self, number: Size) -> Int {
   claim 0 <= result <= card_width
   claim if @fountain.launch == :near_throws {
     throw = @fountain.throws[turn_of(number, @fountain.throws.size)]
-    blend.is_in_stretch(result, throw, @fountain.distance, @source, @cover.crowd)
+    blend.is_in_stretch(result, throw, @fountain.distance, @source, @crowd)
   }
 
   throws = @fountain.throws
   match @fountain.launch {
-    :all_along => place_in(blend.launch_range(throws, @source, @cover.crowd), number + @seed)
+    :all_along => place_in(blend.launch_range(throws, @source, @crowd), number + @seed)
     :near_throws => {
       (turn, round) = (number % throws.size, number / throws.size)
-      stretch = blend.stretch_of(throws[turn], @fountain.distance, @source, @cover.crowd)
+      stretch = blend.stretch_of(throws[turn], @fountain.distance, @source, @crowd)
 
       // Each has its own run of steps, so stretches that overlap don't launch from the same places.
       place_in(stretch, turn * @copies.ceil_div(throws.size) + round + @seed)
@@ -241,7 +247,7 @@ fn Launcher.path(self, number: Size, edit rng: Rng) -> List<Point> {
   }
 
   shares = blend.nearest_shares(distances)
-  start = blend.blended_start(throws, shares, @source, place, @cover.crowd)
+  start = blend.blended_start(throws, shares, @source, place, @crowd)
   stretch = @wobble(0.25, edit rng)
   pace = F64(@fountain.speed) / 100.0 * @wobble(0.2, edit rng)
   seconds = blend.blended_seconds(throws, shares) / pace

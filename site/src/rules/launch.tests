@@ -3,6 +3,7 @@ import ./drawing { Stroke }
 import ./gesture { Gesture }
 import ./older { arch_link, card_in }
 import ./space { Spot, distance, point }
+import ./stock { Stock, sample_card }
 import ./throw { Throw }
 
 fn level_line(from: Int, to: Int) -> List<Spot> {
@@ -139,9 +140,11 @@ test "each copy follows a blend of the three nearest throws in its own stream" (
   darts: Darts,
   launch: Launch,
   steps: DistanceSteps,
+  is_in_front: Bool,
 ) {
   throws = darts.map(dart => dart.gesture())
-  flights = flights_of(Fountain { ..dots(throws), rate: 4, launch, distance: 50 * steps })
+  flights =
+    flights_of(Fountain { ..dots(throws), rate: 4, launch, distance: 50 * steps, is_in_front })
   var next = 0
   for stream in streams_of(throws, Crowd.along(level_line(0, 4800))) {
     for _ in 0..(20 * stream.members.size).ceil_div(darts.size) {
@@ -309,7 +312,8 @@ fn spots_of(corners: [Corner]) -> List<Spot> {
 fn is_showing(show: Show, flight: Flight, at: Spot) -> Bool {
   reach = flight.track.reach
   for x in max(at.x - reach, 0)..=min(at.x + reach, 4799) {
-    if max(at.y - reach, 0) < show.crowd.top_at(x) and at.y + reach >= 0 { return true }
+    floor = if flight.is_in_front { 3000 } else { show.crowd.top_at(x) }
+    if max(at.y - reach, 0) < floor and at.y + reach >= 0 { return true }
   }
 
   false
@@ -325,6 +329,7 @@ test "however wild the throws and the crowd, flights end soon and out of sight" 
   wiggle: Wiggle,
   launch: Launch,
   steps: DistanceSteps,
+  is_in_front: Bool,
 ) {
   throws: List<Gesture> = wild.map(((from, to, between)) => spots_of([from][..] + between + [to]))
   flutter = Gesture.of(wiggle.map(((x, y)) => Spot { x, y }))
@@ -338,10 +343,12 @@ test "however wild the throws and the crowd, flights end soon and out of sight" 
     flutter,
     launch,
     distance: 50 * steps,
+    is_in_front,
   }
 
   show = show_of(Card { seconds: 2, crowd_line: spots_of(line), fountains: [fountain] })
   for flight in show.flights {
+    expect flight.is_in_front == is_in_front
     expect not is_showing(show, flight, flight.first())
       and not is_showing(show, flight, flight.last())
     expect flight.track.spots.size < 70 * 60
@@ -351,6 +358,7 @@ test "however wild the throws and the crowd, flights end soon and out of sight" 
 test "the fullest and slowest card is planned, with as many copies after its seam as before" {
   set_time_limit(120s)
   throws: List<Gesture> = List.filled_by(8, i => arc(1000 + 400 * i, 250 * (i - 4), 2900, 180))
+  is_in_front = each(false, true)
   flutter: Gesture = List.filled_by(181, i => Spot { x: i % 2 * 1000, y: i % 3 * 500 })
   fountains: List<Fountain> = List.filled_by(5, i => Fountain {
     ..dots(throws),
@@ -360,6 +368,7 @@ test "the fullest and slowest card is planned, with as many copies after its sea
     reach: 320,
     speed: 30,
     variety: 100,
+    is_in_front,
   })
 
   show = show_of(Card { seconds: 8, crowd_line: level_line(0, 4800), fountains })
@@ -467,4 +476,63 @@ test "stretches that overlap each have their share, and don't launch in pairs" {
   xs = show_of(near(card, 300)).flights.map(flight => flight.first().x)
   expect xs.count(x => 700 <= x <= 1300) == 20 and xs.count(x => 2700 <= x <= 3300) == 10
   expect Set.of(xs).size == 30
+}
+
+test "a cap in front of the crowd rises from below the card and falls out of it, with no jolt" {
+  for flight in flights_of(Fountain { ..dots([arc(1000, 0, 1500, 60)]), is_in_front: true }) {
+    ys = flight.track.spots.map(spot => spot.y)
+    expect 3100 <= ys[0] < 3150 and 3100 <= ys[ys.size - 1] < 3150 and flight.height() == 1500
+    for i in 2..ys.size { expect (ys[i] - 2 * ys[i - 1] + ys[i - 2]).abs() <= 4 }
+  }
+}
+
+test "a thing in front whose throw ends in the crowd goes on as its motion says" {
+  dive: Gesture = List.filled_by(31, i => Spot { x: 100 * i, y: 1800 + 30 * i })
+  (motion, leaves_by) = each(
+    (Motion.tumble, "bottom"),
+    (Motion.twirl, "bottom"),
+    (Motion.fly, "bottom"),
+    (Motion.float, "top"),
+  )
+
+  behind = Fountain { ..dots([dive]), motion, launch: :near_throws, distance: 0 }
+  expect flights_of(behind)[0].last() == Spot { x: 3000, y: 2700 }
+  end = flights_of(Fountain { ..behind, is_in_front: true })[0].last()
+  expect end.x > 3000 and if leaves_by == "top" { end.y < -100 } else { end.y >= 3100 }
+}
+
+fn switched(card: Card, index: Int) -> Card {
+  var changed = copy card
+  changed.fountains[index].is_in_front = not card.fountains[index].is_in_front
+  changed
+}
+
+// The sample's uneven crowd, with all five ready-made things.
+fn full_sample() -> Card {
+  crowd = Crowd.along(sample_card().crowd_line)
+  Card { ..sample_card(), seconds: 2, fountains: Stock.all.map(stock => stock.fountain(crowd)) }
+}
+
+test "switching a thing only adds to the ends of its own paths, and changes no other's flights" {
+  index = each(0..5)
+  launch = each(Launch.all_along, Launch.near_throws)
+  var card = full_sample()
+  for edit fountain in card.fountains { fountain.launch = launch }
+
+  // A flutter's phase counts from the start of a flight, so it would blur the comparison.
+  card.fountains[index].flutter = none
+  (before, after) = (show_of(card).flights, show_of(switched(card, index)).flights)
+  expect before.size == after.size
+  for i, flight in before {
+    if flight.look.fountain != index {
+      expect after[i] == flight
+      continue
+    }
+
+    expect after[i].is_in_front and after[i].launch == flight.launch
+    expect after[i].track.reach == flight.track.reach and after[i].look.tint == flight.look.tint
+    spots = after[i].track.spots
+    lead = spots.find(flight.first()) else panic("it doesn't pass where it used to start")
+    expect spots[lead..lead + flight.track.spots.size] == flight.track.spots
+  }
 }

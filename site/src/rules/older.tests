@@ -52,3 +52,9 @@ test "a link and a saved card with a retimed throw and Near my throws play just 
   expect fingerprint(card) == "57414c076ca368c4"
   expect json.decode<Card>(arranged_json) == card
 }
+
+test "every thing in the sample and in an older link is behind the crowd" {
+  for card in [sample_card(), card_in(arch_link), card_in(mixed_link), card_in(arranged_link)] {
+    expect card.fountains.all(fountain => not fountain.is_in_front)
+  }
+}

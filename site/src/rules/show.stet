@@ -2,12 +2,16 @@
 // forever, so the first frame already has the copies that earlier loops left in the air.
 import ./crowd { Crowd, is_out_of_sight }
 import ./pose { Look }
-import ./space { Spot, card_width }
+import ./space { Spot, card_height, card_width }
 import ./track { Track, has_hidden_ends }
 
 pub const frames_a_second = 60
 
-pub data Flight { launch: Int, track: Track, look: Look = Look {} }
+pub data Flight { launch: Int, track: Track, look: Look = Look {}, is_in_front: Bool = false }
+
+pub spec fn Flight.has_hidden_ends(self, crowd: Crowd) -> Bool {
+  has_hidden_ends(@track, crowd.covering(@is_in_front))
+}
 
 // One copy in one frame: the index of its flight, and the frames since it was launched. A flight
 // that outlasts the loop has several copies in the air at once.
@@ -20,7 +24,7 @@ pub type Show {
   pub readonly flights: List<Flight>,
 }
   claim @length > 0
-  claim every flight in @flights { has_hidden_ends(flight.track, @crowd) }
+  claim every flight in @flights { flight.has_hidden_ends(@crowd) }
 
 pub fn Show.new(take crowd: Crowd, length: Size) -> Show {
   require length > 0
@@ -29,7 +33,7 @@ pub fn Show.new(take crowd: Crowd, length: Size) -> Show {
 }
 
 pub fn Show.add(edit self, take flights: List<Flight>) {
-  proved require every flight in flights { has_hidden_ends(flight.track, @crowd) }
+  proved require every flight in flights { flight.has_hidden_ends(@crowd) }
 
   @flights.append(flights)
 }
@@ -95,8 +99,12 @@ fn Show.sightings(self, frame: Int) -> List<Sighting> {
 
 pub fn Show.spot_of(self, seen: Sighting) -> Spot { @flights[seen.flight].track.spots[seen.age] }
 
+// The crowd is no help to a copy that's in front of it, so all of its square has to be off the
+// card.
 spec fn is_hidden(show: Show, seen: Sighting) -> Bool {
-  is_out_of_sight(show.crowd, show.spot_of(seen), show.flights[seen.flight].track.reach)
+  (at, reach) = (show.spot_of(seen), show.flights[seen.flight].track.reach)
+  if not show.flights[seen.flight].is_in_front { return is_out_of_sight(show.crowd, at, reach) }
+  at.x + reach < 0 or at.x - reach >= card_width or at.y + reach < 0 or at.y - reach >= card_height
 }
 
 // This doesn't use a track's own limit, so that raising that can't quietly weaken the rule.
