@@ -105,7 +105,7 @@ fn Pair.inked(self, seen: Sighting, spots: [Spot]) -> Int {
 
 fn on_card(spot: Spot) -> Spot { Spot { x: spot.x.clamp(0, 4799), y: spot.y.clamp(0, 2999) } }
 
-test "a large copy leaves no mark in its first and last frames, over any crowd" {
+test "a large copy leaves no mark in its first and last frames, on either side of any crowd" {
   set_time_limit(120s)
   (ground, motion) = each(
     (Ground.slope, Motion.tumble),
@@ -115,7 +115,9 @@ test "a large copy leaves no mark in its first and last frames, over any crowd" 
     (Ground.overhang, Motion.fly),
   )
 
-  pair = pair_of(tossed(disc(:green), 320, motion, ground.line()))
+  var card = tossed(disc(:green), 320, motion, ground.line())
+  card.fountains[0].is_in_front = each(false, true)
+  pair = pair_of(card)
   for number, flight in pair.show.flights {
     for age in [0, flight.track.spots.size - 1] {
       at = flight.track.spots[age]

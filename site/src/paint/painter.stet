@@ -87,7 +87,7 @@ fn paint_stroke(pen: CanvasRenderingContext2D, stroke: Stroke, tint: Int) {
   pen.stroke(path)
 }
 
-// The crowd goes over the flights, since it has to cover the copies that are coming and going.
+// The crowd has to cover the copies that come and go behind it, and none of those in front.
 pub fn Painter.paint(self, pen: CanvasRenderingContext2D, frame: Int) {
   if pen.canvas.width != @width or pen.canvas.height != @height {
     pen.canvas.width = @width
@@ -98,9 +98,12 @@ pub fn Painter.paint(self, pen: CanvasRenderingContext2D, frame: Int) {
   pen.draw_image(@lettering, 0, 0)
   pen.save()
   pen.scale(F64(@width) / F64(card_width), F64(@height) / F64(card_height))
-  for seen in @show.frame(frame) { @paint_copy(pen, seen) }
+  layers = @show.layers(frame)
+  for seen in layers.behind { @paint_copy(pen, seen) }
 
   @people.paint(pen, @show, frame, @colors)
+  for seen in layers.in_front { @paint_copy(pen, seen) }
+
   pen.restore()
   pen.global_alpha = veil_opacity
   pen.draw_image(@lettering, 0, 0)

@@ -4,6 +4,7 @@ import test_tabs { BrowserTab, TestColor, css, wait }
 import ../rules/card { Card, Fountain }
 import ../rules/drawing { Drawing, Ink, Stroke }
 import ../rules/gesture { Gesture }
+import ../rules/launch { show_of }
 import ../rules/space { Spot, nearest_spot, point }
 import ../rules/throw { Throw }
 
@@ -65,6 +66,37 @@ pub fn rising_discs() -> Card {
   }
 
   Card { seconds: 2, crowd_line: spots_of([(2400, 2400), (2401, 2400)]), fountains: [discs] }
+}
+
+// A filled square that swoops from the left, down to (2400, 2700), and up to the right.
+pub fn swooper(ink: Ink) -> Fountain {
+  outline = spots_of([(0, 0), (1000, 0), (1000, 1000), (0, 1000)])
+  swoop: Gesture =
+    List.filled_by(121, beat => Spot { x: 40 * beat, y: 2700 - 1700 * (beat - 60).abs() / 60 })
+  Fountain {
+    name: "Swooper",
+    drawing: [Stroke { ink, nib: :shape, outline }],
+    throws: [Throw(swoop)],
+    motion: :fly,
+    rate: 1,
+    reach: 150,
+    speed: 100,
+    variety: 0,
+    launch: :near_throws,
+    distance: 0,
+  }
+}
+
+pub fn over_level_crowd(fountains: List<Fountain>) -> Card {
+  Card { crowd_line: spots_of([(0, 2400), (4800, 2400)]), fountains }
+}
+
+pub const foot_of_swoop = Spot { x: 2400, y: 2700 }
+
+// A frame in which the card's first flight is at the foot of its swoop.
+pub fn lowest_frame(card: Card) -> Int {
+  flight = copy show_of(card).flights[0]
+  (flight.launch + (flight.track.spots.find(foot_of_swoop) else panic("it doesn't swoop"))) % 300
 }
 
 // The y of the middle of the green run, in the colors of a line down the whole card.

@@ -45,8 +45,7 @@ spec fn is_in_flight(show: Show, seen: Sighting, frame: Int) -> Bool {
     and (frame - seen.age - show.flights[seen.flight].launch).floor_mod(show.length) == 0
 }
 
-// Copies are painted in the order of their flights, and then of their ages. Two that are in the air
-// together keep that order from frame to frame, so neither pops out in front of the other.
+// On each side of the crowd, copies are painted in the order of their flights, and then of their ages. Two that are in the air together keep that order from frame to frame, so neither pops out in front of the other.
 spec fn is_behind(a: Sighting, b: Sighting) -> Bool {
   a.flight < b.flight or (a.flight == b.flight and a.age < b.age)
 }
@@ -95,6 +94,17 @@ fn Show.sightings(self, frame: Int) -> List<Sighting> {
   }
 
   sightings
+}
+
+// The copies of one frame, on each side of the crowd.
+pub data Layers { behind: List<Sighting>, in_front: List<Sighting> }
+
+pub fn Show.layers(self, frame: Int) -> Layers {
+  sightings = @frame(frame)
+  Layers {
+    behind: sightings.filter(seen => not @flights[seen.flight].is_in_front),
+    in_front: sightings.filter(seen => @flights[seen.flight].is_in_front),
+  }
 }
 
 pub fn Show.spot_of(self, seen: Sighting) -> Spot { @flights[seen.flight].track.spots[seen.age] }
