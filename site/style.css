@@ -301,6 +301,7 @@ h1, h2, p, ul { margin: 0 }
   gap: 8px 18px;
 
   > .segmented { grid-column: 1 / -1 }
+  > .switch { grid-column: 1 / -1; justify-self: start }
   > button { justify-self: end }
   label:not(.slider) { display: flex; align-items: center; gap: 8px }
   label:not(.slider) input { min-width: 0 }

@@ -45,7 +45,8 @@ live arrow_commands: List<Command<Shortcut>> = if studio.selection is none {
 }
 
 fn is_focus_using_arrows() -> Bool {
-  Window.find("input, [role=tab], [role=menuitem], [aria-haspopup]", "").any(found => found.1)
+  Window.find("input:not([role=switch]), [role=tab], [role=menuitem], [aria-haspopup]", "")
+    .any(found => found.1)
 }
 
 fn press(event: KeyEvent) {

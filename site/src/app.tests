@@ -1,6 +1,6 @@
 import json
 import test_tabs { BrowserTab, css, open_tab, role, wait }
-import ./helpers { drag, has_toast, open_card, saved_card, streams, throw }
+import ./helpers { drag, has_toast, in_front, open_card, saved_card, streams, throw }
 import ./rules/card { Card }
 import ./rules/link
 import ./rules/older { mixed_json }
@@ -293,6 +293,11 @@ test "the editor fits a phone, a tablet and a small laptop" {
     expect not tab.overflows_horizontally(css("html"))
       and not tab.overflows_horizontally(css(".panel"))
     expect tab.bounding_box(css(".top")).height < 110.0
+
+    // The switch is on one line, and clear of the other settings.
+    switch = tab.bounding_box(css(".settings .switch", text: in_front))
+    expect switch.height < 40.0
+    expect not tab.bounding_boxes(css(".settings > :not(.switch)")).any(it => it.overlaps(switch))
   }
 }
 

@@ -55,6 +55,8 @@ pub fn streams(tab: BrowserTab) -> List<Text> { tab.texts(css(".streams li")) }
 pub const hidden_message =
   "That throw stays behind the crowd or off the card, so its copies may never be seen."
 
+pub const in_front = "In front of the crowd"
+
 pub fn has_toast(tab: BrowserTab, text: Str) -> Bool { tab.count(css(".toast"), showing: text) > 0 }
 
 // The numbers of the throws that the list marks as hidden.

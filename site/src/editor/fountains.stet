@@ -110,6 +110,15 @@ view Settings() {
       on.slide={studio.change_fountain(it => it.variety = value)}
     />
     <LaunchSettings/>
+    <label class="switch">
+      <input
+        type="checkbox"
+        role="switch"
+        checked={@fountain.is_in_front}
+        on.change={studio.change_fountain(it => it.is_in_front = checked)}
+      />
+      "In front of the crowd"
+    </label>
     <TextField
       label="Name"
       text={@fountain.name}

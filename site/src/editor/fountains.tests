@@ -1,6 +1,10 @@
 import test_tabs { BrowserTab, css, role }
-import ../helpers { drag, open_card, saved_card, streams, throw }
-import ../rules/older { arch_link, card_in }
+import ../helpers { drag, ends, in_front, open_card, saved_card, selected, streams, throw }
+import ../paint/probes {
+  canvas_in, foot_of_swoop, is_green, lowest_frame, over_level_crowd, swooper,
+}
+import ../rules/older { arch_link, arranged_json, arranged_link, card_in, mixed_json }
+import ../rules/stock { sample_card }
 
 with test_tabs
 
@@ -105,4 +109,99 @@ test "Launch outlasts a reload and reaches a link, and All along gives an older 
   expect saved_card(tab) == card_in(arch_link)
   tab.click("Undo")
   expect saved_card(tab) == linked
+}
+
+test "In front of the crowd is each thing's own, and is off for the sample and for any new thing" {
+  tab = open_card()
+  expect not tab.is_checked(in_front)
+  tab.click(role(:tab, "Confetti"))
+  expect not tab.is_checked(in_front)
+  tab.click(in_front)
+  for thing in ["Birds", "Draw my own"] {
+    add(tab, thing)
+    expect not tab.is_checked(in_front)
+  }
+
+  expect saved_card(tab).fountains.map(it => it.is_in_front) == [false, true, false, false]
+  tab.click(role(:tab, "Confetti"))
+  expect tab.is_checked(role(:switch, in_front)) and tab.count(css(".toast")) == 0
+}
+
+test "every switch is off in a link or a saved card from before there was one" {
+  tab = open_card()
+  tab.store(:local, "card", each(arranged_json, mixed_json))
+  tab.reload()
+  if each(false, true) {
+    tab.visit("/#{arranged_link}")
+    tab.click("Edit a copy")
+    if tab.is_visible("Replace it") { tab.click("Replace it") }
+  }
+
+  for thing in ["Caps", "Birds"] {
+    tab.click(role(:tab, thing))
+    expect not tab.is_checked(in_front) and tab.count(role(:alert)) == 0
+  }
+}
+
+test "each press of the switch is one step, by keyboard too, and leaves the streams alone" {
+  tab = open_card()
+  before = streams(tab)
+  for _ in 0..3 { tab.press_in(in_front, "space") }
+
+  expect tab.is_checked(in_front) and tab.is_focused(in_front) and streams(tab) == before
+  for is_on in [false, true, false] {
+    tab.press("ctrl+z")
+    expect tab.is_checked(in_front) == is_on
+  }
+
+  expect saved_card(tab) == sample_card() and tab.is_disabled("Undo")
+  tab.click("Redo")
+  expect tab.is_checked(in_front) and saved_card(tab).fountains[0].is_in_front
+}
+
+test "the switch keeps the selection, and leaves the arrow keys to the selected throw" {
+  tab = open_card()
+  tab.click("Throw 1, 1.8 s")
+  tab.press_in(in_front, "space")
+  tab.press("right")
+  expect selected(tab) == ["1"] and ends(tab, 1)[0] == (500, 2478)
+  tab.click("Undo")
+  expect ends(tab, 1)[0] == (450, 2478) and tab.is_checked(in_front)
+}
+
+fn shows_swoop(tab: BrowserTab) -> Bool { is_green(canvas_in(tab).color(foot_of_swoop)) }
+
+// A copy passes each second, and takes over a tenth of one, which is how long each look waits.
+fn plays_swoop(tab: BrowserTab) -> Bool {
+  for _ in 0..12 {
+    if shows_swoop(tab) { return true }
+  }
+
+  false
+}
+
+test "the switch changes the picture at once, and reaches a reload, a link and Play card" {
+  set_time_limit(120s)
+  card = over_level_crowd([swooper(:green)])
+  tab = open_card(card)
+  tab.type("Frame", "{lowest_frame(card)}")
+  expect not shows_swoop(tab)
+  tab.press_in(in_front, "space")
+  expect shows_swoop(tab)
+  tab.click("Undo")
+  expect not shows_swoop(tab)
+  tab.click("Redo")
+  tab.reload()
+  tab.type("Frame", "{lowest_frame(card)}")
+  expect tab.is_checked(in_front) and shows_swoop(tab)
+
+  tab.click("Copy link")
+  fragment = Text((tab.copied() else "").cut('#').1 else "")
+  friend = open_card(browser: "friend")
+  friend.visit("/#{fragment}")
+  friend.click("Play")
+  expect plays_swoop(friend)
+  friend.close()
+  tab.click("Play card")
+  expect plays_swoop(tab)
 }

@@ -1,7 +1,10 @@
 import test_tabs { BrowserTab, TestColor, becomes_true, css, role, wait }
 import ../gif/lzw { expand }
-import ../helpers { has_toast, level, open_card, saved_card }
-import ../paint/probes { Canvas, canvas_in, gap, middle_of_green, rising_discs }
+import ../helpers { has_toast, in_front, level, open_card, saved_card }
+import ../paint/probes {
+  Canvas, canvas_in, gap, is_green, lowest_frame, middle_of_green, over_level_crowd, rising_discs,
+  swooper,
+}
 import ../rules/card { Fountain }
 import ../rules/launch { show_of }
 import ../rules/space { Spot }
@@ -180,6 +183,17 @@ test "a GIF has a throw's new place and time, launches near it, and has no band"
   plain = open_card(saved_card(tab), browser: "friend")
   plain.click("Guides")
   expect film_from(plain) == film
+}
+
+test "a GIF has a swoop over the people, just if its thing is in front of them" {
+  set_time_limit(120s)
+  is_in_front = each(false, true)
+  card = over_level_crowd([swooper(:green)])
+  tab = open_card(card)
+  if is_in_front { tab.click(in_front) }
+
+  // The foot of the swoop is at (2400, 2700) on the card.
+  expect is_green(film_from(tab).pixel(lowest_frame(card) / 2, 360, 405)) == is_in_front
 }
 
 type RefusingCopier {}
