@@ -20,9 +20,9 @@ pub fn through(corners: [(Int, Int)]) -> List<Spot> { corners.map(((x, y)) => Sp
 
 pub fn level(y: Int) -> CrowdLine { through([(0, y), (4800, y)]) }
 
-pub fn open_over(crowd_line: CrowdLine, paths: [Gesture]) -> BrowserTab {
+pub fn open_over(crowd_line: CrowdLine, paths: [Gesture], is_in_front: Bool = false) -> BrowserTab {
   throws: Throws = paths.map(path => Throw(path))
-  open_card(Card { crowd_line, fountains: [Fountain { name: "Caps", throws }] })
+  open_card(Card { crowd_line, fountains: [Fountain { name: "Caps", throws, is_in_front }] })
 }
 
 pub fn saved_card(tab: BrowserTab) -> Card {

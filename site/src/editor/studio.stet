@@ -64,6 +64,10 @@ pub live show = Frozen.of(show_of(@moving_parts))
 pub live selected = min(@chosen, @card.fountains.size - 1)
 pub live fountain = @card.fountains[@selected]
 pub live streams = streams_of(@fountain.paths(), @show.crowd)
+
+// What can hide the chosen fountain's throws, besides the card's edges.
+pub live cover = @show.crowd.covering(@fountain.is_in_front)
+
 pub live can_undo = @history.can_undo()
 pub live can_redo = @history.can_redo()
 
@@ -204,7 +208,7 @@ fn add_throw(throw: Throw) -> Bool {
 
   streams_before = @streams.size
   change_fountain(it => it.throws.push(throw))
-  if is_hidden(throw.path, @show.crowd) {
+  if is_hidden(throw.path, @cover) {
     warn_of_hiding()
   } else if 0 < streams_before < @streams.size {
     source = @streams[streams_before].course.source
@@ -225,9 +229,9 @@ fn warn_of_hiding() {
 
 pub fn move_selected(across: Int, down: Int) {
   index = @selection else return
-  was_hidden = is_hidden(@fountain.throws[index].path, @show.crowd)
+  was_hidden = is_hidden(@fountain.throws[index].path, @cover)
   change_fountain(it => arrange.move_throw(edit it, index, across, down))
-  if not was_hidden and is_hidden(@fountain.throws[index].path, @show.crowd) { warn_of_hiding() }
+  if not was_hidden and is_hidden(@fountain.throws[index].path, @cover) { warn_of_hiding() }
 }
 
 // A key that's held down is one press, and so one step for Undo.

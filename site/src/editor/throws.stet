@@ -52,7 +52,7 @@ view Edits(throw: Throw, index: Int) {
 }
 
 view ThrowButtons(throw: Throw, index: Int) {
-  live is_hidden = sight.is_hidden(throw.path, studio.show.crowd)
+  live is_hidden = sight.is_hidden(throw.path, studio.cover)
   live mark = if @is_hidden { ", hidden" } else { "" }
 
   // Not every browser focuses a button that's pressed, and a slider would keep the arrow keys.

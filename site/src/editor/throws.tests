@@ -1,7 +1,7 @@
-import test_tabs { BoundingBox, BrowserTab, css, role }
+import test_tabs { BoundingBox, BrowserTab, css, role, wait }
 import ../helpers {
-  drag, ends, has_toast, hidden_message, level, marked, open_card, open_over, saved_card, selected,
-  streams, through,
+  drag, ends, has_toast, hidden_message, in_front, level, marked, open_card, open_over, saved_card,
+  selected, streams, through,
 }
 import ../paint/probes { disc }
 import ../rules/card { Card, Fountain }
@@ -93,20 +93,50 @@ type Across = Int where -6 <= it <= 54
 type Down = Int where -6 <= it <= 36
 type Ends = List<(Across, Down, Across, Down)> where 4 <= it.size <= 8
 
-test "a throw is marked just when none of it is in the open" (top: Down, ends: Ends) {
+test "a throw is marked just when none of it is in the open" (
+  top: Down,
+  ends: Ends,
+  is_in_front: Bool,
+) {
   set_time_limit(120s)
+  floor = if is_in_front { 30 } else { min(top, 30) }
   var throws = List<Gesture>(), expected = List<Text>()
   for i, (x, y, to_x, to_y) in ends {
     // Each goes straight up or down and then across, so it's easy to list where it passes.
     throws.push(through([(x, y), (x, to_y), (to_x, to_y)].map(at => (at.0 * 100, at.1 * 100))))
     passed = List.filled_by((to_y - y).abs() + 1, step => (x, min(y, to_y) + step))
       + List.filled_by((to_x - x).abs() + 1, step => (min(x, to_x) + step, to_y))
-    if not passed.any(at => 0 <= at.0 < 48 and 0 <= at.1 < min(top, 30)) {
-      expected.push("{i + 1}")
-    }
+    if not passed.any(at => 0 <= at.0 < 48 and 0 <= at.1 < floor) { expected.push("{i + 1}") }
   }
 
-  expect marked(open_over(level(top * 100), throws)).sorted() == expected
+  expect marked(open_over(level(top * 100), throws, is_in_front: is_in_front)).sorted() == expected
+}
+
+test "in front of the crowd, a throw is hidden only once it's off the card" {
+  tab = open_over(level(2400), [2800, 3200].map(y => through([(1000, y), (3000, y)])))
+  expect marked(tab) == ["1", "2"]
+  tab.click(in_front)
+  expect marked(tab) == ["2"] and tab.count(css(".toast")) == 0
+  tab.click("Throw 1, 0.0 s")
+  for _ in 0..3 { tab.press("down") }
+
+  expect marked(tab) == ["2"] and tab.count(css(".toast")) == 0
+  tab.press("down")
+  expect marked(tab) == ["1", "2"] and has_toast(tab, hidden_message)
+}
+
+test "in front of the crowd, a low throw or its mirror has no message, and nor does switching back" {
+  tab = open_over(level(2400), [], is_in_front: true)
+  drag(tab, "The card", [(1000, 2800), (3000, 2800)])
+  tab.click(css(".pick"))
+  tab.click("Add its mirror")
+  expect tab.count(css(".throw")) == 2 and marked(tab).is_empty()
+  expect tab.texts(css(".toast")).all(text => text.contains("heads another way"))
+  wait(10s)
+  tab.click(in_front)
+  expect marked(tab) == ["1", "2"] and tab.count(css(".toast")) == 0
+  tab.click("Undo")
+  expect marked(tab).is_empty()
 }
 
 test "the marks follow the card as it is now, with no message" {
