@@ -67,6 +67,7 @@ pub Fountain is Json, Bytes {
   version = 2
   fn upgrade(take older: FountainV1) -> Fountain {
     claim result.launch == :all_along and result.throws.size == older.throws.size
+    claim not result.is_in_front
     claim every i, path in older.throws {
       result.throws[i].path == path and result.throws[i].beats == path.size - 1
     }

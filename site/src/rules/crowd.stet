@@ -58,6 +58,12 @@ fn nobody() -> Crowd {
 
 // Who stands between a thing and the viewer. Only the card's edges can hide one that's in front.
 pub fn Crowd.covering(self, is_in_front: Bool) -> Crowd {
+  claim if is_in_front {
+    every top in result.tops { top == card_height }
+  } else {
+    result == self
+  }
+
   if is_in_front { nobody() } else { self }
 }
 
@@ -98,6 +104,27 @@ spec fn shows_at(crowd: Crowd, center: Spot, reach: Int, x: Int, y: Int) -> Bool
   (x - center.x).abs() <= reach
     and (y - center.y).abs() <= reach
     and y < crowd.tops[x / column_width]
+}
+
+pub spec fn is_off_card(center: Spot, reach: Int) -> Bool {
+  center.x + reach < 0
+    or center.x - reach >= card_width
+    or center.y + reach < 0
+    or center.y - reach >= card_height
+}
+
+pub proof fn only_edges_hide_copies_in_front(crowd: Crowd, center: Spot, reach: Size) {
+  claim if is_out_of_sight(crowd.covering(true), center, reach) { is_off_card(center, reach) }
+
+  // Otherwise, the top left corner of the part that's on the card would show.
+  prove is_off_card(center, reach)
+    or shows_at(
+      crowd.covering(true),
+      center,
+      reach,
+      max(center.x - reach, 0),
+      max(center.y - reach, 0),
+    )
 }
 
 pub fn Crowd.hides(self, center: Spot, reach: Size) -> Bool {

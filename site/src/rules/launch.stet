@@ -43,6 +43,13 @@ pub fn show_of(card: Card) -> Show {
     )
   }
 
+  // Each is on the side of the crowd that its thing asks for, and earlier things come later.
+  claim every flight in result.flights {
+    flight.is_in_front == card.fountains[flight.look.fountain].is_in_front
+  }
+
+  claim has_earlier_things_last(result.flights)
+
   var show = Show(Crowd.along(card.crowd_line), card.seconds * frames_a_second)
   for index, fountain in reverse card.fountains {
     // The show has all the copies of the fountains so far, and no others.
@@ -51,6 +58,11 @@ pub fn show_of(card: Card) -> Show {
         and is_copy_of(flight, card.fountains[flight.look.fountain], card.seconds, show.crowd)
     }
 
+    invariant every flight in show.flights {
+      flight.is_in_front == card.fountains[flight.look.fountain].is_in_front
+    }
+
+    invariant has_earlier_things_last(show.flights)
     invariant every done in index..card.fountains.size {
       has_every_copy(show.flights, card.fountains[done], done, card.seconds, show.crowd)
     }
@@ -77,6 +89,7 @@ fn copies_of(fountain: Fountain, index: Int, seconds: Seconds, crowd: Crowd) -> 
     flight.look.fountain == index and is_copy_of(flight, fountain, seconds, crowd)
   }
 
+  claim every flight in result { flight.is_in_front == fountain.is_in_front }
   claim has_every_copy(result, fountain, index, seconds, crowd)
   claim is_at_rate(result.size, fountain, seconds)
 
@@ -293,6 +306,12 @@ spec fn is_copy_of(flight: Flight, fountain: Fountain, seconds: Seconds, crowd: 
     }
 }
 
+spec fn has_earlier_things_last(flights: [Flight]) -> Bool {
+  every j in 0..flights.size {
+    every i in 0..j { flights[i].look.fountain >= flights[j].look.fountain }
+  }
+}
+
 // A launcher has at least one copy, so no stream is left out.
 spec fn has_every_copy(
   flights: [Flight],
@@ -401,4 +420,51 @@ pub proof fn other_throws_make_no_difference(
       identical(before, after)
     }
   }
+}
+
+// However the other things are changed, as by switching one, a thing keeps all of its flights. With
+// the cards swapped, this says that it gains none.
+pub proof fn other_things_make_no_difference(card: Card, changed: Card, index: Size) {
+  require index < card.fountains.size and index < changed.fountains.size
+  require identical(changed.fountains[index], card.fountains[index])
+  require changed.seconds == card.seconds and changed.crowd_line == card.crowd_line
+
+  claim if show_of(card) returns before {
+    if show_of(changed) returns after {
+      every flight in before.flights {
+        flight.look.fountain != index or any kept in after.flights { identical(kept, flight) }
+      }
+    }
+  }
+
+  if show_of(card) returns before {
+    if show_of(changed) returns after {
+      prove every flight in before.flights {
+        if flight.look.fountain == index {
+          any kept in after.flights { identical(kept, flight) }
+        }
+      } by {
+        is_among_every_copy(
+          flight,
+          after.flights,
+          card.fountains[index],
+          card.seconds,
+          before.crowd,
+        )
+      }
+    }
+  }
+}
+
+proof fn is_among_every_copy(
+  flight: Flight,
+  flights: [Flight],
+  fountain: Fountain,
+  seconds: Seconds,
+  crowd: Crowd,
+) {
+  require is_copy_of(flight, fountain, seconds, crowd)
+  require has_every_copy(flights, fountain, flight.look.fountain, seconds, crowd)
+
+  claim any kept in flights { identical(kept, flight) }
 }

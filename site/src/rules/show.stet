@@ -1,8 +1,8 @@
 // A show is the card's whole animation. Each flight is launched again in every loop, as it has been
 // forever, so the first frame already has the copies that earlier loops left in the air.
-import ./crowd { Crowd, is_out_of_sight }
+import ./crowd { Crowd, is_off_card, is_out_of_sight, only_edges_hide_copies_in_front }
 import ./pose { Look }
-import ./space { Spot, card_height, card_width }
+import ./space { Spot, card_width }
 import ./track { Track, has_hidden_ends }
 
 pub const frames_a_second = 60
@@ -45,7 +45,9 @@ spec fn is_in_flight(show: Show, seen: Sighting, frame: Int) -> Bool {
     and (frame - seen.age - show.flights[seen.flight].launch).floor_mod(show.length) == 0
 }
 
-// On each side of the crowd, copies are painted in the order of their flights, and then of their ages. Two that are in the air together keep that order from frame to frame, so neither pops out in front of the other.
+// On each side of the crowd, copies are painted in the order of their flights, and then of their
+// ages. Two that are in the air together keep that order from frame to frame, so neither pops out
+// in front of the other.
 spec fn is_behind(a: Sighting, b: Sighting) -> Bool {
   a.flight < b.flight or (a.flight == b.flight and a.age < b.age)
 }
@@ -100,6 +102,18 @@ fn Show.sightings(self, frame: Int) -> List<Sighting> {
 pub data Layers { behind: List<Sighting>, in_front: List<Sighting> }
 
 pub fn Show.layers(self, frame: Int) -> Layers {
+  claim every seen: Sighting {
+    result.behind.has(seen)
+      == (is_in_flight(self, seen, frame) and not @flights[seen.flight].is_in_front)
+  }
+
+  claim every seen: Sighting {
+    result.in_front.has(seen)
+      == (is_in_flight(self, seen, frame) and @flights[seen.flight].is_in_front)
+  }
+
+  claim is_back_to_front(result.behind) and is_back_to_front(result.in_front)
+
   sightings = @frame(frame)
   Layers {
     behind: sightings.filter(seen => not @flights[seen.flight].is_in_front),
@@ -113,8 +127,11 @@ pub fn Show.spot_of(self, seen: Sighting) -> Spot { @flights[seen.flight].track.
 // card.
 spec fn is_hidden(show: Show, seen: Sighting) -> Bool {
   (at, reach) = (show.spot_of(seen), show.flights[seen.flight].track.reach)
-  if not show.flights[seen.flight].is_in_front { return is_out_of_sight(show.crowd, at, reach) }
-  at.x + reach < 0 or at.x - reach >= card_width or at.y + reach < 0 or at.y - reach >= card_height
+  if show.flights[seen.flight].is_in_front {
+    is_off_card(at, reach)
+  } else {
+    is_out_of_sight(show.crowd, at, reach)
+  }
 }
 
 // This doesn't use a track's own limit, so that raising that can't quietly weaken the rule.
@@ -141,4 +158,12 @@ pub proof fn copies_come_and_go_out_of_sight(show: Show, frame: Size, flight: Si
   claim if after.has(older) { before.has(seen) }
   claim if after.has(older) { is_close(show.spot_of(seen), show.spot_of(older)) }
   claim if after.has(seen) and age == 0 { is_hidden(show, seen) }
+
+  if flight < show.flights.size and age < show.flights[flight].track.spots.size {
+    only_edges_hide_copies_in_front(
+      show.crowd,
+      show.spot_of(seen),
+      show.flights[flight].track.reach,
+    )
+  }
 }

@@ -3,7 +3,7 @@
 // open.
 import ./crowd { Crowd, column_count, column_width, is_out_of_sight }
 import ./gesture { Gesture }
-import ./space { Spot, card_height }
+import ./space { Spot, card_height, card_width }
 
 pub fn is_hidden(throw: Gesture, crowd: Crowd) -> Bool {
   claim result
@@ -185,4 +185,56 @@ pub proof fn low_throws_are_hidden(throw: Gesture, crowd: Crowd) {
   }
 
   claim is_hidden(throw, crowd)
+}
+
+// In front of the crowd, a throw is hidden just if none of it is on the card.
+pub proof fn only_edges_hide_throws_in_front(throw: Gesture, crowd: Crowd) {
+  claim if is_hidden(throw, crowd.covering(true)) returns hidden {
+    hidden == every i in 1..throw.size { not is_ever_on_card(throw[i - 1], throw[i]) }
+  }
+
+  prove every i in 1..throw.size {
+    is_ever_in_the_open(throw[i - 1], throw[i], crowd.covering(true))
+      == is_ever_on_card(throw[i - 1], throw[i])
+  } by {
+    columns_fill_the_card(throw[i - 1], throw[i], crowd.covering(true))
+  }
+}
+
+proof fn columns_fill_the_card(from: Spot, to: Spot, crowd: Crowd) {
+  require every top in crowd.tops { top == card_height }
+
+  claim is_ever_in_the_open(from, to, crowd) == is_ever_on_card(from, to)
+
+  prove every part: Int {
+    every whole: Int {
+      if is_within(across_card(from, to), part, whole)
+          and is_within(down_sky(from, to, card_height), part, whole) {
+        is_ever_in_the_open(from, to, crowd)
+      }
+    }
+  } by {
+    is_in_a_column(from, to, crowd, part, whole)
+  }
+}
+
+proof fn is_in_a_column(from: Spot, to: Spot, crowd: Crowd, part: Int, whole: Int) {
+  require every top in crowd.tops { top == card_height }
+  require is_within(across_card(from, to), part, whole)
+    and is_within(down_sky(from, to, card_height), part, whole)
+
+  claim is_ever_in_the_open(from, to, crowd)
+
+  spec column = (from.x * (whole - part) + to.x * part) / (column_width * whole)
+  prove 0 <= column < column_count
+  prove is_within(across_sky(from, to, column), part, whole)
+  prove is_ever_in_box(across_sky(from, to, column), down_sky(from, to, crowd.tops[column]))
+}
+
+spec fn across_card(from: Spot, to: Spot) -> Axis {
+  Axis { from: from.x, to: to.x, low: 0, high: card_width }
+}
+
+spec fn is_ever_on_card(from: Spot, to: Spot) -> Bool {
+  is_ever_in_box(across_card(from, to), down_sky(from, to, card_height))
 }
