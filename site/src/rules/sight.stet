@@ -225,9 +225,12 @@ proof fn is_in_a_column(from: Spot, to: Spot, crowd: Crowd, part: Int, whole: In
 
   claim is_ever_in_the_open(from, to, crowd)
 
+  // This is the column that the point is in.
   spec column = (from.x * (whole - part) + to.x * part) / (column_width * whole)
-  prove 0 <= column < column_count
+  prove 0 <= column < column_count  // It's on the card.
   prove is_within(across_sky(from, to, column), part, whole)
+
+  // So the step meets that column's sky.
   prove is_ever_in_box(across_sky(from, to, column), down_sky(from, to, crowd.tops[column]))
 }
 
