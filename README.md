@@ -38,12 +38,12 @@ A card has room for five things, each with eight throws and 60 strokes. A throw 
 
 - **The browser keeps one card.** To keep another, copy its link. A browser that crashes can lose the last minute of changes.
 - **Drawing needs a pointer:** a mouse, a pen or a finger. A keyboard can add the ready-made things, arrange their throws and change every setting, but can't draw, throw, scribble or move the crowd.
-- **The total in flight has no limit.** The fullest card has five things, each with 60 strokes and eight six-second throws, at the highest rate, the largest size and the lowest speed. That puts about 3,700 copies in the air. In the built site, on four cores with no GPU, it played at about 10 frames a second, and a change took about a second. The sample played at 60.
+- **The total in flight has no limit.** The fullest card has five things, each with 60 strokes and eight six-second throws, at the highest rate, the largest size and the lowest speed. That puts about 3,700 copies in the air, or 4,000 if they're all in front of the crowd. In the built site, on four cores with no GPU, it played at about 10 frames a second, and a change took about a second. The sample played at 60.
 
 ## The rules that it keeps
 
 **The frame after the last is the first, with the same number in flight.**
-- Proved, for any card: those two frames list the same copies at the same points of their flights. A frame lists each copy that's in flight just once, and copies keep their order from back to front. From each frame to the next, even from the last to the first, a copy that's in sight is still there, and has moved at most a 24th of the card's width across or down.
+- Proved, for any card: those two frames list the same copies at the same points of their flights. A frame lists each copy that's in flight just once, and copies keep their order from back to front on each side of the crowd. From each frame to the next, even from the last to the first, a copy that's in sight is still there, and has moved at most a 24th of the card's width across or down.
 - Only tested: that the canvas shows those frames, and that the player runs through them in order. A painted copy keeps its pace and its spin across the seam, and the sky and the cheering crowd change about as much there as in the steps beside it. A GIF has exactly one loop, its seam is as smooth, and its pixels are close to the card's at 1,200 points in each of three pictures.
 
 **Throws that head in opposing directions are separate streams.** Distances are on a card that's 4800 wide and 3000 high.
@@ -80,24 +80,28 @@ A card holds only its throws, so a saved card or a link is sorted by this rule w
 - Only tested: that a drag, a key or the slider asks for the right edit of the right throw, the selection, and Undo.
 
 **The crowd never covers a copy of a thing that's in front of it.** From back to front come the things that have the switch off, the crowd, and the things that have it on. Among things with the same setting, the earlier flies in front.
+- Proved, for any card: each flight is on the side of the crowd that its thing asks for. A frame's list for each side has just that side's copies that are in flight, with an earlier thing's after a later one's.
+- Only tested: that the canvas paints the one list, the crowd, the other list and then the words, each over the last. Its pixels are read in the editor, in Play card, in a link and in a GIF.
 
-**Switching one thing never changes another thing's flights.** Its own copies follow the same throws, in the same streams, at the same rate, size and speed. They may coast for longer at each end, and so reach a spot later in the loop.
+**Switching one thing never changes another thing's flights.** Its own copies follow the same throws, in the same streams, at the same rate, size and speed. They may coast for longer at each end, and so reach a spot later in the loop, and at another point of their spin or flutter.
+- Proved, for any card: however the other things' settings change, a thing has just the same flights. What's proved above about streams, rates and places holds on either side of the crowd.
+- Only tested: that a switched thing's own copies keep their paths, speeds and sizes, and that the switch changes just the chosen thing.
 
 **Every older saved card and link opens, and plays just as before.** Its things are behind the crowd, and launch All along if it's older than Launch.
-- Proved: an older thing is read with the same throws, each with its own path and time, and with All along.
-- Only tested: the rest. Two older links, a saved card and the sample plan the same flights as they did before, in every frame.
+- Proved: a thing from before Launch is read with the same throws, each with its own path and time, with All along, and behind the crowd.
+- Only tested: the rest. Three older links, two saved cards and the sample plan the same flights as they did before, in every frame.
 
-It doesn't work the other way. A tab that still runs the older page can't read a card or a link that this one has written.
+It doesn't work the other way. A tab that still runs an older page can't read a link that this one has written. If it's from before Launch, it can't read the saved card either. If it's from after, it shows that card with every thing behind the crowd, and its next change saves it so.
 
 **A throw is marked hidden just when none of it is in the open.** A throw is *hidden* if no part of its guide is both on the card and above the crowd's top. Level with the top isn't above it, and heads and raised arms don't count. If its thing is in front of the crowd, it's hidden only if no part of its guide is on the card. The card includes its left and top edges, at 0, but not its right and bottom ones, at 4800 and 3000.
 - A hidden throw is accepted, sorted and blended like any other. Drawing one shows a message, in place of any about a stream of its own, and so does a move that hides one. The list of throws marks it for as long as it's hidden. The playing card and the GIF show neither.
-- Proved, for any throw and crowd: it's found hidden just if no point on the straight steps between its spots is on the card and above the top of the crowd's column there. So none of a hidden throw's spots is in sight, and a throw that stays below all of the crowd is hidden.
-- Only tested: the message, and that the list shows that answer for the card as it is now.
+- Proved, for any throw and crowd: behind the crowd, it's found hidden just if no point on the straight steps between its spots is on the card and above the top of the crowd's column there. So none of a hidden throw's spots is in sight, and a throw that stays below all of the crowd is hidden. In front of the crowd, it's found hidden just if no such point is on the card.
+- Only tested: the message, and that the list shows that answer for the card and the switch as they are now.
 
 **Copies appear and vanish only at the crowd or offscreen.** A throw that starts in midair is traced back to the crowd or to an edge, and one that ends there coasts on until it's hidden. A copy that's in front of the crowd appears and vanishes only offscreen.
-- Proved, for any card: in a copy's first and last frames, the whole square round it is behind the card's own crowd or off the card. A route that already begins and ends so, and has no jump, is left just as it is.
+- Proved, for any card: in a copy's first and last frames, the whole square round it is behind the card's own crowd or off the card, and it's all off the card if the copy is in front of the crowd. A route that already begins and ends so, and has no jump, is left just as it is.
 - Proved, for any line: the crowd stands in columns 20 wide. Between the line's ends, a column's top is within a unit of where the line crosses its middle highest, kept on the card. No column that has anyone in it is above the line's highest spot.
-- Only tested: the crowd's shape beyond the ends of its line, that a copy is painted inside that square, that the crowd is painted solidly over it, and that a copy shows through the card's words. The canvas is read on a level line, a slope, dips, a mound, cliffs, an overhang and a line that runs off the card, and with drawings that are large, tiny, off center, turned and flipped.
+- Only tested: the crowd's shape beyond the ends of its line, that a copy is painted inside that square, that the crowd is painted solidly over one that's behind it, and that a copy shows through the card's words. The canvas is read on a level line, a slope, dips, a mound, cliffs, an overhang and a line that runs off the card, and with drawings that are large, tiny, off center, turned and flipped.
 
 The rules for copies are about a card that's playing. When you change a card, its flights change at once. A copy moves at most 200 across or down in a frame, so the part of a throw that's faster is flown evenly at that limit. A scribble that would move a copy more than 150 in a frame is scaled down.
 
@@ -112,7 +116,7 @@ The proofs say nothing about a call that panics or never ends, so generated thro
 | In site/src | What's there |
 |-|-|
 | rules/ | Plain functions, with no vars or views. `launch` turns a `card` into a `show`, by way of `streams`, `blend`, `coast`, `flutter`, `pace` and `track`. `sight` finds hidden throws, and `arrange` edits a `throw`. The claims are in `card`, `throw`, `arrange`, `crowd`, `track`, `show`, `streams`, `blend`, `coast`, `launch` and `sight` |
-| paint/ | Paints a frame of a show on a 2D canvas. The tests in `cover` and `seam` read its pixels |
+| paint/ | Paints a frame of a show on a 2D canvas. The tests in `cover`, `layers` and `seam` read its pixels |
 | editor/ | The editor's views. `studio` has its state |
 | gif/ | Writes a GIF |
 | app, player, viewer | The page, the playback, and a card by itself |
