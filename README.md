@@ -38,9 +38,11 @@ A card has room for five things, each with eight throws and 60 strokes. A throw 
 
 - **The browser keeps one card.** To keep another, copy its link. A browser that crashes can lose the last minute of changes.
 - **Drawing needs a pointer:** a mouse, a pen or a finger. A keyboard can add the ready-made things, arrange their throws and change every setting, but can't draw, throw, scribble or move the crowd.
-- **The total in flight has no limit.** The fullest card has five things, each with 60 strokes and eight six-second throws, at the highest rate, the largest size and the lowest speed. That puts about 3,700 copies in the air, or 4,000 if they're all in front of the crowd. In the built site, on four cores with no GPU, it played at about 10 frames a second, and a change took about a second. The sample played at 60.
+- **The total in flight has no limit.** The fullest card has five things, each with 60 strokes and eight six-second throws, at the highest rate, the largest size and the lowest speed. That puts about 3,700 copies in the air, or 4,000 if they're all in front of the crowd. In the built site, on four cores with no GPU, it played at about 10 frames a second, and a change took about a second. The sample played at 60. Things that twirl down from the top stay up longer, and can make it over 6,000.
 
 ## The rules that it keeps
+
+The page plans each copy's *flight*, which is where it is in every frame, and then paints that plan. The proofs are about the plan, so what's painted is only tested. A flight is a *blend* of some throws, with coasting added at its ends and the flutter on top, and slowed wherever it's too fast. What's proved about a blend is from before those steps. That the finished flight still follows its blend is only tested.
 
 **The frame after the last is the first, with the same number in flight.**
 - Proved, for any card: those two frames list the same copies at the same points of their flights. A frame lists each copy that's in flight just once, and copies keep their order from back to front on each side of the crowd. From each frame to the next, even from the last to the first, a copy that's in sight is still there, and has moved at most a 24th of the card's width across or down.
@@ -52,9 +54,9 @@ A card has room for five things, each with eight throws and 60 strokes. A throw 
 - Two throws *oppose* if one is leftward and the other rightward. They also oppose if one climbs, the other dives, and their start-to-end directions are more than a right angle apart. No others oppose.
 - Throws that come from different places, such as the crowd and the sky, are separate too. A throw joins the first stream that it can.
 - A stream with a leftward or rightward throw in it is named for that side. Any other is named for where its first throw ends: "Upward" or "Downward" if that's 300 or more above or below its start, and otherwise "There and back". One that would be "Downward", but has any throw that climbs, is "There and back" too. The list shows each stream in a box, with its name and all its throws.
-- Proved, for any throws: each is in just one stream, and no stream has two that oppose or come from different places. A throw passes over a stream only if that already has one that opposes it or comes from another place. A stream has a side just if one of its throws does, and it's that throw's side. Its direction is the one that's given above, so no stream with a throw that climbs is named "Downward".
-- Proved, for any card: every copy is planned from all the throws of one stream, and from no others. Redrawing the other throws doesn't change a stream's copies, so long as it's still a stream of the same throws, and the thing has as many in all. The path that's planned for a copy, before its flutter and coasting, is a blend of three different throws of that stream, or of all if it has fewer, at between 74% and 126% of their size. Their weights aren't negative, and add up to one.
-- Only tested: working out where a throw comes from, that the nearest throws are the ones chosen, the blend's arithmetic and timing, and that the copy's track is made from that path. These last three are compared with a plain model, on generated straight throws. The words and layout of the list are only tested too.
+- Proved, for any throws: each is in just one stream, and no stream has two that oppose or come from different places. A throw is kept out of an earlier stream only for one of those two reasons. Each stream is named for the direction that's given above, so none with a throw that climbs is "Downward".
+- Proved, for any card: a copy blends three different throws of one stream, or all of them if it has fewer. Their weights aren't negative and add up to one, and the blend is scaled by between 74% and 126%. Redrawing a throw doesn't change the copies of another stream, unless it changes which throws are in that one.
+- Only tested: where a throw comes from, and the list's words and layout. It's also only tested that the nearest throws are the ones chosen, that the weights give the right path, and how long a copy takes. For those, flights are compared with a plain model, on generated straight throws.
 
 No rule can read every hand, and this one has limits.
 - 300 is a sharp line. A toss that gets 299 to the left is blended with a rightward arc, and one that gets 300 isn't.
@@ -68,30 +70,30 @@ A card holds only its throws, so a saved card or a link is sorted by this rule w
 
 **Every stream flies, at the rate that you set.**
 - Proved, for any card: each stream of a thing that has a drawing launches at least one copy in each loop, and nothing else flies. A thing's streams share its copies by how many throws each has, rounded up. So it has at least its rate times the loop's seconds, and less than one more for each throw.
-- Proved, for any stream: the part of the crowd or of an edge that it launches from is within the card's width or height.
-- Only tested: that the launches are spread over the loop and, with All along, all along the crowd. A copy isn't promised to come into sight, since a throw may stay behind the crowd, or carry a copy off the card before it's above the crowd.
+- Proved, for any stream: the part of the crowd or of an edge that's worked out for All along is within the card's width or height.
+- Only tested: that its copies start in that part, and are spread all along it and over the loop. A copy isn't promised to come into sight, since a throw may stay behind the crowd, or carry a copy off the card before it's above the crowd.
 
 **With Near my throws, every copy's place is in the stretch of a throw of its own stream.** A copy's *place* is where its blend starts, before coasting or flutter: an x for the crowd or the top, and a y for a side. A throw's *stretch* is the places within the thing's distance of its start, cut to the crowd's ends, or to the card's edge for the top or a side. A start beyond an end counts as at that end. A stream's stretches take turns, so their counts differ by one at most, even where they overlap. If it has fewer copies than throws, its last stretches get none.
-- Proved, for any card: the blend in the path that's planned for a copy starts at its place, and that's in the stretch of the throw of its stream whose turn it is. The turns are shared evenly, to within one. The stretch that's worked out for a throw has just the places that are given above.
-- Only tested: that a stretch's copies are spread along it and over the loop, that the copy's track is made from that path, and the bands.
+- Proved, for any card: a stream's throws take turns, evenly to within one, and each copy's place is in the stretch of the throw whose turn it is. A stretch has just the places that are given above.
+- Only tested: that a stretch's copies are spread along it and over the loop, and the bands.
 
 **Moving or retiming a throw never changes its shape, or any other throw.** It keeps its number, and is sorted, named and marked as if it had been drawn there.
 - Proved, for any thing: a move shifts all of one throw's spots alike, and keeps its time. Across and down, it goes as far as was asked, or else just until some of it is 600 beyond an edge. Retiming gives one throw the time that was asked, and keeps its spots. Neither changes the other throws, their order or the thing's settings. A mirror has its throw's time, and each spot is reflected.
 - Only tested: that a drag, a key or the slider asks for the right edit of the right throw, the selection, and Undo.
 
 **The crowd never covers a copy of a thing that's in front of it.** From back to front come the things that have the switch off, the crowd, and the things that have it on. Among things with the same setting, the earlier flies in front.
-- Proved, for any card: each flight is on the side of the crowd that its thing asks for. A frame's list for each side has just that side's copies that are in flight, with an earlier thing's after a later one's.
+- Proved, for any card: each flight is on the side of the crowd that its thing asks for. Each frame has a list for each side, with just that side's copies that are in flight, and an earlier thing's are in front of a later one's.
 - Only tested: that the canvas paints the one list, the crowd, the other list and then the words, each over the last. Its pixels are read in the editor, in Play card, in a link and in a GIF.
 
 **Switching one thing never changes another thing's flights.** Its own copies follow the same throws, in the same streams, at the same rate, size and speed. They may coast for longer at each end, and so reach a spot later in the loop, and at another point of their spin or flutter.
-- Proved, for any card: however the other things' settings change, a thing has just the same flights. What's proved above about streams, rates and places holds on either side of the crowd.
+- Proved, for any card: however the other things' settings change, a thing has just the same flights. Removing an earlier thing isn't covered, and does reshuffle a later one's copies. What's proved above about streams, rates and places holds on either side of the crowd.
 - Only tested: that a switched thing's own copies keep their paths, speeds and sizes, and that the switch changes just the chosen thing.
 
 **Every older saved card and link opens, and plays just as before.** Its things are behind the crowd, and launch All along if it's older than Launch.
-- Proved: a thing from before Launch is read with the same throws, each with its own path and time, with All along, and behind the crowd.
-- Only tested: the rest. Three older links, two saved cards and the sample plan the same flights as they did before, in every frame.
+- Proved: once a thing from before Launch has been read, bringing it up to date keeps each throw's path and time, and gives it All along, behind the crowd.
+- Only tested: reading the card or the link, keeping its drawings and other settings, anything made since Launch, and that it plays as before. Three older links, two saved cards and the sample plan the same flights as they did before, in every frame.
 
-It doesn't work the other way. A tab that still runs an older page can't read a link that this one has written. If it's from before Launch, it can't read the saved card either. If it's from after, it shows that card with every thing behind the crowd, and its next change saves it so.
+It doesn't work the other way. An older page can't read a link that this one has written. If it's from before Launch, it can't read the saved card either. If it's from after, it shows that card with every thing behind the crowd. After a rollback, its next change saves the card so, with no warning. In a tab that was left open while this page was in use, it says that the change couldn't be saved.
 
 **A throw is marked hidden just when none of it is in the open.** A throw is *hidden* if no part of its guide is both on the card and above the crowd's top. Level with the top isn't above it, and heads and raised arms don't count. If its thing is in front of the crowd, it's hidden only if no part of its guide is on the card. The card includes its left and top edges, at 0, but not its right and bottom ones, at 4800 and 3000.
 - A hidden throw is accepted, sorted and blended like any other. Drawing one shows a message, in place of any about a stream of its own, and so does a move that hides one. The list of throws marks it for as long as it's hidden. The playing card and the GIF show neither.
@@ -99,7 +101,7 @@ It doesn't work the other way. A tab that still runs an older page can't read a 
 - Only tested: the message, and that the list shows that answer for the card and the switch as they are now.
 
 **Copies appear and vanish only at the crowd or offscreen.** A throw that starts in midair is traced back to the crowd or to an edge, and one that ends there coasts on until it's hidden. A copy that's in front of the crowd appears and vanishes only offscreen.
-- Proved, for any card: in a copy's first and last frames, the whole square round it is behind the card's own crowd or off the card, and it's all off the card if the copy is in front of the crowd. A route that already begins and ends so, and has no jump, is left just as it is.
+- Proved, for any card: in a copy's first and last frames, the whole square round it is behind the card's own crowd or off the card, and it's all off the card if the copy is in front of the crowd. The last step of planning makes sure of that, and leaves a flight alone if it already begins and ends hidden, and has no jump.
 - Proved, for any line: the crowd stands in columns 20 wide. Between the line's ends, a column's top is within a unit of where the line crosses its middle highest, kept on the card. No column that has anyone in it is above the line's highest spot.
 - Only tested: the crowd's shape beyond the ends of its line, that a copy is painted inside that square, that the crowd is painted solidly over one that's behind it, and that a copy shows through the card's words. The canvas is read on a level line, a slope, dips, a mound, cliffs, an overhang and a line that runs off the card, and with drawings that are large, tiny, off center, turned and flipped.
 
