@@ -42,3 +42,44 @@ README.md names each of these gaps.
 These two aren't in README.md, and could fairly be left.
 - **A low pass in front of the crowd doesn't come in from the side.** A bird that's thrown level from (0, 2600) to (4800, 2600), over a crowd at 2400, is "from the crowd". With All along, its copies rise from all along the bottom edge. The ticket does ask for the same streams on either side.
 - **A very wide name squeezes the tabs on a phone.** At 360 pixels, with five things and the chosen one named with 16 Ws, the other four tabs overlap. "Graduation caps" fits.
+
+## 2027-01-09, a second look, at 9b190b9
+
+I drove the built site in headless Chromium, where the review above hadn't looked. The code is the same, so I didn't try its three bugs again.
+
+These held:
+- Undo and Redo by keyboard after typing, throwing and sliding, typing at the start of a field, and Japanese input that runs past a name's limit while it's composed.
+- Storage that the browser blocks, where the editor works and says that it can't save, and a link still opens. Copy link on a plain http address, and Back from Make your own.
+- GIFs of the sample, which had the same bytes after a canceled one, and when the card was changed and played meanwhile.
+- A throw that's let go outside the window, and a crowd that's redrawn higher or lower under the sample's throws.
+- Memory, over 40 trips to Play card, a 15 s slide, and over 100 changes to a card with the largest drawings.
+
+### Bugs, worst first
+
+1. **A small backswing makes a throw come from the opposite side, so most of its copies are seen flying against it.**
+   - Input: add Birds, and remove their throws. Press at (200, 1200), draw back to (150, 1200) in 0.2 s, and sweep to (4700, 1000) in 0.6 s. The backswing is 10 pixels in a window 1400 wide.
+   - Right answer: birds that come in from the left and fly right, as they do without the backswing. README.md says to start "near an edge for things that drift in", and SPEC.md that copies blend the throws.
+   - It did: named the stream "Rightward from the right", with no message. Each bird enters on the right, crosses the whole card leftward, turns, and only then follows the throw. Over a loop, 91% of the birds in sight faced left, under an arrow that points right.
+   - It did the same with backswings of 100 and 150, with sweeps of up to 1.5 s, and by touch with one of 300. Beside the ready-made throws, it gets a stream of its own, as coming "from another place". Confetti that's lifted from (2400, 150) to (2400, 80) and then dropped is "Downward from the crowd". A slip of 3 pixels at the press did no harm.
+
+2. **After the browser's graphics restart, the card is only a crowd in the dark.**
+   - Input: play the sample, in Play card or from a link, and have the browser's GPU process restart, as it does when a graphics driver resets. I forced that with DevTools' `Browser.crashGpuProcess`, with canvases accelerated by SwiftShader. I didn't see it happen by itself.
+   - Right answer: the card plays on, once the browser has given the canvas back. It did give it back, with a `contextrestored` event.
+   - It did: lost the sky, the words and every copy, and smeared the crowd's arms, with no message. It was still so after 30 seconds, and after Pause and Play. A reload brought it back.
+
+3. **All along doesn't launch all along a side, and can be narrower than Near my throws.**
+   - Input: Birds with one level throw from (0, 1200) to (4800, 1200), no flutter, Variety 0 and 30 a second.
+   - Right answer: birds from all of the left edge that's in the open. README.md says "**All along** the crowd or their edge".
+   - It did: kept every bird between heights of 883 and 1518. Near my throws at 1500 spread them from 14 to 2692.
+   - A test expects this, and older cards have to play as before, so it may be the words that are wrong. Neither README.md nor the page tells a user of it.
+
+### For the owner to decide
+
+README.md names the limits behind the first of these, and none of the others.
+- **An arrow key that's held on a slider can use up all of Undo.** Each repeat is a step. I replaced my card by New, and was told "Undo brings back the card that you had". I then held right and left on Size for 210 repeats, which is 7 seconds at 30 a second. Undo ran out before it got back to my card, which was lost.
+- **A long stroke eats into its own edges.** I colored in a square 600 wide with the Brush, in one stroke of 100 passes and 20 seconds. Its turns were cut short by up to 150, which left bites out of its sides. With 40 passes it was 45, and with the 100 in five strokes, 12.
+- **On a phone held sideways, the card is taller than the screen.** At 844 by 390, it's 503 high, so the crowd and the top of the sky barely show together. A swipe to scroll past it adds a throw, and there are only 20 pixels beside it. Also, pressing a number that's cut off by the screen's edge scrolls the page, and a slip of one pixel then moved its throw down by 66.
+- **Words that run right to left have their last mark at the wrong end.** "מזל טוב!" is painted with its "!" on the right, before the first word. So is an Arabic message.
+- **With high contrast colors forced, the inks and skies are blank boxes,** all but the chosen ones.
+- **Over a tall crowd, one of the ready-made Birds' throws launches from the crowd.** With the line at 1800, it's "Rightward from the crowd", and no longer blends with the other.
+- **A busy card's GIF takes three times as long while the card plays.** With a loop of 8 seconds, the busy card above took 95 seconds, and 31 when paused.
