@@ -139,6 +139,15 @@ test "in front of the crowd, a low throw or its mirror has no message, and nor d
   expect marked(tab).is_empty()
 }
 
+test "a low pass in front of the crowd is listed as coming from the side, and is kept as drawn" {
+  tab = open_over(level(2400), [], is_in_front: true)
+  tab.resize(1400, 1000)
+  drag(tab, "The card", [(100, 2600), (50, 2600), (2400, 2600), (4750, 2600)])
+  expect streams(tab) == ["Rightward from the left 1 0.3 s"]
+  expect ends(tab, 1) == [(100, 2600), (4750, 2600)]
+  expect saved_card(tab).fountains[0].throws[0].path.any(spot => spot.x < 100)
+}
+
 test "the marks follow the card as it is now, with no message" {
   tab = open_card()
   tab.click("Crowd line")

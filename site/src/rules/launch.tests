@@ -4,6 +4,7 @@ import ./gesture { Gesture }
 import ./older { arch_link, card_in }
 import ./space { Spot, distance, point }
 import ./stock { Stock, sample_card }
+import ./streams { drawn }
 import ./throw { Throw }
 
 fn level_line(from: Int, to: Int) -> List<Spot> {
@@ -287,6 +288,17 @@ test "birds that are thrown along the top of the sky all come into sight" {
   high: Gesture = List.filled_by(61, beat => Spot { x: 80 * beat, y: 30 })
   for flight in flights_of(Fountain { ..dots([high]), motion: :fly }) {
     expect flight.track.spots.any(spot => 0 <= spot.x < 4800 and 0 <= spot.y < 2400)
+  }
+}
+
+test "birds that are thrown from the left with a backswing all first show at the left edge" {
+  throw = drawn([(200, 1200, 0), (150, 1200, 200), (4700, 1000, 800)])
+  birds = Fountain { ..Stock.birds.fountain(Crowd.along([])), throws: [Throw(throw)], rate: 30 }
+  flights = flights_of(birds)
+  expect flights.size == 150
+  for flight in flights {
+    first = flight.track.spots.first_where(spot => 0 <= spot.x < 4800) else panic("it never shows")
+    expect flight.first().x < 0 and first.x < 100 and first.y < 2000
   }
 }
 

@@ -27,6 +27,12 @@ test "each stock fountain has the streams that it was drawn for" {
   expect listed.join(", ") == expected
 }
 
+test "the ready-made birds are one stream over a tall crowd too" {
+  crowd = Crowd.along([Spot { x: 0, y: 1800 }, Spot { x: 4800, y: 1800 }])
+  expect streams_of(Stock.birds.fountain(crowd).paths(), crowd).map(it => it.description())
+    == ["Rightward from the left"]
+}
+
 test "every stock fountain flies over any crowd, or none" {
   stock = each(Stock.caps, Stock.confetti, Stock.birds, Stock.balloons, Stock.stars)
   y = each(-600, 0, 1200, 3600)

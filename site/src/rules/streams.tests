@@ -1,3 +1,4 @@
+import ./gesture { Sample, record }
 import ./space { Spot }
 
 fn level_crowd() -> Crowd {
@@ -139,6 +140,54 @@ test "a throw that starts in midair is traced back to where it came from" {
   )
 
   expect course_of(through([from, to]), level_crowd()).source == source
+}
+
+// Records a hand that goes steadily to each corner, which is an x, a y and a time in milliseconds.
+pub fn drawn(corners: [(Int, Int, Int)]) -> Gesture {
+  var samples = List<Sample>()
+  for i in 1..corners.size {
+    ((x, y, began), (to_x, to_y, ended)) = (corners[i - 1], corners[i])
+    for time in began..=ended by 10 {
+      part = F64(time - began) / F64(ended - began)
+      at = point(F64(x), F64(y)).mix(point(F64(to_x), F64(to_y)), part)
+      samples.push(Sample { at, time: F64(time) })
+    }
+  }
+
+  record(samples, 200.0) else panic("it's too short")
+}
+
+test "a backswing doesn't change where a throw comes from" {
+  (corners, name) = each(
+    ([(200, 1200, 0), (150, 1200, 200), (4700, 1000, 800)], "Rightward from the left"),
+    ([(600, 1200, 0), (300, 1200, 300), (4700, 1000, 900)], "Rightward from the left"),
+    ([(4600, 1200, 0), (4650, 1200, 200), (100, 1000, 800)], "Leftward from the right"),
+    ([(2400, 150, 0), (2400, 80, 300), (2400, 2300, 1000)], "Downward from above"),
+    ([(2400, 1900, 0), (2400, 1980, 300), (2600, 400, 1000)], "Upward from the crowd"),
+  )
+
+  expect names([drawn(corners)]) == [name]
+}
+
+test "a throw from within 200 of a side comes from there if it heads inward, however low it is" {
+  (from, to, is_from_side) = each(
+    ((0, 2100), (4800, 1200), true),
+    ((200, 2100), (4800, 1200), true),
+    ((201, 2100), (4800, 1200), false),
+    ((100, 2400), (2100, 1500), true),
+    ((100, 2400), (2100, 1300), false),
+    ((0, 2600), (4800, 2600), true),
+    ((-600, 2400), (1400, 1500), true),
+  )
+
+  rightward = drawn([(from.0, from.1, 0), (to.0, to.1, 1000)])
+  leftward: Gesture = rightward.map(spot => Spot { ..spot, x: 4800 - spot.x })
+  expect names([rightward, leftward])
+    == if is_from_side {
+      ["Rightward from the left", "Leftward from the right"]
+    } else {
+      ["Rightward from the crowd", "Leftward from the crowd"]
+    }
 }
 
 type Across = Int where 0 <= it <= 4800
