@@ -48,7 +48,20 @@ The page plans each copy's *flight*, which is where it is in every frame, and th
 - Proved, for any card: those two frames list the same copies at the same points of their flights. A frame lists each copy that's in flight just once, and copies keep their order from back to front on each side of the crowd. From each frame to the next, even from the last to the first, a copy that's in sight is still there, and has moved at most a 24th of the card's width across or down.
 - Only tested: that the canvas shows those frames, and that the player runs through them in order. A painted copy keeps its pace and its spin across the seam, and the sky and the cheering crowd change about as much there as in the steps beside it. A GIF has exactly one loop, its seam is as smooth, and its pixels are close to the card's at 1,200 points in each of three pictures.
 
-**Throws that head in opposing directions are separate streams.** Distances are on a card that's 4800 wide and 3000 high.
+**A throw comes from the crowd, the top or a side, by where it starts and heads.** Distances are on a card that's 4800 wide and 3000 high. The throw itself is kept as drawn.
+- Its *heading* is from its start to the first spot of its guide that's 400 or more away. If there's none, it's to the farthest, and the first in a tie.
+- It comes from the left or the right if it starts within 200 of that edge, or beyond it, and its heading goes inward more than twice as far as up or down.
+- Any other comes from the crowd if it starts no more than 350 above the crowd's top, and no more than 350 beyond its ends. So does one that never moves.
+- The rest are traced straight back against their headings, to whichever they meet first: the top, a side, or the height that the crowd has below their start. A side loses a tie.
+- Proved, for any throw and crowd: it comes from where that says. It never comes from where it's going: if it gets 400 from its start, some spot that's at least that far off has moved away from where it comes from, unless it starts at the crowd.
+
+No rule can read every hand.
+- A backswing of 400 or more is taken for the throw, which may then come from the opposite side. So is any backswing that's longer than the throw.
+- 200, 400 and twice as far are sharp lines. A low throw from 201 inside an edge comes from the crowd, and so does a steep one from the corner.
+- A flat toss from someone at the very end of the crowd comes from the side.
+- Copies fly the backswing too, and coast in to meet it. After a quick one, they may overshoot and turn back before they follow the arrow.
+
+**Throws that head in opposing directions are separate streams.**
 - A throw is *leftward* or *rightward* by the farthest that it gets to either side of its start, if that's 300 or more. In a tie, the side that it reaches first counts. Otherwise it has no side.
 - A throw *climbs* if it ever gets 300 or more above its start. It *dives* if it doesn't climb, and gets 300 or more below its start.
 - Two throws *oppose* if one is leftward and the other rightward. They also oppose if one climbs, the other dives, and their start-to-end directions are more than a right angle apart. No others oppose.
@@ -56,7 +69,7 @@ The page plans each copy's *flight*, which is where it is in every frame, and th
 - A stream with a leftward or rightward throw in it is named for that side. Any other is named for where its first throw ends: "Upward" or "Downward" if that's 300 or more above or below its start, and otherwise "There and back". One that would be "Downward", but has any throw that climbs, is "There and back" too. The list shows each stream in a box, with its name and all its throws.
 - Proved, for any throws: each is in just one stream, and no stream has two that oppose or come from different places. A throw is kept out of an earlier stream only for one of those two reasons. Each stream is named for the direction that's given above, so none with a throw that climbs is "Downward".
 - Proved, for any card: a copy blends three different throws of one stream, or all of them if it has fewer. Their weights aren't negative and add up to one, and the blend is scaled by between 74% and 126%. Redrawing a throw doesn't change the copies of another stream, unless it changes which throws are in that one.
-- Only tested: where a throw comes from, and the list's words and layout. It's also only tested that the nearest throws are the ones chosen, that the weights give the right path, and how long a copy takes. For those, flights are compared with a plain model, on generated straight throws.
+- Only tested: the list's words and layout. It's also only tested that the nearest throws are the ones chosen, that the weights give the right path, and how long a copy takes. For those, flights are compared with a plain model, on generated straight throws.
 
 No rule can read every hand, and this one has limits.
 - 300 is a sharp line. A toss that gets 299 to the left is blended with a rightward arc, and one that gets 300 isn't.
@@ -66,7 +79,7 @@ No rule can read every hand, and this one has limits.
 - Two streams may have one name. Each has its own box and numbers.
 - A throw is measured as its guide shows it, which is a little smoother than the hand was. The flutter doesn't count, and nor does the coasting before and after it.
 
-A card holds only its throws, so a saved card or a link is sorted by this rule whenever it's opened.
+A card holds only its throws, so a saved card or a link is sorted by these rules whenever it's opened.
 
 **Every stream flies, at the rate that you set.**
 - Proved, for any card: each stream of a thing that has a drawing launches at least one copy in each loop, and nothing else flies. A thing's streams share its copies by how many throws each has, rounded up. So it has at least its rate times the loop's seconds, and less than one more for each throw.
@@ -89,7 +102,7 @@ A card holds only its throws, so a saved card or a link is sorted by this rule w
 - Proved, for any card: however the other things' settings change, a thing has just the same flights. Removing an earlier thing isn't covered, and does reshuffle a later one's copies. What's proved above about streams, rates and places holds on either side of the crowd.
 - Only tested: that a switched thing's own copies keep their paths, speeds and sizes, and that the switch changes just the chosen thing.
 
-**Every older saved card and link opens, and plays just as before.** Its things are behind the crowd, and launch All along if it's older than Launch.
+**Every older saved card and link opens, and plays just as before, unless one of its throws now comes from another place.** That can happen to one with a backswing or an early turn, or that starts low by a side. Its things are behind the crowd, and launch All along if it's older than Launch.
 - Proved: once a thing from before Launch has been read, bringing it up to date keeps each throw's path and time, and gives it All along, behind the crowd.
 - Only tested: reading the card or the link, keeping its drawings and other settings, anything made since Launch, and that it plays as before. Three older links, two saved cards and the sample plan the same flights as they did before, in every frame.
 

@@ -1,7 +1,7 @@
 // Sorts throws into streams. Only the throws of one stream are ever blended, since the average of
 // two opposing throws goes nowhere.
 import ./crowd { Crowd }
-import ./gesture { Gesture, point_along }
+import ./gesture { Gesture }
 import ./space { Point, Spot, card_width, point }
 
 // Where a throw's copies come from, and the direction that leads back there.
@@ -26,6 +26,12 @@ pub const clear_drift = 300
 
 // A throw that starts within this distance above the crowd is thrown by someone in it.
 const arm_reach = 350
+
+// One that starts within this distance of a side, and heads well inward, comes from there instead.
+const edge_reach = 200
+
+// A hand may draw back by less than this before it throws.
+const backswing = 400
 
 pub fn course_of(throw: Gesture, crowd: Crowd) -> Course {
   (start, end) = (throw[0], throw[throw.size - 1])
@@ -59,32 +65,46 @@ fn slope_of(throw: Gesture) -> Slope? {
   none
 }
 
+// The move from a throw's start to its first spot that's too far off to be part of a backswing.
+fn heading_of(throw: Gesture) -> Spot {
+  claim any mark, spot in throw {
+    gives_heading(throw, mark)
+      and result.x == spot.x - throw[0].x
+      and result.y == spot.y - throw[0].y
+  }
+
+  // All that are far enough count alike, and in a tie `max_by` gives the first.
+  start = throw[0]
+  to = throw.max_by(spot => {
+    (across, down) = (spot.x - start.x, spot.y - start.y)
+    min(across * across + down * down, backswing * backswing)
+  }) else panic("a throw has spots")
+
+  Spot { x: to.x - start.x, y: to.y - start.y }
+}
+
 // Nothing may appear in midair, so a throw that starts there is traced straight back to whatever it
 // would meet first.
 fn source_of(throw: Gesture, crowd: Crowd) -> Source {
-  start = throw[0]
+  (start, heading) = (throw[0], heading_of(throw))
+  if start.x <= edge_reach and heading.x > 2 * heading.y.abs() { return :left }
+  if start.x >= card_width - edge_reach and -heading.x > 2 * heading.y.abs() { return :right }
+
   height = crowd.top_at(start.x) - start.y
-  heading = point_along(throw, 0.2) - start.to_point()
   if height <= arm_reach and crowd.left - arm_reach <= start.x <= crowd.right + arm_reach {
     return :crowd
   }
 
-  ways = [
-    (Source.crowd, height),
-    (Source.top, start.y),
-    (Source.left, start.x),
-    (Source.right, card_width - start.x),
-  ]
-
-  var nearest = Source.crowd, soonest = F64.infinity()
-  for (source, gap) in ways {
-    speed = -heading.dot(source.way_back())
-    if speed > 0.0 and F64(gap) / speed < soonest {
-      (nearest, soonest) = (source, F64(gap) / speed)
-    }
+  // Going back, it makes for a side and for the top or the crowd, unless it's upright or level.
+  (end, depth) = if heading.y > 0 { (Source.top, start.y) } else { (Source.crowd, height) }
+  if heading.x == 0 { return end }
+  (side, inset) = if heading.x > 0 {
+    (Source.left, start.x)
+  } else {
+    (Source.right, card_width - start.x)
   }
 
-  nearest
+  if heading.y == 0 or inset * heading.y.abs() < depth * heading.x.abs() { side } else { end }
 }
 
 // A climb and a dive don't oppose if both mostly go the same way, as two birds' paths might.

@@ -169,6 +169,20 @@ test "a backswing doesn't change where a throw comes from" {
   expect names([drawn(corners)]) == [name]
 }
 
+test "a heading is to the first spot that's 400 away, or else to the first of the farthest" {
+  (second, third, source) = each(
+    ((2000, 1000), (4000, 1000), Source.right),
+    ((2001, 1000), (4000, 1000), Source.left),
+    ((2160, 1320), (4000, 1000), Source.top),
+    ((2161, 1320), (4000, 1000), Source.left),
+    ((2100, 1000), (2700, 1000), Source.right),
+    ((2101, 1000), (2700, 1000), Source.left),
+    ((2400, 1000), (2400, 1000), Source.crowd),
+  )
+
+  expect source_of(through([(2400, 1000), second, third]), level_crowd()) == source
+}
+
 test "a throw from within 200 of a side comes from there if it heads inward, however low it is" {
   (from, to, is_from_side) = each(
     ((0, 2100), (4800, 1200), true),
