@@ -109,6 +109,9 @@ class Tab:
         self.call("Page.enable")
         self.call("Page.addScriptToEvaluateOnNewDocument", source=setup)
 
+    def send(self, method, **params):
+        self.browser.send(method, self.session, **params)
+
     def call(self, method, **params):
         return self.browser.call(method, self.session, **params)
 
