@@ -34,10 +34,13 @@ The selection is cleared when you choose another thing or tool, remove a throw, 
 
 A card has room for five things, each with eight throws and 60 strokes. A throw or a scribble is slowed or hurried to take between a third of a second and six seconds. A throw that was drawn in less than 0.4 seconds keeps that time until you set another.
 
+A drag keeps the hand's time and shape however slowly the card plays, but a rest is cut to 0.12 seconds. A playing card stands still while you draw, throw or scribble, and then goes on by itself.
+
 ## Limits
 
 - **The browser keeps one card.** To keep another, copy its link. A browser that crashes can lose the last minute of changes.
 - **Drawing needs a pointer:** a mouse, a pen or a finger. A keyboard can add the ready-made things, arrange their throws and change every setting, but can't draw, throw, scribble or move the crowd.
+- **Some browsers don't list the moves that a busy page has missed,** and nor does Chromium at a plain http address. There a drag can lose its start, while the card comes to a stop. At 3 frames a second, a throw of 2 seconds was saved as 1.6.
 - **The total in flight has no limit.** The fullest card has five things, each with 60 strokes and eight six-second throws, at the highest rate, the largest size and the lowest speed. That puts about 3,700 copies in the air, or 4,000 if they're all in front of the crowd. In the built site, on four cores with no GPU, it played at about 10 frames a second, and a change took about a second. The sample played at 60. Things that twirl down from the top stay up longer, and can make it over 6,000.
 
 ## The rules that it keeps

@@ -89,6 +89,11 @@ with open_browser() as browser:
     beats = drag(tab, "The card", resting_arc, seconds=4)["throws"][-1]["beats"]
     assert 62 <= beats <= 64, f"a throw of 2 s with a rest was saved as {beats / 30:.2f} s"
 
+    # A browser that doesn't list the moves that it has merged can still throw.
+    tab.run("delete PointerEvent.prototype.getCoalescedEvents")
+    path = drag(tab, "The card", arc)["throws"][-1]["path"]
+    assert abs(path[0]["x"] - 1000) <= 15 and abs(path[-1]["x"] - 3000) <= 15, path
+
 
 def card_drawn_with(setup, is_playing):
     with open_browser() as browser:

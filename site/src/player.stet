@@ -16,8 +16,20 @@ pub var is_playing = not Window.matches_media("(prefers-reduced-motion: reduce)"
 // This counts on past the end of the loop, and `frame_of` brings it back.
 pub var frames_played = 0
 
+var standstills = 0
+
+// It shows nothing. For as long as it's drawn, a playing card stands still, so that painting it
+// doesn't keep the page from following a hand.
+pub view Standstill() {
+  task hold {
+    @standstills += 1
+    on_exit(() => @standstills -= 1)
+    await until false
+  }
+}
+
 task play {
-  run while @is_playing
+  run while @is_playing and @standstills == 0
 
   var last_time = await Window.next_frame()
 

@@ -1,4 +1,4 @@
-import test_tabs { css, role }
+import test_tabs { BrowserTab, css, role, wait }
 import ../helpers {
   begin_drag, drag, has_toast, hidden_message, marked, open_card, saved_card, streams, throw,
 }
@@ -136,6 +136,42 @@ test "a second finger is ignored, and an interrupted touch throws nothing" {
   tab.finger_move(surface, 2000.0, 1000.0)
   tab.cancel_touch()
   expect tab.count(css(".guide")) == 4 and tab.count(css(".trail")) == 0
+}
+
+fn is_moving(tab: BrowserTab) -> Bool {
+  frame = tab.value("Frame")
+  wait(300ms)
+  tab.value("Frame") != frame
+}
+
+test "a playing card stands still during a drag, and goes on by itself however that ends" {
+  set_time_limit(120s)
+  tab = open_card()
+  tab.click("Play")
+  for ending in ["letting go", "escape", "Arrange"] {
+    begin_drag(tab, if ending == "escape" { "Flutter pad" } else { "The card" }, [
+      (200, 900), (900, 200),
+    ])
+    expect not is_moving(tab) and tab.is_visible("Pause")
+    if ending == "letting go" { tab.pointer_up() }
+    if ending == "escape" { tab.press("escape") }
+    if ending == "Arrange" { tab.press_in("Arrange", "enter") }
+    expect is_moving(tab)
+    if ending != "letting go" { tab.pointer_up() }
+  }
+}
+
+test "the card waits for the last of two fingers, and a paused one stays paused" {
+  tab = open_card()
+  throw(tab, 1000, 2000)
+  expect not is_moving(tab)
+  tab.click("Play")
+  tab.finger_down(role(:img, "The card"), 1000.0, 2450.0)
+  tab.finger_down(role(:img, "Drawing pad"), 500.0, 500.0, finger: 2)
+  tab.finger_up(finger: 2)
+  expect not is_moving(tab)
+  tab.cancel_touch()
+  expect is_moving(tab)
 }
 
 test "a throw may run off the card" {

@@ -1,8 +1,26 @@
 // An <svg> that follows one drag at a time, for the card and both pads.
+import browser
+import ../player
 import ../rules/gesture { Sample }
 import ../rules/space { Spot, nearest_spot, point }
 
 data Drag { pointer: Int, samples: List<Sample> }
+
+// A page that's behind gets one event for all the moves that it missed. Not every browser lists
+// them, and Chromium doesn't at a plain http address.
+fn moves_in(event: PointerEvent) -> List<PointerEvent> {
+  own = browser.event_of(event.handle)?.as<browser.PointerEvent>() else return [event]
+  moves = if own.supports("getCoalescedEvents") { own.get_coalesced_events() } else { [] }
+
+  // The event itself is the last of them.
+  last = moves.last() else return [event]
+  moves.map(move => PointerEvent {
+    ..event,
+    x: event.x + (move.client_x - last.client_x),
+    y: event.y + (move.client_y - last.client_y),
+    time_stamp: event.time_stamp + (move.time_stamp - last.time_stamp),
+  })
+}
 
 // `width` and `height` are in the drawing's own units, and a drag is followed up to `margin` beyond
 // them. `trail` draws a drag that's under way. One that's interrupted is never sent.
@@ -29,7 +47,9 @@ pub view Surface(
   }
 
   fn follow(event: PointerEvent) {
-    if edit @drag is some(held) and held.pointer == event.id { held.samples.push(sample_of(event)) }
+    if edit @drag is some(held) and held.pointer == event.id {
+      held.samples.append(moves_in(event).map(move => sample_of(move)))
+    }
   }
 
   fn finish(event: PointerEvent) {
@@ -51,6 +71,7 @@ pub view Surface(
     if @drag is some(held) {
       trail(held.samples.map(sample => nearest_spot(sample.at)))
       <Interruptions on.interrupt={@drag = none}/>
+      <player.Standstill/>
     }
   </svg>
 }

@@ -17,6 +17,10 @@ const tremor = 10.0
 // A longer pause is cut to this, or a copy would hang in the air wherever the hand had hesitated.
 const longest_pause = 120.0
 
+// Two moves may have the same time. This parts them, and adds nothing that matters however many
+// there are.
+const shortest_gap = 0.001
+
 // Returns none if the hand moved less than `shortest`, as it does for a click.
 pub fn record(samples: [Sample], shortest: F64) -> Gesture? {
   moves = without_pauses(samples)
@@ -34,7 +38,7 @@ fn without_pauses(samples: [Sample]) -> List<Sample> {
   var moves: List<Sample> = [Sample { at: previous.at, time: 0.0 }]
   for sample in samples {
     if distance(sample.at, previous.at) < tremor { continue }
-    gap = (sample.time - previous.time).clamp(1.0, longest_pause)
+    gap = (sample.time - previous.time).clamp(shortest_gap, longest_pause)
     moves.push(Sample { at: sample.at, time: moves[moves.size - 1].time + gap })
     previous = sample
   }

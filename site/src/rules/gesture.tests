@@ -15,6 +15,11 @@ test "a gesture takes as long as the hand did" {
   expect gesture.map(spot => spot.x) == List.filled_by(31, beat => beat * 100)
 }
 
+test "a fast gesture takes as long however often the mouse reports" {
+  reports = each(30, 250, 500, 4000)
+  expect seconds_of(steady_drag(reports, 5400.0 / F64(reports), 400.0 / F64(reports))) == 0.4
+}
+
 test "a gesture keeps the hand's changes of pace" {
   slow_then_fast =
     List.filled_by(11, i => (F64(if i <= 5 { i * 20 } else { i * 200 - 900 }), F64(i * 100)))
