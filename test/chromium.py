@@ -6,6 +6,7 @@ import functools
 import http.server
 import json
 import os
+import pathlib
 import select
 import shutil
 import subprocess
@@ -91,6 +92,12 @@ class Browser:
             if reply.get("id") == sent:
                 assert "error" not in reply, reply
                 return reply["result"]
+
+    def take_download(self, seconds=PATIENCE):
+        path = pathlib.Path(self.downloads, "graduation-card.gif")
+        contents = until(lambda: path.exists() and path.read_bytes(), "the GIF", seconds)
+        path.unlink()
+        return contents
 
     def close(self):
         with contextlib.suppress(OSError, subprocess.TimeoutExpired):
