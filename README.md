@@ -30,7 +30,7 @@ The selection is cleared when you choose another thing or tool, remove a throw, 
 
 **In front of the crowd** paints a thing's copies over the crowd, and over every thing that has it off. The words show over them as they do over any copy. It's off at first, and switching is one step for Undo, with no message. The crowd can't hide such a copy, so it comes and goes off the card: one that's thrown from the crowd rises from the bottom edge, and one whose throw ends in the crowd goes on as its motion says, by falling, flying on or floating away.
 
-**Play card** shows it by itself. **Copy link** puts the whole card in a link, which is about 5,000 characters for the sample. **Save GIF** saves one loop, 720 pixels wide. One card is kept in your browser, so **New** and **Edit a copy** ask before they replace one that you've worked on. Undo takes back the last 200 changes, including that one, until you reload or another tab changes the card.
+**Play card** shows it by itself. **Copy link** puts the whole card in a link, which is about 5,000 characters for the sample. **Save GIF** saves one loop, 720 pixels wide, and goes on if you turn to another tab. One card is kept in your browser, so **New** and **Edit a copy** ask before they replace one that you've worked on. Undo takes back the last 200 changes, including that one, until you reload or another tab changes the card.
 
 A card has room for five things, each with eight throws and 60 strokes. A throw or a scribble is slowed or hurried to take between a third of a second and six seconds. A throw that was drawn in less than 0.4 seconds keeps that time until you set another.
 

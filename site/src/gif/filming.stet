@@ -27,7 +27,7 @@ pub fn film(card: Card, show: Frozen<Show>, report: fn(Int)) -> List<u8> {
   var gif = Gif(u16(painter.width), u16(painter.height), Palette(samples))
   for frame in 0..show.length by frame_step {
     report(100 * frame / show.length)
-    await sleep(1ms)
+    await give_way()
     gif.add_frame(
       snapshot(painter, pen, frame),
       u16(hundredths(frame + frame_step) - hundredths(frame)),
@@ -35,6 +35,20 @@ pub fn film(card: Card, show: Frozen<Show>, report: fn(Int)) -> List<u8> {
   }
 
   gif.finish()
+}
+
+// Lets the browser draw and take input. A hidden tab's timers are held back, even one that's
+// already been set, but a message isn't.
+fn give_way() {
+  if Window.is_visible() {
+    return await race(() => await sleep(1ms), () => await Window.wait_for(["visibilitychange"]))
+  }
+
+  channel = MessageChannel()
+  channel.port1.start()
+  channel.port2.post_message(none)
+  _ = await channel.port1.next_message()
+  channel.port1.close()
 }
 
 // A GIF's delays are whole hundredths of a second. Rounding each frame's time, and not its delay,
