@@ -1,0 +1,61 @@
+#!/usr/bin/env -S python3 -B
+"""The whole card comes back by itself after the browser's graphics restart."""
+from chromium import Tab, open_browser, until
+
+SETUP = """
+addEventListener("contextrestored", () => window.isRestored = true, true)
+navigator.clipboard.writeText = async link => { window.link = link }
+"""
+
+
+def picture(tab):
+    return tab.run("document.querySelector('canvas').toDataURL()")
+
+
+def restart_graphics(tab):
+    tab.run("window.isRestored = false")
+    tab.browser.call("Browser.crashGpuProcess")
+    until(lambda: tab.run("isRestored"), "the browser to give the canvas back")
+    next_frames(tab)
+
+
+def next_frames(tab):
+    tab.run("(async () => { for (let i = 0; i < 5; i++) await new Promise(requestAnimationFrame) })()")
+
+
+# A card is painted from nothing when its size changes.
+def fresh_picture(tab):
+    tab.call("Emulation.setDeviceMetricsOverride", width=700, height=700, deviceScaleFactor=1, mobile=False)
+    next_frames(tab)
+    tab.call("Emulation.clearDeviceMetricsOverride")
+    next_frames(tab)
+    return picture(tab)
+
+
+def open_link(browser):
+    editor = Tab(browser, SETUP).visit()
+    editor.click("Copy link")
+    link = until(lambda: editor.run("window.link"), "the link")
+    editor.call("Page.close")
+    return Tab(browser, SETUP).visit(link[link.index("#"):])
+
+
+def expect_playing_whole(tab, where):
+    first = picture(tab)
+    until(lambda: picture(tab) != first, f"the card to play on in {where}")
+    tab.click("Pause")
+    next_frames(tab)
+    assert picture(tab) == fresh_picture(tab), f"the playing card isn't whole in {where}"
+
+
+with open_browser("--disable-gpu-process-crash-limit") as browser:
+    tab = Tab(browser, SETUP).visit()
+    tab.slide("Frame", 100)
+    next_frames(tab)
+    before = picture(tab)
+    restart_graphics(tab)
+    assert picture(tab) == before, "the paused card didn't come back"
+
+    tab = open_link(browser)
+    restart_graphics(tab)
+    expect_playing_whole(tab, "a link")
