@@ -145,5 +145,8 @@ class Tab:
             for (const name of ['input', 'change']) it.dispatchEvent(new Event(name, {{ bubbles: true }}))
         }}""")
 
+    def gif_percent(self):
+        return int(self.on("Cancel the GIF", "it?.textContent.replace('%', '')") or 0)
+
     def saved_card(self):
         return json.loads(self.run("localStorage.card ?? 'null'"))

@@ -19,10 +19,6 @@ def timed_gif(tab, meanwhile, seconds):
     return tab.browser.take_download(seconds), time.monotonic() - began
 
 
-def percent_of(tab):
-    return int(tab.on("Cancel the GIF", "it?.textContent.replace('%', '')") or 0)
-
-
 with open_browser() as browser:
     tab = Tab(browser).visit()
     in_front, took = timed_gif(tab, lambda: None, 120)
@@ -36,7 +32,7 @@ with open_browser() as browser:
     # page shows its progress and takes changes.
     for percent in [0, 25]:
         def edit_and_leave():
-            until(lambda: percent_of(tab) >= percent, f"{percent}%")
+            until(lambda: tab.gif_percent() >= percent, f"{percent}%")
             tab.click("Night")
             assert tab.saved_card()["sky"] == "night" and tab.on("Cancel the GIF", "it != null")
             tab.click("Sunset")

@@ -32,8 +32,18 @@ def fresh_picture(tab):
     return picture(tab)
 
 
+def open_editor(browser):
+    return Tab(browser, SETUP).visit()
+
+
+def open_preview(browser):
+    tab = open_editor(browser)
+    tab.click("Play card")
+    return tab
+
+
 def open_link(browser):
-    editor = Tab(browser, SETUP).visit()
+    editor = open_editor(browser)
     editor.click("Copy link")
     link = until(lambda: editor.run("window.link"), "the link")
     editor.call("Page.close")
@@ -49,13 +59,33 @@ def expect_playing_whole(tab, where):
 
 
 with open_browser("--disable-gpu-process-crash-limit") as browser:
-    tab = Tab(browser, SETUP).visit()
+    tab = open_editor(browser)
     tab.slide("Frame", 100)
     next_frames(tab)
     before = picture(tab)
     restart_graphics(tab)
     assert picture(tab) == before, "the paused card didn't come back"
+    tab.call("Page.close")
 
-    tab = open_link(browser)
-    restart_graphics(tab)
-    expect_playing_whole(tab, "a link")
+    # Wherever the card is painted, and however often it's lost, it's as if it never had been.
+    for where, open_card in [("the editor", open_editor), ("Play card", open_preview), ("a link", open_link)]:
+        tab = open_card(browser)
+        next_frames(tab)
+        restart_graphics(tab)
+        expect_playing_whole(tab, where)
+        before = picture(tab)
+        restart_graphics(tab)
+        assert picture(tab) == before, f"the paused card didn't come back in {where}"
+        tab.call("Page.close")
+
+    # So is a GIF, even if its tab is in the background.
+    tab = open_editor(browser)
+    tab.click("Save GIF")
+    undisturbed = browser.take_download()
+    for is_hidden in [False, True]:
+        tab.click("Save GIF")
+        until(lambda: tab.gif_percent() >= 10, "the GIF to get going")
+        if is_hidden:
+            Tab(browser)
+        browser.call("Browser.crashGpuProcess")
+        assert browser.take_download() == undisturbed, "a restart spoiled the GIF"
