@@ -34,6 +34,8 @@ The selection is cleared when you choose another thing or tool, remove a throw, 
 
 A card has room for five things, each with eight throws and 60 strokes. A throw or a scribble is slowed or hurried to take between a third of a second and six seconds. A throw that was drawn in less than 0.4 seconds keeps that time until you set another.
 
+If the browser's graphics restart, the card comes back by itself, and a GIF that's under way starts again.
+
 A drag keeps the hand's time and shape however slowly the card plays, but a rest is cut to 0.12 seconds. A playing card stands still while you draw, throw or scribble, and then goes on by itself.
 
 ## Limits

@@ -5,6 +5,16 @@ from chromium import Tab, open_browser, until
 SETUP = """
 addEventListener("contextrestored", () => window.isRestored = true, true)
 navigator.clipboard.writeText = async link => { window.link = link }
+
+// On a GPU, some canvases can be lost while others aren't, and a GIF's pen may never say so.
+const { getContext } = HTMLCanvasElement.prototype
+window.pens = []
+HTMLCanvasElement.prototype.getContext = function (...kind) {
+  pens.push(getContext.apply(this, kind))
+  return pens.at(-1)
+}
+window.wipeAllButLast = () => pens.slice(0, -1).forEach(pen => pen.reset())
+window.lose = pen => (pen.reset(), pen.canvas.dispatchEvent(new Event("contextrestored")))
 """
 
 
@@ -65,6 +75,15 @@ with open_browser("--disable-gpu-process-crash-limit") as browser:
     before = picture(tab)
     restart_graphics(tab)
     assert picture(tab) == before, "the paused card didn't come back"
+
+    # It's the same if just one canvas is lost. After the screen, the sample has 14 that are new
+    # each time: its sky, its words, and two things in six colors.
+    for index in [0, *range(-14, 0)]:
+        tab.run(f"lose(pens.at({index}))")
+        for frame in [101, 100]:
+            tab.slide("Frame", frame)
+            next_frames(tab)
+        assert picture(tab) == before, f"the card didn't get over losing canvas {index}"
     tab.call("Page.close")
 
     # Wherever the card is painted, and however often it's lost, it's as if it never had been.
@@ -82,10 +101,13 @@ with open_browser("--disable-gpu-process-crash-limit") as browser:
     tab = open_editor(browser)
     tab.click("Save GIF")
     undisturbed = browser.take_download()
-    for is_hidden in [False, True]:
+    for mishap in ["a silent wipe", "a restart", "a restart in the background"]:
         tab.click("Save GIF")
         until(lambda: tab.gif_percent() >= 10, "the GIF to get going")
-        if is_hidden:
+        if mishap == "a restart in the background":
             Tab(browser)
-        browser.call("Browser.crashGpuProcess")
-        assert browser.take_download() == undisturbed, "a restart spoiled the GIF"
+        if mishap == "a silent wipe":
+            tab.run("wipeAllButLast()")
+        else:
+            browser.call("Browser.crashGpuProcess")
+        assert browser.take_download() == undisturbed, f"{mishap} spoiled the GIF"

@@ -61,6 +61,7 @@ pub view Screen(card: Card, show: Frozen<Show>) {
   var painter: Painter? = none
   var pixels = 0
   var preparations = 0
+  var restorations = 0
 
   fn attach(canvas: HTMLCanvasElement) {
     @pen = canvas.get_context("2d")
@@ -71,11 +72,18 @@ pub view Screen(card: Card, show: Frozen<Show>) {
   }
 
   task prepare {
-    restart on card, @pixels
+    restart on card, @pixels, @restorations
 
     if @pixels == 0 { return }
-    @painter = Painter(card, show, @pixels)
+    screen = @pen?.canvas else return
+    fresh = Painter(card, show, @pixels)
+
+    // When the browser's graphics restart, any of these may be taken away and given back blank.
+    for canvas in fresh.canvases() + [screen] { canvas.on_contextrestored(_ => @restorations += 1) }
+
+    @painter = fresh
     @preparations += 1
+    await until false
   }
 
   task paint {

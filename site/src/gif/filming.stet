@@ -13,6 +13,13 @@ const frame_step = 2
 
 // `report` hears the percentage that's done. The page stays usable meanwhile.
 pub fn film(card: Card, show: Frozen<Show>, report: fn(Int)) -> List<u8> {
+  loop {
+    if await try_filming(card, show, report) is some(bytes) { return bytes }
+  }
+}
+
+// Returns none if the browser's graphics restart, which wipes every canvas.
+fn try_filming(card: Card, show: Frozen<Show>, report: fn(Int)) -> List<u8>? {
   painter = Painter(card, show, gif_width)
   pen = spare_canvas(painter.width, painter.height)
   var samples = List<u8>()
@@ -28,10 +35,9 @@ pub fn film(card: Card, show: Frozen<Show>, report: fn(Int)) -> List<u8> {
   for frame in 0..show.length by frame_step {
     report(100 * frame / show.length)
     await give_way()
-    gif.add_frame(
-      snapshot(painter, pen, frame),
-      u16(hundredths(frame + frame_step) - hundredths(frame)),
-    )
+    picture = snapshot(painter, pen, frame)
+    if has_no_sky(picture) { return none }
+    gif.add_frame(picture, u16(hundredths(frame + frame_step) - hundredths(frame)))
   }
 
   gif.finish()
@@ -56,8 +62,18 @@ fn give_way() {
 fn hundredths(frame: Int) -> Int { frame * 100 / frames_a_second }
 
 fn snapshot(painter: Painter, pen: CanvasRenderingContext2D, frame: Int) -> List<u8> {
+  pen.clear_rect(0, 0, painter.width, painter.height)
   painter.paint(pen, frame)
   pixels_of(pen)
+}
+
+// A canvas that's been wiped doesn't always say so, but it leaves clear pixels where the sky was.
+fn has_no_sky(picture: [u8]) -> Bool {
+  for alpha in 3..picture.size by 4 {
+    if picture[alpha] == 0 { return true }
+  }
+
+  false
 }
 
 fn pixels_of(pen: CanvasRenderingContext2D) -> List<u8> {

@@ -47,6 +47,10 @@ pub fn Painter.new(card: Card, show: Frozen<Show>, width: Int) -> Painter {
   }
 }
 
+pub fn Painter.canvases(self) -> List<HTMLCanvasElement> {
+  @stamps.flat_map(tints => tints) + [@backdrop, @lettering]
+}
+
 // A picture of the card from its top down to `depth`. `paint` works in the card's units.
 fn layer(width: Int, depth: Int, paint: fn(CanvasRenderingContext2D)) -> HTMLCanvasElement {
   height = (width * depth).ceil_div(card_width)
