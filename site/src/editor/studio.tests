@@ -1,5 +1,5 @@
-import test_tabs { BrowserTab }
-import ../helpers { open_card, saved_card }
+import test_tabs { BrowserTab, css }
+import ../helpers { in_front, open_card, saved_card }
 
 with test_tabs
 
@@ -42,4 +42,102 @@ test "three separate presses on a slider are three steps" {
   }
 
   expect saved_card(tab) == sample_card() and tab.is_disabled("Undo")
+}
+
+// It has every slider on show, and room to add and remove several things and throws.
+fn open_with_every_control() -> BrowserTab {
+  var full = sample_card()
+  full.fountains[0].launch = :near_throws
+  full.fountains.push(Fountain { name: "Third" })
+  tab = open_card(full)
+  tab.click("Throw 1, 1.8 s")
+  tab
+}
+
+fn steps_taken(tab: BrowserTab) -> Int {
+  var steps = 0
+  while not tab.is_disabled("Undo") {
+    tab.click("Undo")
+    steps += 1
+  }
+
+  steps
+}
+
+test "on every slider, each press of any key that moves it is one step, however long it's held" {
+  set_time_limit(120s)
+  keys = each(["right", "right", "left"], ["down", "up", "pagedown"], ["end", "home", "pageup"])
+  tab = open_with_every_control()
+  before = saved_card(tab)
+  sliders = tab.texts(css(".slider > span"))
+  expect sliders.size == tab.count(css("input[type=range]:not([aria-label=Frame])"))
+  for slider in sliders {
+    tab.focus(slider)
+    for key in keys { hold(tab, key, 1) }
+
+    expect (slider, steps_taken(tab)) == (slider, 3) and saved_card(tab) == before
+  }
+}
+
+test "a key that's held on any other control that changes the card is one step too" {
+  set_time_limit(120s)
+  (control, key) = each(
+    ("Add its mirror", "enter"),
+    ("Remove throw 1", "enter"),
+    ("Remove Caps", "enter"),
+    ("Night", "enter"),
+    (in_front, "space"),
+    ("Name", "backspace"),
+    ("Move throw 1", "up"),
+  )
+
+  tab = open_with_every_control()
+  before = saved_card(tab)
+  tab.focus(control)
+  hold(tab, key, 5)
+  expect steps_taken(tab) == 1 and saved_card(tab) == before
+}
+
+test "another key going down or up doesn't split a held key's step" {
+  tab = open_card()
+  tab.focus("Size")
+  tab.key_down("right")
+  tab.key_down("up")
+  tab.key_up("right")
+  tab.key_repeat("up")
+  hold(tab, "shift", 0)
+  tab.key_repeat("up")
+  tab.key_up("up")
+  expect tab.value("Size") == "154" and steps_taken(tab) == 2
+}
+
+test "a held key's step doesn't swallow another change, and one that's undone is begun afresh" {
+  tab = open_card()
+  tab.focus("Loop")
+
+  // The last of these repeats come after it has reached its end.
+  hold(tab, "right", 5)
+  tab.type("Loop", "2")
+  expect steps_taken(tab) == 2
+
+  tab.focus("Size")
+  tab.key_down("right")
+  tab.press("ctrl+z")
+  tab.key_repeat("right")
+  tab.key_up("right")
+  expect tab.is_disabled("Redo") and steps_taken(tab) == 1 and saved_card(tab) == sample_card()
+}
+
+test "a press is a step of its own after a slide that came back to where it began" {
+  tab = open_card()
+  tab.resize(1280, 800)
+  slider = tab.bounding_box("Loop")
+  for i, part in [0.5, 0.99, 0.5] {
+    tab.point_at("Loop", slider.width * part, slider.height / 2.0)
+    if i == 0 { tab.pointer_down() }
+  }
+
+  tab.pointer_up()
+  tab.press_in("Loop", "right")
+  expect tab.value("Loop") == "6" and steps_taken(tab) == 2
 }
