@@ -24,7 +24,7 @@ The page opens with a sample. Change that, or choose **New**, **Blank card** and
 - **Time** sets how long it takes, from 0.4 to 6 seconds, and leaves its path alone. Speed applies on top.
 - **Add its mirror** adds its reflection across the card's middle, and selects that. It gets the same messages as a throw that's drawn there.
 
-The selection is cleared when you choose another thing or tool, remove a throw, or undo or redo a change to the number of things or of any thing's throws, and when another tab changes the card. A drag, a key press, a mirror or one slide of a slider is one step for Undo, and so is an arrow key that's held to move a throw.
+The selection is cleared when you choose another thing or tool, remove a throw, or undo or redo a change to the number of things or of any thing's throws, and when another tab changes the card. A drag, a mirror or one slide of a slider is one step for Undo. So is each press of a key that moves a throw or a slider, however long it's held.
 
 **Launch** says where a thing's copies start: **All along** the crowd or their edge, or **Near my throws**, within a distance of where each throw starts. The guides then show those stretches as bands.
 
