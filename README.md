@@ -4,10 +4,11 @@ Draw one cap and a few throws, and this page launches an endless stream of caps 
 
 It's written in Stet, whose pages are experimental. This one has been tried only in Chromium.
 
-    stet run --watch    # serves it at http://127.0.0.1:8080, and needs Node 22.15 or later
-    stet test           # runs the tests, some of them in Chromium
-    stet prove          # proves the claims
-    stet release        # writes the site to site/dist
+    stet run --watch       # serves it at http://127.0.0.1:8080, and needs Node 22.15 or later
+    stet test              # runs the tests, some of them in Chromium
+    stet test --scripts    # also drives the built site, and needs Python 3.10 or later
+    stet prove             # proves the claims
+    stet release           # writes the site to site/dist
 
 ## Making a card
 
@@ -26,7 +27,7 @@ The page opens with a sample. Change that, or choose **New**, **Blank card** and
 
 The selection is cleared when you choose another thing or tool, remove a throw, or undo or redo a change to the number of things or of any thing's throws, and when another tab changes the card. A drag, a mirror or one slide of a slider is one step for Undo. So is each press of a key that moves a throw or a slider, however long it's held.
 
-**Launch** says where a thing's copies start: **All along** the crowd or their edge, or **Near my throws**, within a distance of where each throw starts. The guides then show those stretches as bands.
+**Launch** says where a thing's copies start: **All along** the crowd or their edge, or **Near my throws**, within a distance of where each throw starts, which the guides show as bands. On a side, All along reaches only 320 above and below the starts of a stream's throws.
 
 **In front of the crowd** paints a thing's copies over the crowd, and over every thing that has it off. The words show over them as they do over any copy. It's off at first, and switching is one step for Undo, with no message. The crowd can't hide such a copy, so it comes and goes off the card: one that's thrown from the crowd rises from the bottom edge, and one whose throw ends in the crowd goes on as its motion says, by falling, flying on or floating away.
 
@@ -44,6 +45,12 @@ A drag keeps the hand's time and shape however slowly the card plays, but a rest
 - **Drawing needs a pointer:** a mouse, a pen or a finger. A keyboard can add the ready-made things, arrange their throws and change every setting, but can't draw, throw, scribble or move the crowd.
 - **Some browsers don't list the moves that a busy page has missed,** and nor does Chromium at a plain http address. There a drag can lose its start, while the card comes to a stop. At 3 frames a second, a throw of 2 seconds was saved as 1.6.
 - **The total in flight has no limit.** The fullest card has five things, each with 60 strokes and eight six-second throws, at the highest rate, the largest size and the lowest speed. That puts about 3,700 copies in the air, or 4,000 if they're all in front of the crowd. In the built site, on four cores with no GPU, it played at about 10 frames a second, and a change took about a second. The sample played at 60. Things that twirl down from the top stay up longer, and can make it over 6,000.
+- **A busy card is slow to edit.** Each repeat of a held arrow key is a change, so 2 seconds of them can tie up the editor for 20 or more. Its GIF takes about three times as long while it plays.
+- **A long stroke loses detail.** Coloring in with one stroke of 20 seconds cuts its turns short, and leaves bites in its edges. Several shorter strokes don't.
+- **On a phone held sideways, the card is taller than the screen,** and a swipe to scroll past it adds a throw. Pressing a number that's cut off by the screen's edge scrolls the page, which can move its throw.
+- **A very wide name squeezes the other things' tabs on a phone,** until they overlap.
+- **Words that run right to left have their last mark, such as "!", at the wrong end.**
+- **With high contrast colors forced, the inks and skies are blank boxes,** all but the chosen ones.
 
 ## The rules that it keeps
 
@@ -59,12 +66,13 @@ The page plans each copy's *flight*, which is where it is in every frame, and th
 - Any other comes from the crowd if it starts no more than 350 above the crowd's top, and no more than 350 beyond its ends. So does one that never moves.
 - The rest are traced straight back against their headings, to whichever they meet first: the top, a side, or the height that the crowd has below their start. A side loses a tie.
 - Proved, for any throw and crowd: it comes from where that says. It never comes from where it's going: if it gets 400 from its start, some spot that's at least that far off has moved away from where it comes from, unless it starts at the crowd.
+- Only tested: that its copies coast in from there.
 
 No rule can read every hand.
 - A backswing of 400 or more is taken for the throw, which may then come from the opposite side. So is any backswing that's longer than the throw.
 - 200, 400 and twice as far are sharp lines. A low throw from 201 inside an edge comes from the crowd, and so does a steep one from the corner.
 - A flat toss from someone at the very end of the crowd comes from the side.
-- Copies fly the backswing too, and coast in to meet it. After a quick one, they may overshoot and turn back before they follow the arrow.
+- Copies fly the backswing too, and coast in to meet it. After a quick one they overshoot and turn back, and after a slanting one they come in well above or below the throw, or out of the crowd.
 
 **Throws that head in opposing directions are separate streams.**
 - A throw is *leftward* or *rightward* by the farthest that it gets to either side of its start, if that's 300 or more. In a tie, the side that it reaches first counts. Otherwise it has no side.
@@ -76,7 +84,7 @@ No rule can read every hand.
 - Proved, for any card: a copy blends three different throws of one stream, or all of them if it has fewer. Their weights aren't negative and add up to one, and the blend is scaled by between 74% and 126%. Redrawing a throw doesn't change the copies of another stream, unless it changes which throws are in that one.
 - Only tested: the list's words and layout. It's also only tested that the nearest throws are the ones chosen, that the weights give the right path, and how long a copy takes. For those, flights are compared with a plain model, on generated straight throws.
 
-No rule can read every hand, and this one has limits.
+This rule has limits too.
 - 300 is a sharp line. A toss that gets 299 to the left is blended with a rightward arc, and one that gets 300 isn't.
 - A throw with no side can join a stream of either side, so the order of the throws matters, and the copies near it swing less.
 - A throw that swings both ways counts only for its farther swing, and one that climbs and then plunges only as a climb. Blending may flatten the other part.
@@ -127,7 +135,9 @@ The rules for copies are about a card that's playing. When you change a card, it
 
 **A saved card that can't be read is never replaced without a word.** The editor shows the sample, with a notice that stays until a readable card is saved. Playing, reloading and viewing a link leave what's saved untouched. The first change replaces it, and **New** and **Edit a copy** ask first. A tab that was already open keeps the card that it had, and its notice says so. This is only tested, with five kinds of damage.
 
-Everything else is only tested: the flutter, the coasting, the slowing of a fast throw, the poses, the editor, saving, links and the GIF's encoding. The dialog that shows a link when the clipboard refuses it is tested with a stand-in for the clipboard.
+**A drag's time doesn't depend on how fast the card plays, and one press of a key is at most one step for Undo.** Both are only tested. Drags by mouse, pen and finger make the same card with slow frames, or with other work holding up the page, as without. Keys are held on every slider, and on a button, a switch, a field and a selected throw.
+
+Everything else is only tested: the flutter, the coasting, the slowing of a fast throw, the poses, the editor, saving, links and the GIF's encoding. So are a GIF in a hidden tab, and the card and a GIF after a graphics restart, which is forced in Chromium with no GPU. The dialog that shows a link when the clipboard refuses it is tested with a stand-in for the clipboard.
 
 The proofs say nothing about a call that panics or never ends, so generated throws, flutters and crowds are run through the planner too, and so is the fullest card. The limits on a card, such as its eight throws, are checked at run time when it's read from storage or a link.
 
@@ -140,6 +150,8 @@ The proofs say nothing about a call that panics or never ends, so generated thro
 | editor/ | The editor's views. `studio` has its state |
 | gif/ | Writes a GIF |
 | app, player, viewer | The page, the playback, and a card by itself |
+
+The scripts in test/ drive the built site in Chromium, for what a page test can't do: fall behind the pointer, be slowed in the background, or lose its graphics.
 
 The code that shapes a flight uses floats, and only proposes a route. `Track.along` then makes any route safe, in whole numbers, and a `Show` can't hold a track whose ends are in sight.
 
