@@ -15,8 +15,8 @@ pub view Slider(
   shown: Str,
   on.slide: Int,
 ) {
-  // Whether the next move belongs with the last. The browser's change event ends a drag, but it also
-  // follows every repeat of a held key.
+  // Whether the next move belongs with the last. The browser's change event ends a drag, but it
+  // also follows every repeat of a held key.
   var is_same_step = false
 
   fn hear_key(event: KeyEvent) {
