@@ -58,6 +58,29 @@ test "each setting changes its own part of the chosen thing" {
   expect caps.rate == 8
 }
 
+test "Home and End give each slider's limits, and a card that's at the highest can be read back" {
+  tab = open_card()
+  sliders = [
+    ("How many", "1 a second", "30 a second"),
+    ("Size", "20", "320"),
+    ("Speed", "30%", "150%"),
+    ("Variety", "0%", "100%"),
+    ("Loop", "2 s", "8 s"),
+  ]
+
+  for (label, lowest, highest) in sliders {
+    for (key, shown) in [("home", lowest), ("end", highest)] {
+      tab.press_in(label, key)
+      expect tab.attribute(label, "aria-valuetext") == shown
+    }
+  }
+
+  before = tab.screen()
+  tab.reload()
+  expect tab.screen() == before.replace("[Undo]", "[Undo, disabled]")
+  expect tab.count(role(:alert)) == 0
+}
+
 test "a run of typing is one step, and doesn't swallow the next change" {
   tab = open_card()
   tab.type("Name", "Hats")

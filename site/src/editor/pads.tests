@@ -36,3 +36,13 @@ test "a scribble replaces the flutter, and a click doesn't" {
   tab.click("Clear flutter")
   expect saved_card(tab).fountains[0].flutter is none and tab.is_disabled("Clear flutter")
 }
+
+test "the flutter's note says when the chosen motion does it" {
+  tab = open_card()
+  for (motion, when) in [
+    ("Fly", "as it goes"), ("Twirl", "on its way down"), ("Float", "as it goes"),
+  ] {
+    tab.click(motion)
+    expect tab.is_visible("Every copy repeats this 1.4 s scribble {when}.")
+  }
+}

@@ -190,6 +190,28 @@ test "the crowd moves to a new line, and then a drag throws again" {
   expect tab.attribute("Throw", "aria-pressed") == "true"
 }
 
+test "a crowd's line needs 300 of its width on the card" {
+  (from, to, is_taken) = each((2000, 2280, false), (4600, 5300, false), (2000, 2320, true))
+  tab = open_card()
+  tab.click("Crowd line")
+  drag(tab, "The card", [(from, 2000), (to, 2000)])
+  expect tab.is_enabled("Undo") == is_taken
+  expect has_toast(tab, "Draw the crowd's line from side to side.") == not is_taken
+  expect tab.texts(css(".toolbar [aria-pressed=true]"))
+    == [if is_taken { "Throw" } else { "Crowd line" }]
+}
+
+test "the hint for Arrange says how, or that there's nothing to arrange" {
+  tab = open_card()
+  tab.click("Arrange")
+  for _ in 0..3 {
+    expect tab.texts(css(".hint")) == ["Drag a number, or press it and use the arrow keys."]
+    tab.click("Remove throw 1")
+  }
+
+  expect tab.texts(css(".hint")) == ["There's nothing to arrange yet. Choose Throw first."]
+}
+
 test "the guides can be hidden" {
   tab = open_card()
   expect tab.count(css(".guide")) == 3

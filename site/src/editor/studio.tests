@@ -141,3 +141,42 @@ test "a press is a step of its own after a slide that came back to where it bega
   tab.press_in("Loop", "right")
   expect tab.value("Loop") == "6" and steps_taken(tab) == 2
 }
+
+test "Undo takes back just the last 200 changes" {
+  set_time_limit(240s)
+  tab = open_card()
+
+  // So many presses are much quicker by keyboard than by mouse.
+  for press in 0..201 {
+    tab.press_in(if press % 2 == 0 { "Night" } else { "Noon" }, "enter")
+  }
+
+  for _ in 0..200 {
+    expect tab.is_enabled("Undo")
+    tab.press("ctrl+z")
+  }
+
+  expect tab.is_disabled("Undo") and saved_card(tab).sky == :night
+  tab.press("ctrl+y")
+  expect saved_card(tab).sky == :noon
+}
+
+fn type_at_end(tab: BrowserTab, field: Str, letters: Str) {
+  tab.press_in(field, "end")
+  for letter in letters.chars { tab.press("{letter}") }
+}
+
+test "a run of typing ends when its field is left" {
+  tab = open_card()
+  type_at_end(tab, "Greeting", "ab")
+  type_at_end(tab, "Message", "cd")
+  tab.focus("Night")
+  type_at_end(tab, "Message", "ef")
+  for (greeting, message) in [("ab", "cdef"), ("ab", "cd"), ("ab", "")] {
+    expect tab.value("Greeting") == "Congratulations!{greeting}"
+    expect tab.value("Message") == "Hats off to the class of 2027{message}"
+    tab.click("Undo")
+  }
+
+  expect saved_card(tab) == sample_card() and tab.is_disabled("Undo")
+}
