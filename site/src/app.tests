@@ -1,6 +1,6 @@
 import json
 import test_tabs { BrowserTab, css, open_tab, role, wait }
-import ./helpers { drag, has_toast, in_front, open_card, saved_card, streams, throw }
+import ./helpers { copy_link, drag, has_toast, in_front, open_card, saved_card, streams, throw }
 import ./rules/card { Card }
 import ./rules/link
 import ./rules/older { mixed_json }
@@ -31,9 +31,7 @@ test "the hints lead from a blank card to a finished one" {
 
 test "a copied link plays the same card in another browser" {
   tab = open_card(greeting("Bravo, Zoë"))
-  tab.click("Copy link")
-  (_, some(fragment)) = (tab.copied() else "").cut('#') else panic("no link was copied")
-  friend = open_tab("/#{fragment}", browser: "friend")
+  friend = open_tab("/#{copy_link(tab)}", browser: "friend")
   expect friend.name_of(css("canvas")) == "An animated card with Caps, Confetti. Bravo, Zoë"
   expect friend.title() == "Bravo, Zoë" and not friend.is_visible("Undo")
   friend.click("Edit a copy")

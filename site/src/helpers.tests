@@ -3,7 +3,6 @@ import json
 import test_tabs { BrowserTab, css, open_blank_tab, role, wait }
 import ./rules/card { Card, CrowdLine, Fountain, Throws }
 import ./rules/gesture { Gesture }
-import ./rules/space { Spot }
 import ./rules/throw { Throw }
 
 // Opens the page paused, and with few frames a second, which makes a test much quicker.
@@ -16,13 +15,16 @@ pub fn open_card(card: Card? = none, browser: Str = "tab") -> BrowserTab {
   tab
 }
 
-pub fn through(corners: [(Int, Int)]) -> List<Spot> { corners.map(((x, y)) => Spot { x, y }) }
-
-pub fn level(y: Int) -> CrowdLine { through([(0, y), (4800, y)]) }
-
 pub fn open_over(crowd_line: CrowdLine, paths: [Gesture], is_in_front: Bool = false) -> BrowserTab {
   throws: Throws = paths.map(path => Throw(path))
   open_card(Card { crowd_line, fountains: [Fountain { name: "Caps", throws, is_in_front }] })
+}
+
+// Presses Copy link, and gives what comes after the link's #.
+pub fn copy_link(tab: BrowserTab) -> Text {
+  tab.click("Copy link")
+  link = tab.copied() else panic("nothing was copied")
+  link.cut('#').1 else panic("the link has no card")
 }
 
 pub fn saved_card(tab: BrowserTab) -> Card {

@@ -1,8 +1,9 @@
 import test_tabs { BrowserTab, css, open_tab, role, wait }
 import ../helpers {
-  ends, has_toast, hidden_message, level, marked, open_card, open_over, saved_card, selected,
-  streams, throw, through,
+  ends, has_toast, hidden_message, marked, open_card, open_over, saved_card, selected, streams,
+  throw,
 }
+import ../rules/shapes { level, through }
 import ../rules/stock { sample_card }
 
 with test_tabs

@@ -1,9 +1,10 @@
 import test_tabs { BrowserTab, css, role }
-import ../helpers { drag, ends, in_front, open_card, saved_card, selected, streams, throw }
-import ../paint/probes {
-  canvas_in, foot_of_swoop, is_green, lowest_frame, over_level_crowd, swooper,
+import ../helpers {
+  copy_link, drag, ends, in_front, open_card, saved_card, selected, streams, throw,
 }
+import ../paint/probes { canvas_in, foot_of_swoop, is_green, lowest_frame, swooper }
 import ../rules/older { arch_link, arranged_json, arranged_link, card_in, mixed_json }
+import ../rules/shapes { over_level_crowd }
 import ../rules/stock { sample_card }
 
 with test_tabs
@@ -125,8 +126,7 @@ test "Launch outlasts a reload and reaches a link, and All along gives an older 
   tab.click("Edit a copy")
   tab.click("Near my throws")
   tab.reload()
-  tab.click("Copy link")
-  linked = card_in((tab.copied() else "").cut('#').1 else "")
+  linked = card_in(copy_link(tab))
   expect linked == saved_card(tab) and linked.fountains[0].launch == :near_throws
   tab.click("All along")
   expect saved_card(tab) == card_in(arch_link)
@@ -218,8 +218,7 @@ test "the switch changes the picture at once, and reaches a reload, a link and P
   tab.type("Frame", "{lowest_frame(card)}")
   expect tab.is_checked(in_front) and shows_swoop(tab)
 
-  tab.click("Copy link")
-  fragment = Text((tab.copied() else "").cut('#').1 else "")
+  fragment = copy_link(tab)
   friend = open_card(browser: "friend")
   friend.visit("/#{fragment}")
   friend.click("Play")

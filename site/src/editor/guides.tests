@@ -1,6 +1,7 @@
 import test_tabs { BrowserTab, css }
-import ../helpers { drag, open_card, open_over, through }
+import ../helpers { drag, open_card, open_over }
 import ../rules/older { arch_link, card_in }
+import ../rules/shapes { through }
 
 with test_tabs
 

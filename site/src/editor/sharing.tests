@@ -1,12 +1,12 @@
 import test_tabs { BrowserTab, TestColor, becomes_true, css, role, wait }
 import ../gif/lzw { expand }
-import ../helpers { has_toast, in_front, level, open_card, saved_card }
+import ../helpers { has_toast, in_front, open_card, saved_card }
 import ../paint/probes {
-  Canvas, canvas_in, gap, is_green, lowest_frame, middle_of_green, over_level_crowd, rising_discs,
-  swooper,
+  Canvas, canvas_in, gap, is_green, lowest_frame, middle_of_green, rising_discs, swooper,
 }
 import ../rules/card { Fountain }
 import ../rules/launch { show_of }
+import ../rules/shapes { level, over_level_crowd }
 import ../rules/space { Spot }
 import ../rules/stock { sample_card }
 import ../rules/throw { Throw }

@@ -1,7 +1,7 @@
 import test_tabs { BoundingBox, BrowserTab, css, role, wait }
 import ../helpers {
-  drag, ends, has_toast, hidden_message, in_front, level, marked, open_card, open_over, saved_card,
-  selected, streams, through,
+  copy_link, drag, ends, has_toast, hidden_message, in_front, marked, open_card, open_over,
+  saved_card, selected, streams,
 }
 import ../paint/probes { disc }
 import ../rules/card { Card, Fountain }
@@ -9,6 +9,7 @@ import ../rules/gesture { Gesture }
 import ../rules/launch { show_of }
 import ../rules/link
 import ../rules/older { card_in }
+import ../rules/shapes { level, through }
 import ../rules/space { Spot }
 import ../rules/stock { sample_card }
 import ../rules/throw { Throw }
@@ -220,8 +221,7 @@ test "Time stretches every copy's blend along the same path, and can be put back
   tab.type("Time", "30")
   tab.reload()
   expect streams(tab) == ["Rightward from the crowd 1 3.0 s"]
-  tab.click("Copy link")
-  expect card_in((tab.copied() else "").cut('#').1 else "") == saved_card(tab)
+  expect card_in(copy_link(tab)) == saved_card(tab)
 
   (quick, slow) = (rises_of(first), rises_of(saved_card(tab)))
   expect quick.size == 40 and slow.size == 40

@@ -7,17 +7,18 @@ import ../rules/crowd { Crowd }
 import ../rules/drawing { Drawing, Nib, Stroke }
 import ../rules/gesture { Gesture }
 import ../rules/launch { show_of }
+import ../rules/shapes { level, through }
 import ../rules/show { Show, Sighting }
 import ../rules/space { Spot }
 import ../rules/throw { Throw }
-import ./probes { Canvas, canvas_in, disc, gap, ring_round, rising_discs, spots_of }
+import ./probes { Canvas, canvas_in, disc, gap, ring_round, rising_discs }
 
 with test_tabs
 
 type Ground = slope | dips | mound | cliffs | overhang | off_the_card
 
 fn Ground.line(self) -> CrowdLine {
-  spots_of(match self {
+  through(match self {
     :slope => [(0, 2900), (4800, 1500)][..]
     :dips => [
       (0, 2000), (1100, 2850), (2200, 2000), (3300, 2000), (3400, 2900), (3500, 2000), (4800, 2100),
@@ -135,15 +136,15 @@ test "a large copy leaves no mark in its first and last frames, on either side o
 test "a copy's ink stays within its reach, however it's drawn and turned" {
   set_time_limit(120s)
   (nib, corners, reach, motion) = each(
-    (Nib.shape, spots_of([(0, 0), (1000, 0), (1000, 1000), (0, 1000)]), 320, Motion.tumble),
-    (Nib.brush, spots_of([(0, 0), (1000, 1000), (1000, 0), (0, 1000)]), 320, Motion.twirl),
-    (Nib.shape, spots_of([(900, 700), (1000, 1000), (700, 960)]), 200, Motion.fly),
-    (Nib.brush, spots_of([(1000, 0)]), 320, Motion.float),
-    (Nib.brush, spots_of([(0, 1000)]), 20, Motion.tumble),
+    (Nib.shape, through([(0, 0), (1000, 0), (1000, 1000), (0, 1000)]), 320, Motion.tumble),
+    (Nib.brush, through([(0, 0), (1000, 1000), (1000, 0), (0, 1000)]), 320, Motion.twirl),
+    (Nib.shape, through([(900, 700), (1000, 1000), (700, 960)]), 200, Motion.fly),
+    (Nib.brush, through([(1000, 0)]), 320, Motion.float),
+    (Nib.brush, through([(0, 1000)]), 20, Motion.tumble),
   )
 
   drawing: Drawing = [Stroke { ink: :green, nib, outline: corners }]
-  pair = pair_of(tossed(drawing, reach, motion, spots_of([(0, 2600), (4800, 2600)])))
+  pair = pair_of(tossed(drawing, reach, motion, level(2600)))
   for age in [34, 43, 57] {
     (seen, at) = (Sighting { flight: 0, age }, pair.show.flights[0].track.spots[age])
 

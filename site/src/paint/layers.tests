@@ -6,12 +6,11 @@ import ../rules/card { Card, Fountain }
 import ../rules/drawing { Ink }
 import ../rules/launch { show_of }
 import ../rules/pose { pose_at }
+import ../rules/shapes { over_level_crowd }
 import ../rules/show { Flight, Show, Sighting }
 import ../rules/space { Spot, nearest_spot, point }
 import ../rules/throw { Throw }
-import ./probes {
-  Canvas, canvas_in, disc, foot_of_swoop, gap, lowest_frame, over_level_crowd, ring_round, swooper,
-}
+import ./probes { Canvas, canvas_in, disc, foot_of_swoop, gap, lowest_frame, ring_round, swooper }
 
 with test_tabs
 

@@ -4,6 +4,7 @@ import ../helpers { open_card }
 import ../rules/drawing { Drawing }
 import ../rules/gesture { Gesture }
 import ../rules/launch { show_of }
+import ../rules/shapes { level, through }
 import ../rules/space { Spot }
 import ../rules/throw { Throw }
 
@@ -13,12 +14,12 @@ const green = TestColor { r: 0x30, g: 0xa4, b: 0x6c, a: 255 }
 
 // A green square is tossed 1500 high each second, and is above the crowd for two seconds.
 fn squares() -> Card {
-  outline = [(0, 0), (400, 0), (400, 400), (0, 400)].map(((x, y)) => Spot { x, y })
+  outline = through([(0, 0), (400, 0), (400, 400), (0, 400)])
   drawing: Drawing = [Stroke { ink: :green, nib: :shape, outline }]
   toss: Gesture = List.filled_by(61, i => Spot { x: 2000, y: 2400 - 6000 * i * (60 - i) / 3600 })
   Card {
     seconds: 2,
-    crowd_line: [Spot { x: 0, y: 2400 }, Spot { x: 4800, y: 2400 }],
+    crowd_line: level(2400),
     fountains: [
       Fountain {
         name: "Squares",

@@ -5,6 +5,7 @@ import ../rules/card { Card, Fountain }
 import ../rules/drawing { Drawing, Ink, Stroke }
 import ../rules/gesture { Gesture }
 import ../rules/launch { show_of }
+import ../rules/shapes { through }
 import ../rules/space { Spot, nearest_spot, point }
 import ../rules/throw { Throw }
 
@@ -37,8 +38,6 @@ pub fn Canvas.color(self, at: Spot) -> TestColor {
   @pixel(at.x.clamp(0, 4799) * @width / 4800, at.y.clamp(0, 2999) * @height / 3000)
 }
 
-pub fn spots_of(corners: [(Int, Int)]) -> List<Spot> { corners.map(((x, y)) => Spot { x, y }) }
-
 pub fn ring_round(center: Spot, radius: Int, count: Size) -> List<Spot> {
   List.filled_by(count, i => {
     angle = tau * F64(i) / F64(count)
@@ -65,12 +64,12 @@ pub fn rising_discs() -> Card {
     variety: 0,
   }
 
-  Card { seconds: 2, crowd_line: spots_of([(2400, 2400), (2401, 2400)]), fountains: [discs] }
+  Card { seconds: 2, crowd_line: through([(2400, 2400), (2401, 2400)]), fountains: [discs] }
 }
 
 // A filled square that swoops from the left, down to (2400, 2700), and up to the right.
 pub fn swooper(ink: Ink) -> Fountain {
-  outline = spots_of([(0, 0), (1000, 0), (1000, 1000), (0, 1000)])
+  outline = through([(0, 0), (1000, 0), (1000, 1000), (0, 1000)])
   swoop: Gesture =
     List.filled_by(121, beat => Spot { x: 40 * beat, y: 2700 - 1700 * (beat - 60).abs() / 60 })
   Fountain {
@@ -85,10 +84,6 @@ pub fn swooper(ink: Ink) -> Fountain {
     launch: :near_throws,
     distance: 0,
   }
-}
-
-pub fn over_level_crowd(fountains: List<Fountain>) -> Card {
-  Card { crowd_line: spots_of([(0, 2400), (4800, 2400)]), fountains }
 }
 
 pub const foot_of_swoop = Spot { x: 2400, y: 2700 }

@@ -6,9 +6,10 @@ import ../rules/drawing { Stroke }
 import ../rules/launch { show_of }
 import ../rules/link
 import ../rules/pose { pose_at }
+import ../rules/shapes { through }
 import ../rules/space { nearest_spot, point }
 import ../rules/stock { sample_card }
-import ./probes { Canvas, canvas_in, difference, is_green, middle_of_green, rising_discs, spots_of }
+import ./probes { Canvas, canvas_in, difference, is_green, middle_of_green, rising_discs }
 
 with test_tabs
 
@@ -39,7 +40,7 @@ test "a painted copy keeps turning from the last frames into the first" {
   var card = rising_discs()
   card.fountains[0].motion = :tumble
   card.fountains[0].drawing = [
-    Stroke { ink: :green, nib: :brush, outline: spots_of([(0, 500), (1000, 500)]) },
+    Stroke { ink: :green, nib: :brush, outline: through([(0, 500), (1000, 500)]) },
   ]
   flight = copy show_of(card).flights[1]
   expect flight.launch == 97

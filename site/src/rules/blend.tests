@@ -1,4 +1,5 @@
 import ./gesture { Gesture }
+import ./shapes { crowd_through }
 import ./space { Spot, nearest_spot }
 
 // A toss from x on the line y = 2400, which rises steadily to `height` and drifts by `drift`.
@@ -36,14 +37,13 @@ test "a copy halfway between two throws is halfway between them in shape and tim
 }
 
 test "a copy starts on the crowd's line, wherever that is" {
-  crowd =
-    Crowd.along([Spot { x: 0, y: 2400 }, Spot { x: 3010, y: 2400 }, Spot { x: 4010, y: 1900 }])
+  crowd = crowd_through([(0, 2400), (3010, 2400), (4010, 1900)])
   start = blended_start(low_and_high(), nearest_shares([3010.0, 1010.0]), :crowd, 4010, crowd)
   expect nearest_spot(start) == Spot { x: 4010, y: 1900 }
 }
 
 test "copies launch all along the crowd or the top, but only near the throws at a side" {
-  crowd = Crowd.along([Spot { x: 900, y: 2400 }, Spot { x: 3500, y: 2400 }])
+  crowd = crowd_through([(900, 2400), (3500, 2400)])
   glide: Gesture = [Spot { x: 100, y: 700 }, Spot { x: 4000, y: 500 }]
   expect launch_range(low_and_high(), :crowd, crowd) == (900, 3500)
   expect launch_range(low_and_high(), :top, crowd) == (0, 4800)

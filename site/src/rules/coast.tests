@@ -1,10 +1,10 @@
+import ./shapes { level_crowd }
 import ./space { Spot }
 
 // A steady drag of half a second, completed over a level crowd for a copy whose reach is 100.
 fn completed_drag(from: Point, to: Point, source: Source, motion: Motion) -> List<Spot> {
-  crowd = Crowd.along([Spot { x: 0, y: 2400 }, Spot { x: 4800, y: 2400 }])
   path = List.filled_by(31, i => from.mix(to, F64(i) / 30.0))
-  completed(path, source, motion, 1.0, Cover { crowd, reach: 100 }).map(nearest_spot)
+  completed(path, source, motion, 1.0, Cover { crowd: level_crowd(), reach: 100 }).map(nearest_spot)
 }
 
 test "a cap that's let go in midair rises from the crowd, and falls back into it" {

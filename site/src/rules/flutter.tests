@@ -1,7 +1,5 @@
+import ./shapes { dash }
 import ./space { Spot, nearest_spot }
-
-// It takes a third of a second to go 500 to the right.
-fn dash() -> Gesture { List.filled_by(11, i => Spot { x: 250 + 50 * i, y: 500 }) }
 
 test "a lap comes back to where it began, at the same pace" {
   lap = lap_of(dash()).map(at => nearest_spot(at).x)

@@ -2,14 +2,10 @@ import ./card { Distance, Launch, Motion, Percent, Reach, Speed }
 import ./drawing { Stroke }
 import ./gesture { Gesture }
 import ./older { arch_link, card_in }
+import ./shapes { dash, drawn, level, level_crowd, over_level_crowd }
 import ./space { Spot, distance, point }
 import ./stock { Stock, sample_card }
-import ./streams { drawn }
 import ./throw { Throw }
-
-fn level_line(from: Int, to: Int) -> List<Spot> {
-  [Spot { x: from, y: 2400 }, Spot { x: to, y: 2400 }]
-}
 
 // A parabola from the crowd's line and back to it, which takes `beats` thirtieths of a second.
 fn arc(x: Int, drift: Int, height: Int, beats: Size) -> Gesture {
@@ -28,9 +24,7 @@ fn dots(paths: List<Gesture>) -> Fountain {
   Fountain { name: "Dots", drawing: [dot], throws, rate: 10, reach: 100, speed: 100, variety: 0 }
 }
 
-fn flights_of(fountain: Fountain) -> List<Flight> {
-  show_of(Card { crowd_line: level_line(0, 4800), fountains: [fountain] }).flights
-}
+fn flights_of(fountain: Fountain) -> List<Flight> { show_of(over_level_crowd([fountain])).flights }
 
 fn Flight.first(self) -> Spot { @track.spots[0] }
 fn Flight.last(self) -> Spot { @track.spots[@track.spots.size - 1] }
@@ -38,7 +32,7 @@ fn Flight.height(self) -> Int { 2400 - @track.spots[@look.apex].y }
 
 test "copies are launched steadily, and all along the crowd" {
   flights = show_of(Card {
-    crowd_line: level_line(1000, 3000),
+    crowd_line: level(2400, from: 1000, to: 3000),
     fountains: [dots([arc(1500, 0, 1500, 60)])],
   }).flights
 
@@ -147,7 +141,7 @@ test "each copy follows a blend of the three nearest throws in its own stream" (
   flights =
     flights_of(Fountain { ..dots(throws), rate: 4, launch, distance: 50 * steps, is_in_front })
   var next = 0
-  for stream in streams_of(throws, Crowd.along(level_line(0, 4800))) {
+  for stream in streams_of(throws, level_crowd()) {
     for _ in 0..(20 * stream.members.size).ceil_div(darts.size) {
       spots = flights[next].track.spots
       start = spots.find_where(spot => spot.y <= 2400) else panic("it never left")
@@ -167,11 +161,8 @@ test "each copy follows a blend of the three nearest throws in its own stream" (
   expect next == flights.size
 }
 
-// It swings a copy 105 to each side, in a lap of 40 frames.
-fn sideways() -> Gesture { List.filled_by(11, i => Spot { x: 250 + 50 * i, y: 500 }) }
-
 test "every cap flutters on its way down, and not on its way up" {
-  for flight in flights_of(Fountain { ..dots([arc(1000, 0, 1500, 90)]), flutter: sideways() }) {
+  for flight in flights_of(Fountain { ..dots([arc(1000, 0, 1500, 90)]), flutter: dash() }) {
     sways = flight.track.spots.map(spot => spot.x - flight.first().x)
     expect sways[..=flight.look.apex].all(sway => sway == 0)
     expect sways.min() == -105 and sways.max() == 105
@@ -188,7 +179,7 @@ fn bobbing(heights: [Int]) -> Gesture {
 }
 
 test "a cap flutters as it drops, even if it goes higher afterward" {
-  flight = flights_of(Fountain { ..dots([bobbing([1600, 400, 1700])]), flutter: sideways() })[0]
+  flight = flights_of(Fountain { ..dots([bobbing([1600, 400, 1700])]), flutter: dash() })[0]
   expect flight.track.spots[..flight.look.apex].any(spot => spot.x != flight.first().x)
 }
 
@@ -196,9 +187,9 @@ type Level = Int where 0 <= it <= 5
 type Levels = List<Level> where it.size <= 3
 
 test "whatever falls does the whole of its flutter in every long drop" (levels: Levels) {
-  heights = [1200][..] + levels.map(level => 400 * level)
+  heights = [1200][..] + levels.map(it => 400 * it)
   motion = each(Motion.tumble, Motion.twirl)
-  fountain = Fountain { ..dots([bobbing(heights)]), flutter: sideways(), motion, rate: 1 }
+  fountain = Fountain { ..dots([bobbing(heights)]), flutter: dash(), motion, rate: 1 }
   for flight in flights_of(fountain) {
     spots = flight.track.spots
     var dropping = 0
@@ -280,7 +271,7 @@ test "each thing flies at its own rate, and earlier things are painted over late
   ]
 
   // The last thing asks for only two copies, but none of its streams goes without.
-  flights = show_of(Card { seconds: 2, crowd_line: level_line(0, 4800), fountains }).flights
+  flights = show_of(Card { seconds: 2, crowd_line: level(2400), fountains }).flights
   expect flights.map(flight => flight.look.fountain) == [2, 2, 2, 0, 0, 0, 0, 0, 0]
 }
 
@@ -316,9 +307,7 @@ type DistanceSteps = Int where 0 <= it <= 30
 type OnPad = Int where 0 <= it <= 1000
 type Wiggle = List<(OnPad, OnPad)> where it.size <= 5
 
-fn spots_of(corners: [Corner]) -> List<Spot> {
-  corners.map(corner => Spot { x: corner.x, y: corner.y })
-}
+fn Corner.spot(self) -> Spot { Spot { x: @x, y: @y } }
 
 // Looks at the edges of a copy's square, without the help of `Crowd.hides`.
 fn is_showing(show: Show, flight: Flight, at: Spot) -> Bool {
@@ -343,7 +332,8 @@ test "however wild the throws and the crowd, flights end soon and out of sight" 
   steps: DistanceSteps,
   is_in_front: Bool,
 ) {
-  throws: List<Gesture> = wild.map(((from, to, between)) => spots_of([from][..] + between + [to]))
+  throws: List<Gesture> =
+    wild.map(((from, to, between)) => ([from][..] + between + [to]).map(it => it.spot()))
   flutter = Gesture.of(wiggle.map(((x, y)) => Spot { x, y }))
   fountain = Fountain {
     ..dots(throws),
@@ -358,7 +348,7 @@ test "however wild the throws and the crowd, flights end soon and out of sight" 
     is_in_front,
   }
 
-  show = show_of(Card { seconds: 2, crowd_line: spots_of(line), fountains: [fountain] })
+  show = show_of(Card { seconds: 2, crowd_line: line.map(it => it.spot()), fountains: [fountain] })
   for flight in show.flights {
     expect flight.is_in_front == is_in_front
     expect not is_showing(show, flight, flight.first())
@@ -383,7 +373,7 @@ test "the fullest and slowest card is planned, with as many copies after its sea
     is_in_front,
   })
 
-  show = show_of(Card { seconds: 8, crowd_line: level_line(0, 4800), fountains })
+  show = show_of(Card { seconds: 8, crowd_line: level(2400), fountains })
   expect show.flights.size == 5 * 30 * 8
 
   // Counting launches and landings gives the number in flight, without asking for a frame's list.
@@ -428,7 +418,7 @@ test "two throws inward from the corners make an arch, once they launch near my 
 test "a start beyond the crowd counts as at its end, and each stretch launches all through the loop" {
   throws: Throws = [800, 2400].map(x => Throw(arc(x, 0, 1500, 60)))
   caps = Fountain { name: "Caps", drawing: dots([]).drawing, throws }
-  card = Card { crowd_line: level_line(1000, 3800), fountains: [caps] }
+  card = Card { crowd_line: level(2400, from: 1000, to: 3800), fountains: [caps] }
 
   // These go straight up and down, so a flight's x is its place.
   flights = show_of(near(card, 200)).flights
@@ -453,7 +443,7 @@ test "a stretch is cut to the card's edge at the top and the sides" {
   )
 
   path: Gesture = List.filled_by(21, i => Spot { x: start.x + step.x * i, y: start.y + step.y * i })
-  card = Card { crowd_line: level_line(2000, 2800), fountains: [dots([path])] }
+  card = Card { crowd_line: level(2400, from: 2000, to: 2800), fountains: [dots([path])] }
 
   // They keep going straight, and so start level with their places.
   places = show_of(near(card, 300)).flights
@@ -466,7 +456,7 @@ test "each stretch's copies are spread along it and over the loop, however many 
   count = each(1..=8)
   rate = each(3, 8, 29)
   throws: List<Gesture> = List.filled_by(count, i => arc(300 + 600 * i, 0, 1500, 10))
-  card = Card { crowd_line: level_line(0, 4800), fountains: [Fountain { ..dots(throws), rate }] }
+  card = over_level_crowd([Fountain { ..dots(throws), rate }])
   flights = show_of(near(card, 250)).flights
   expect flights.size == 5 * rate
   for i in 0..count {
@@ -484,7 +474,7 @@ test "each stretch's copies are spread along it and over the loop, however many 
 
 test "stretches that overlap each have their share, and don't launch in pairs" {
   throws: List<Gesture> = [1000, 1000, 3000].map(x => arc(x, 0, 1500, 10))
-  card = Card { seconds: 3, crowd_line: level_line(0, 4800), fountains: [dots(throws)] }
+  card = Card { seconds: 3, crowd_line: level(2400), fountains: [dots(throws)] }
   xs = show_of(near(card, 300)).flights.map(flight => flight.first().x)
   expect xs.count(x => 700 <= x <= 1300) == 20 and xs.count(x => 2700 <= x <= 3300) == 10
   expect Set.of(xs).size == 30

@@ -1,4 +1,5 @@
 import ./launch { show_of }
+import ./shapes { level }
 import ./streams { streams_of }
 
 test "the sample's caps are two streams, and its sky is never empty" {
@@ -28,7 +29,7 @@ test "each stock fountain has the streams that it was drawn for" {
 }
 
 test "the ready-made birds are one stream over a tall crowd too" {
-  crowd = Crowd.along([Spot { x: 0, y: 1800 }, Spot { x: 4800, y: 1800 }])
+  crowd = Crowd.along(level(1800))
   expect streams_of(Stock.birds.fountain(crowd).paths(), crowd).map(it => it.description())
     == ["Rightward from the left"]
 }
@@ -36,7 +37,7 @@ test "the ready-made birds are one stream over a tall crowd too" {
 test "every stock fountain flies over any crowd, or none" {
   stock = each(Stock.caps, Stock.confetti, Stock.birds, Stock.balloons, Stock.stars)
   y = each(-600, 0, 1200, 3600)
-  crowd_line: CrowdLine = [Spot { x: 1500, y }, Spot { x: 3000, y }]
+  crowd_line = level(y, from: 1500, to: 3000)
   fountain = stock.fountain(Crowd.along(crowd_line))
   expect not show_of(Card { seconds: 2, crowd_line, fountains: [fountain] }).flights.is_empty()
 }

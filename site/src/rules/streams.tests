@@ -1,11 +1,4 @@
-import ./gesture { Sample, record }
-import ./space { Spot }
-
-fn level_crowd() -> Crowd {
-  Crowd.along([Spot { x: 0, y: 2400 }, Spot { x: 4800, y: 2400 }])
-}
-
-fn through(corners: [(Int, Int)]) -> Gesture { corners.map(((x, y)) => Spot { x, y }) }
+import ./shapes { drawn, level_crowd, through }
 
 fn arc(from: Int, to: Int) -> Gesture {
   through([(from, 2400), ((from + to) / 2, 800), (to, 2400)])
@@ -38,7 +31,7 @@ test "a throw straight up doesn't join a left one to a right one" {
 }
 
 test "tosses straight up and back are one stream, wherever near their starts they land" {
-  throws = [
+  throws: List<Gesture> = [
     through([(1000, 2400), (1020, 900), (1040, 2430)]),
     through([(2400, 2400), (2385, 880), (2370, 2420)]),
     through([(3800, 2400), (3805, 930), (3810, 2340)]),
@@ -48,7 +41,7 @@ test "tosses straight up and back are one stream, wherever near their starts the
 }
 
 test "an arc that's dragged into the crowd shares a stream with one that's let go early" {
-  throws = [
+  throws: List<Gesture> = [
     through([(1000, 2300), (1250, 1100), (1500, 2700)]),
     through([(3000, 2400), (3300, 1200), (3500, 1500)]),
   ]
@@ -57,7 +50,7 @@ test "an arc that's dragged into the crowd shares a stream with one that's let g
 }
 
 test "swoops to opposite sides are separate streams, though both come back" {
-  throws = [
+  throws: List<Gesture> = [
     through([(2000, 2400), (800, 1700), (2000, 2400)]),
     through([(2800, 2400), (4000, 1700), (2800, 2400)]),
   ]
@@ -142,21 +135,6 @@ test "a throw that starts in midair is traced back to where it came from" {
   expect course_of(through([from, to]), level_crowd()).source == source
 }
 
-// Records a hand that goes steadily to each corner, which is an x, a y and a time in milliseconds.
-pub fn drawn(corners: [(Int, Int, Int)]) -> Gesture {
-  var samples = List<Sample>()
-  for i in 1..corners.size {
-    ((x, y, began), (to_x, to_y, ended)) = (corners[i - 1], corners[i])
-    for time in began..=ended by 10 {
-      part = F64(time - began) / F64(ended - began)
-      at = point(F64(x), F64(y)).mix(point(F64(to_x), F64(to_y)), part)
-      samples.push(Sample { at, time: F64(time) })
-    }
-  }
-
-  record(samples, 200.0) else panic("it's too short")
-}
-
 test "a backswing doesn't change where a throw comes from" {
   (corners, name) = each(
     ([(200, 1200, 0), (150, 1200, 200), (4700, 1000, 800)], "Rightward from the left"),
@@ -210,7 +188,7 @@ type Down = Int where 0 <= it <= 3000
 test "each throw is in one stream, with none that opposes it" (
   ends: List<((Across, Down), (Across, Down))>,
 ) {
-  throws = ends.map(((from, to)) => through([(from.0, from.1), (to.0, to.1)]))
+  throws: List<Gesture> = ends.map(((from, to)) => through([(from.0, from.1), (to.0, to.1)]))
   streams = members(throws)
   expect streams.flat_map(stream => stream).sorted() == List.filled_by(throws.size, i => i)
   for stream in streams {

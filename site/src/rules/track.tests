@@ -1,6 +1,4 @@
-fn level_crowd() -> Crowd {
-  Crowd.along([Spot { x: 0, y: 2400 }, Spot { x: 4800, y: 2400 }])
-}
+import ./shapes { level_crowd }
 
 // The heights along the track of a copy that's sent straight up and down through these heights.
 fn heights_along(heights: [Int]) -> List<Int> {
