@@ -15,10 +15,11 @@ import ./probes { Canvas, canvas_in, disc, gap, ring_round, rising_discs }
 
 with test_tabs
 
-type Ground = slope | dips | mound | cliffs | overhang | off_the_card
+type Ground = level | slope | dips | mound | cliffs | overhang | off_the_card
 
 fn Ground.line(self) -> CrowdLine {
   through(match self {
+    :level => [(0, 2400), (4800, 2400)][..]
     :slope => [(0, 2900), (4800, 1500)][..]
     :dips => [
       (0, 2000), (1100, 2850), (2200, 2000), (3300, 2000), (3400, 2900), (3500, 2000), (4800, 2100),
@@ -49,6 +50,11 @@ fn tossed(drawing: Drawing, reach: Reach, motion: Motion, crowd_line: CrowdLine)
 
 // At sunset, the sky, the campus and green ink are all lighter than the back row in some channel.
 fn is_crowd(color: TestColor) -> Bool { color.r <= 0x57 and color.g <= 0x30 and color.b <= 0x6a }
+
+test "what's behind the crowd is far redder than it, so a gap would be noticed" {
+  canvas = canvas_in(open_card(tossed([], 320, :tumble, level(2400))))
+  expect canvas.color(Spot { x: 2400, y: 2000 }).r > 0x90
+}
 
 test "whatever the line's shape, the crowd covers every pixel just below it, and what's behind" {
   set_time_limit(120s)
@@ -109,6 +115,7 @@ fn on_card(spot: Spot) -> Spot { Spot { x: spot.x.clamp(0, 4799), y: spot.y.clam
 test "a large copy leaves no mark in its first and last frames, on either side of any crowd" {
   set_time_limit(120s)
   (ground, motion) = each(
+    (Ground.level, Motion.tumble),
     (Ground.slope, Motion.tumble),
     (Ground.dips, Motion.tumble),
     (Ground.mound, Motion.twirl),
@@ -122,8 +129,12 @@ test "a large copy leaves no mark in its first and last frames, on either side o
   for number, flight in pair.show.flights {
     for age in [0, flight.track.spots.size - 1] {
       at = flight.track.spots[age]
-      spots = ring_round(at, 305, 40) + ring_round(at, 360, 40)
-      expect pair.inked(Sighting { flight: number, age }, spots) == 0
+      seen = Sighting { flight: number, age }
+      expect pair.inked(seen, ring_round(at, 305, 40) + ring_round(at, 360, 40)) == 0
+      if ground == :level {
+        middle = List.filled_by(13, i => Spot { x: at.x, y: at.y + 40 * (i - 6) })
+        expect pair.inked(seen, middle) == 0
+      }
     }
   }
 

@@ -23,6 +23,11 @@ pub fn Canvas.go_to(self, frame: Int) {
   wait(100ms)
 }
 
+pub fn Canvas.step(self) {
+  @tab.click("Next frame")
+  wait(100ms)
+}
+
 pub fn Canvas.pixel(self, x: Int, y: Int) -> TestColor {
   @tab.color_at(css("canvas"), middle_of(x), middle_of(y))
 }

@@ -13,11 +13,6 @@ import ./probes { Canvas, canvas_in, difference, is_green, middle_of_green, risi
 
 with test_tabs
 
-fn Canvas.step(self) {
-  @tab.click("Next frame")
-  wait(100ms)
-}
-
 // It reads every second pixel, which is 12 units.
 fn Canvas.height_of_disc(self) -> Int {
   middle_of_green(List.filled_by(@height / 2, y => @pixel(@width / 2, 2 * y)))
