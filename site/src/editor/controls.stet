@@ -1,6 +1,5 @@
-// Fields that change the card as they're used. A whole drag, a held key or a run of typing is one
-// step for Undo.
-import ./studio
+// Fields that change the card as they're used. They report that use to `steps`, for Undo.
+import ./steps { Control }
 
 fn moves_slider(key: Str) -> Bool {
   key.starts_with("Arrow") or key is "PageUp" | "PageDown" | "Home" | "End"
@@ -15,18 +14,11 @@ pub view Slider(
   shown: Str,
   on.slide: Int,
 ) {
-  // Whether the next move belongs with the last. The browser's change event ends a drag, but it
-  // also follows every repeat of a held key.
-  var is_same_step = false
+  live control = Control.slider(label)
 
-  fn hear_key(event: KeyEvent) {
-    if moves_slider(event.key) { @is_same_step = event.repeat }
-  }
-
-  fn slide(to: Int) {
-    if not @is_same_step { studio.end_step() }
-    @is_same_step = true
-    studio.from_field(label, () => on.slide(to))
+  fn press_key(event: KeyEvent) {
+    if not moves_slider(event.key) { return }
+    steps.hear(if event.repeat { :repeated(@control) } else { :pressed(@control) })
   }
 
   <label class="slider">
@@ -40,11 +32,11 @@ pub view Slider(
       max={high}
       step={step}
       value={amount}
-      on.input={slide(value)}
-      on.change={@is_same_step = false}
-      on.pointerdown={@is_same_step = false}
-      on.keydown={hear_key(event)}
-      on.keyup={hear_key(event)}
+      on.input={steps.use(@control, () => on.slide(value))}
+      on.pointerdown={steps.hear(:pressed(@control))}
+      on.change={steps.hear(:let_go(@control))}
+      on.keydown={press_key(event)}
+      on.keyup={if moves_slider(event.key) { steps.hear(:let_go(@control)) }}
     />
   </label>
 }
@@ -56,8 +48,8 @@ pub view TextField(label: Str, text: Str, longest: Int, on.write: Text) {
       maxlength={longest}
       autocomplete="off"
       value={text}
-      on.input={studio.from_field(label, () => on.write(value))}
-      on.blur={studio.end_step()}
+      on.input={steps.use(:field(label), () => on.write(value))}
+      on.blur={steps.hear(:turned_away)}
     />
   </label>
 }

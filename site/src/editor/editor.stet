@@ -8,6 +8,7 @@ import ./dressing { Dressing }
 import ./fountains { FountainPanel }
 import ./sharing { GifButton, LinkButton }
 import ./stage { Stage }
+import ./steps
 import ./studio
 
 pub view Editor(on.preview) {
@@ -40,7 +41,7 @@ view UndoButtons() {
     class="icon ghost"
     aria-label="Undo"
     data-tip="Undo"
-    disabled={not studio.can_undo}
+    disabled={not steps.can_undo}
     on.click={studio.undo_change()}
   >
     <Icon name={icons.undo_2}/>
@@ -49,7 +50,7 @@ view UndoButtons() {
     class="icon ghost"
     aria-label="Redo"
     data-tip="Redo"
-    disabled={not studio.can_redo}
+    disabled={not steps.can_redo}
     on.click={studio.redo_change()}
   >
     <Icon name={icons.redo_2}/>

@@ -1,7 +1,6 @@
 // The card that's being made, and every change to it. Each change is saved, and can be undone.
 import json
 import storage
-import extra/undo
 import widgets/dialog
 import widgets/toasts
 import ../rules/arrange
@@ -14,6 +13,7 @@ import ../rules/space { card_width }
 import ../rules/stock { blank_card, sample_card }
 import ../rules/streams { streams_of }
 import ../rules/throw { Throw }
+import ./steps
 
 const shortest_throw = 200.0
 const narrowest_crowd = 300
@@ -27,12 +27,7 @@ pub table Tool | label: Str {
 }
 
 live saved = storage.slot("card", sample_card(), on.outside_change: forget_history())
-var history = undo.History<Card>.new(max_steps: 200)
 var chosen = 0
-
-// The field whose changes are being gathered into one step, and the field that's making this one.
-var open_step: Text? = none
-var changing_field: Text? = none
 
 pub var tool = Tool.throw
 
@@ -68,15 +63,11 @@ pub live streams = streams_of(@fountain.paths(), @show.crowd)
 // What can hide the chosen fountain's throws, besides the card's edges.
 pub live cover = @show.crowd.covering(@fountain.is_in_front)
 
-pub live can_undo = @history.can_undo()
-pub live can_redo = @history.can_redo()
-
 pub fn change(make_change: fn(edit Card)) {
   var changed = copy @card
   make_change(edit changed)
   if changed == @card { return }
-  if @changing_field is none or @changing_field != @open_step { @history.record(@card) }
-  @open_step = @changing_field
+  steps.record(@card)
   save(changed)
 }
 
@@ -88,36 +79,24 @@ fn save(changed: Card) {
 
 fn throw_counts(card: Card) -> List<Int> { card.fountains.map(fountain => fountain.throws.size) }
 
-// Runs a field's handler. Its change joins the last step, if that came from the same field.
-pub fn from_field(field: Str, handle: fn()) {
-  @changing_field = field
-  handle()
-  @changing_field = none
-}
-
-pub fn end_step() { @open_step = none }
-
 pub fn change_fountain(make_change: fn(edit Fountain)) {
   index = @selected
   change(it => make_change(edit it.fountains[index]))
 }
 
 pub fn undo_change() {
-  end_step()
   var earlier = copy @card
-  if @history.undo(edit earlier) { save(earlier) }
+  if steps.go_back(edit earlier) { save(earlier) }
 }
 
 pub fn redo_change() {
-  end_step()
   var later = copy @card
-  if @history.redo(edit later) { save(later) }
+  if steps.go_forward(edit later) { save(later) }
 }
 
 // Another tab has changed the card, and Undo mustn't erase its work.
 fn forget_history() {
-  end_step()
-  @history.clear()
+  steps.forget()
   @selection = none
 }
 
@@ -158,7 +137,7 @@ fn may_replace(is_on_show: Bool) -> Bool {
 }
 
 pub fn select(index: Int) {
-  end_step()
+  steps.hear(:turned_away)
   if index != @selected { @selection = none }
   @chosen = index
 }
@@ -180,7 +159,7 @@ pub fn pick_tool(picked: Tool) {
 }
 
 pub fn select_throw(index: Size) {
-  end_step()
+  steps.hear(:turned_away)
   @tool = :arrange
   @selection = index
 }
@@ -234,10 +213,9 @@ pub fn move_selected(across: Int, down: Int) {
   if not was_hidden and is_hidden(@fountain.throws[index].path, @cover) { warn_of_hiding() }
 }
 
-// A key that's held down is one press, and so one step for Undo.
 pub fn nudge_selected(across: Int, down: Int, is_repeat: Bool) {
-  if not is_repeat { end_step() }
-  from_field("arrow key", () => move_selected(across * nudge, down * nudge))
+  steps.hear(if is_repeat { :repeated(:arrow_keys) } else { :pressed(:arrow_keys) })
+  steps.use(:arrow_keys, () => move_selected(across * nudge, down * nudge))
 }
 
 pub fn retime_selected(tenths: arrange.Tenths) {

@@ -1,5 +1,7 @@
 import test_tabs { BrowserTab, css }
 import ../helpers { in_front, open_card, saved_card }
+import ../rules/card { Fountain }
+import ../rules/stock { sample_card }
 
 with test_tabs
 
@@ -179,4 +181,16 @@ test "a run of typing ends when its field is left" {
   }
 
   expect saved_card(tab) == sample_card() and tab.is_disabled("Undo")
+}
+
+test "choosing a throw parts the repeats of a held key" {
+  tab = open_card()
+  tab.click("Throw 1, 1.8 s")
+  tab.key_down("right")
+  tab.key_repeat("right")
+  tab.click("Throw 2, 2.4 s")
+  for _ in 0..2 { tab.key_repeat("right") }
+
+  tab.key_up("right")
+  expect steps_taken(tab) == 2 and saved_card(tab) == sample_card()
 }
