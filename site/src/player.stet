@@ -18,13 +18,17 @@ pub var frames_played = 0
 
 var standstills = 0
 
+// A task's listeners are removed, and its `on_exit` is run, as soon as it ends. One that needs them
+// to last waits here until it's restarted or its view goes.
+fn stay_until_stopped() { await until false }
+
 // It shows nothing. For as long as it's drawn, a playing card stands still, so that painting it
 // doesn't keep the page from following a hand.
 pub view Standstill() {
   task hold {
     @standstills += 1
     on_exit(() => @standstills -= 1)
-    await until false
+    await stay_until_stopped()
   }
 }
 
@@ -60,8 +64,6 @@ pub view Screen(card: Card, show: Frozen<Show>) {
   var pen: CanvasRenderingContext2D? = none
   var painter: Painter? = none
   var pixels = 0
-  var preparations = 0
-  var restorations = 0
 
   fn attach(canvas: HTMLCanvasElement) {
     @pen = canvas.get_context("2d")
@@ -71,23 +73,24 @@ pub view Screen(card: Card, show: Frozen<Show>) {
     }).observe(canvas)
   }
 
+  // Makes a new painter, and has it paint at once, since a paused card has no next frame.
   task prepare {
-    restart on card, @pixels, @restorations
+    restart on card, @pixels
 
     if @pixels == 0 { return }
     screen = @pen?.canvas else return
     fresh = Painter(card, show, @pixels)
 
     // When the browser's graphics restart, any of these may be taken away and given back blank.
-    for canvas in fresh.canvases() + [screen] { canvas.on_contextrestored(_ => @restorations += 1) }
+    for canvas in fresh.canvases() + [screen] { canvas.on_contextrestored(_ => prepare.restart()) }
 
     @painter = fresh
-    @preparations += 1
-    await until false
+    paint.restart()
+    await stay_until_stopped()
   }
 
   task paint {
-    restart on @frames_played, @preparations
+    restart on @frames_played
 
     if @pen is some(pen) and @painter is some(painter) { painter.paint(pen, frame_of(show)) }
   }

@@ -15,6 +15,7 @@ import ../rules/streams { streams_of }
 import ../rules/throw { Throw }
 import ./steps
 
+const storage_key = "card"
 const shortest_throw = 200.0
 const narrowest_crowd = 300
 const nudge = 50
@@ -26,7 +27,7 @@ pub table Tool | label: Str {
   arrange      | "Arrange"
 }
 
-live saved = storage.slot("card", sample_card(), on.outside_change: forget_history())
+live saved = storage.slot(storage_key, sample_card(), on.outside_change: forget_history())
 var chosen = 0
 
 pub var tool = Tool.throw
@@ -111,17 +112,20 @@ pub fn start_from(fresh: Card) -> Bool {
   }
 
   change(it => it = fresh)
-
-  // A slot won't save the card that it's showing, even over an unreadable one. If this fails too,
-  // the notice stays.
-  if @saved.is_unreadable { _ = Storage.set(:local, "card", json.encode(fresh)) }
+  if @saved.is_unreadable { save_over_unreadable(fresh) }
   select(0)
   pick_tool(if fresh.crowd_line.is_empty() { :crowd } else { :throw })
   true
 }
 
-fn may_replace(is_on_show: Bool) -> Bool {
-  advice = if is_on_show {
+// The sample stands in for an unreadable card, so starting from the sample is no change, and saves
+// nothing. Nor will the slot save the card that it's already showing. So this writes to its key, and
+// the slot hears that as it would another tab. If the write fails, the notice stays.
+fn save_over_unreadable(fresh: Card) { _ = Storage.set(:local, storage_key, json.encode(fresh)) }
+
+// If the card on show isn't their own work, what they'd lose is a saved one that can't be read.
+fn may_replace(is_own_work: Bool) -> Bool {
+  advice = if is_own_work {
     "To keep yours too, copy its link first."
   } else {
     "Yours couldn't be read, but it's still saved."
