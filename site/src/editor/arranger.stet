@@ -4,22 +4,22 @@ import ../rules/arrange { move_throw }
 import ../rules/card { Fountain }
 import ../rules/space { Point, Spot, card_height, card_width, nearest_spot, point }
 import ../rules/streams { streams_of }
+import ./dragging { one_drag }
 import ./guides { Guides }
 import ./studio
-import ./surface { Interruptions }
 
-data Drag { pointer: Int, throw: Size, from: Point, to: Point }
+data Move { throw: Size, from: Point, to: Point }
 
-fn Drag.shift(self) -> Spot { nearest_spot(@to - @from) }
+fn Move.shift(self) -> Spot { nearest_spot(@to - @from) }
 
 fn point_of(event: PointerEvent) -> Point {
   point(event.x / event.width * F64(card_width), event.y / event.height * F64(card_height))
 }
 
 // Only the guides follow a drag. The card is changed once, when it ends.
-fn as_dragged(fountain: Fountain, drag: Drag?) -> Fountain {
+fn as_dragged(fountain: Fountain, move: Move?) -> Fountain {
   var dragged = copy fountain
-  if drag is some(held) and held.throw < fountain.throws.size {
+  if move is some(held) and held.throw < fountain.throws.size {
     move_throw(edit dragged, held.throw, held.shift().x, held.shift().y)
   }
 
@@ -29,38 +29,31 @@ fn as_dragged(fountain: Fountain, drag: Drag?) -> Fountain {
 pub view Arranger() {
   // A number says that it was pressed, and then the whole card hears where.
   var pressed: Size? = none
-  var drag: Drag? = none
 
   // A drag is over if its throw is no longer the selected one.
-  live held = if @drag is some(it) and studio.selection == it.throw { @drag } else { none }
-  live fountain = as_dragged(studio.fountain, @held)
+  live drag = one_drag<Move>(is_void: move => studio.selection != move.throw)
+  live fountain = as_dragged(studio.fountain, @drag.held)
   live streams = streams_of(@fountain.paths(), studio.show.crowd)
 
   fn begin(event: PointerEvent) {
     throw = @pressed.take() else return
-    if event.button != 0 or (@held is some(other) and other.pointer != event.id) { return }
+    at = point_of(event)
+    if not @drag.begin(event, Move { throw, from: at, to: at }) { return }
     studio.select_throw(throw)
     Window.focus("number-{throw}")
-    @drag = Drag { pointer: event.id, throw, from: point_of(event), to: point_of(event) }
-  }
-
-  fn follow(event: PointerEvent) {
-    if edit @drag is some(it) and it.pointer == event.id { it.to = point_of(event) }
   }
 
   fn finish(event: PointerEvent) {
-    if @drag?.pointer != event.id { return }
-    shift = @held.map(it => it.shift())
-    @drag = none
-    if shift is some(by) { studio.move_selected(by.x, by.y) }
+    move = @drag.finish(event) else return
+    studio.move_selected(move.shift().x, move.shift().y)
   }
 
   <div
     class="arranger"
     on.pointerdown={begin(event)}
-    on.pointermove={follow(event)}
+    on.pointermove={@drag.follow(event, move => move.to = point_of(event))}
     on.pointerup={finish(event)}
-    on.pointercancel={if @drag?.pointer == event.id { @drag = none }}
+    on.pointercancel={@drag.cancel(event)}
   >
     <svg class="surface" viewBox="0 0 {card_width} {card_height}" role="img" aria-label="The card">
       <Guides fountain={@fountain} streams={@streams} has_numbers={false}/>
@@ -80,6 +73,5 @@ pub view Arranger() {
         "{index + 1}"
       </button>
     }
-    if @drag is not none { <Interruptions on.interrupt={@drag = none}/> }
   </div>
 }

@@ -68,7 +68,9 @@ view DrawingLayer() {
     width={card_width}
     height={card_height}
     margin={card_margin}
-    on.finish={studio.finish_drag(value)}
+    on.finish={
+      if studio.tool == :crowd { studio.draw_crowd(value) } else { studio.draw_throw(value) }
+    }
   >
     view trail(spots) { <path class="trail" d={path_through(spots)}/> }
     if studio.tool == :crowd {

@@ -119,8 +119,8 @@ pub fn start_from(fresh: Card) -> Bool {
 }
 
 // The sample stands in for an unreadable card, so starting from the sample is no change, and saves
-// nothing. Nor will the slot save the card that it's already showing. So this writes to its key, and
-// the slot hears that as it would another tab. If the write fails, the notice stays.
+// nothing. Nor will the slot save the card that it's already showing. So this writes to its key,
+// and the slot hears that as it would another tab. If the write fails, the notice stays.
 fn save_over_unreadable(fresh: Card) { _ = Storage.set(:local, storage_key, json.encode(fresh)) }
 
 // If the card on show isn't their own work, what they'd lose is a saved one that can't be read.
@@ -168,15 +168,7 @@ pub fn select_throw(index: Size) {
   @selection = index
 }
 
-pub fn finish_drag(samples: [Sample]) {
-  match @tool {
-    :throw => draw_throw(samples)
-    :crowd => draw_crowd(samples)
-    :arrange => {}
-  }
-}
-
-fn draw_throw(samples: [Sample]) {
+pub fn draw_throw(samples: [Sample]) {
   path = record(samples, shortest_throw)
     else return toasts.show("To throw, hold and sweep across the card.")
   _ = add_throw(Throw(path))
@@ -236,7 +228,7 @@ pub fn mirror_selected() {
 
 pub fn remove_throw(index: Int) { change_fountain(it => _ = it.throws.remove(index)) }
 
-fn draw_crowd(samples: [Sample]) {
+pub fn draw_crowd(samples: [Sample]) {
   line: CrowdLine = thinned(samples.map(sample => sample.at), 80.0, most_crowd_spots)
   if not is_wide_enough(line) {
     return toasts.show("Draw the crowd's line from side to side.")

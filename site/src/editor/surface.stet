@@ -3,8 +3,7 @@ import browser
 import ../player
 import ../rules/gesture { Sample }
 import ../rules/space { Spot, nearest_spot, point }
-
-data Drag { pointer: Int, samples: List<Sample> }
+import ./dragging { one_drag }
 
 // A page that's behind gets one event for all the moves that it missed. Not every browser lists
 // them, and Chromium doesn't at a plain http address.
@@ -33,7 +32,7 @@ pub view Surface(
   on.finish: List<Sample>,
   ...svg,
 ) {
-  var drag: Drag? = none
+  live drag = one_drag<List<Sample>>(is_void: _ => false)
 
   fn sample_of(event: PointerEvent) -> Sample {
     x = (event.x / event.width * F64(width)).clamp(F64(-margin), F64(width + margin))
@@ -41,51 +40,24 @@ pub view Surface(
     Sample { at: point(x, y), time: event.time_stamp }
   }
 
-  fn begin(event: PointerEvent) {
-    if event.button != 0 or (@drag is some(held) and held.pointer != event.id) { return }
-    @drag = Drag { pointer: event.id, samples: [sample_of(event)] }
-  }
-
-  fn follow(event: PointerEvent) {
-    if edit @drag is some(held) and held.pointer == event.id {
-      held.samples.append(moves_in(event).map(move => sample_of(move)))
-    }
-  }
-
-  fn finish(event: PointerEvent) {
-    if @drag?.pointer != event.id { return }
-    if @drag.take() is some(held) { on.finish(held.samples) }
+  fn extend(edit samples: List<Sample>, event: PointerEvent) {
+    samples.append(moves_in(event).map(move => sample_of(move)))
   }
 
   <svg
     viewBox="0 0 {width} {height}"
     role="img"
     class.surface={true}
-    on.pointerdown={begin(event)}
-    on.pointermove={follow(event)}
-    on.pointerup={finish(event)}
-    on.pointercancel={if @drag?.pointer == event.id { @drag = none }}
+    on.pointerdown={@drag.begin(event, [sample_of(event)])}
+    on.pointermove={@drag.follow(event, samples => extend(edit samples, event))}
+    on.pointerup={if @drag.finish(event) is some(samples) { on.finish(samples) }}
+    on.pointercancel={@drag.cancel(event)}
     ...
   >
     children()
-    if @drag is some(held) {
-      trail(held.samples.map(sample => nearest_spot(sample.at)))
-      <Interruptions on.interrupt={@drag = none}/>
+    if @drag.held is some(samples) {
+      trail(samples.map(sample => nearest_spot(sample.at)))
       <player.Standstill/>
     }
   </svg>
-}
-
-// It shows nothing, and is drawn during a drag to hear of whatever should abandon that.
-pub view Interruptions(on.interrupt) {
-  task hear_escape {
-    await Window.wait_for_key("Escape")
-    await on.interrupt()
-  }
-
-  // A button that's let go in another window may never be reported.
-  task hear_leaving {
-    await Window.wait_for(["blur"])
-    await on.interrupt()
-  }
 }
