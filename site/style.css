@@ -108,11 +108,7 @@ h1, h2, p, ul { margin: 0 }
 .trail { fill: none; stroke: #fff; stroke-width: 22; filter: drop-shadow(0 0 8px var(--ink)) }
 .crowd-line { fill: none; stroke: #fff; stroke-width: 16; stroke-dasharray: 50 50 }
 
-.stream-0 { --stream: #ffffff }
-.stream-1 { --stream: #7ff0dc }
-.stream-2 { --stream: #ffe27a }
-.stream-3 { --stream: #ffb3d1 }
-
+/* A guide, a band, a number and a box in the list are each given their stream's color as --stream. */
 .guide {
   fill: var(--stream);
   stroke: #1b1b2f99;

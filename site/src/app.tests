@@ -285,7 +285,7 @@ test "the editor fits a phone, a tablet and a small laptop" {
   }
 
   tab.click("Near my throws")
-  tab.click(css(".stream-0 .throw:first-child .pick"))
+  tab.click(css(".streams li:first-child .throw:first-child .pick"))
   for (width, height) in [(360, 700), (820, 1100), (1024, 640)] {
     tab.resize(width, height)
     expect not tab.overflows_horizontally(css("html"))

@@ -1,6 +1,7 @@
 // What the page tests share.
 import json
 import test_tabs { BrowserTab, css, open_blank_tab, role, wait }
+import ./editor/guides { stream_color }
 import ./rules/card { Card, CrowdLine, Fountain, Throws }
 import ./rules/gesture { Gesture }
 import ./rules/throw { Throw }
@@ -53,6 +54,9 @@ pub fn throw(tab: BrowserTab, from: Int, to: Int) {
 }
 
 pub fn streams(tab: BrowserTab) -> List<Text> { tab.texts(css(".streams li")) }
+
+// The part of a CSS selector that picks out what has a stream's color.
+pub fn in_color_of(stream: Int) -> Text { "[style*='{stream_color(stream)}']" }
 
 pub const hidden_message =
   "That throw stays behind the crowd or off the card, so its copies may never be seen."

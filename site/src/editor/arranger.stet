@@ -5,7 +5,7 @@ import ../rules/card { Fountain }
 import ../rules/space { Point, Spot, card_height, card_width, nearest_spot, point }
 import ../rules/streams { streams_of }
 import ./dragging { one_drag }
-import ./guides { Guides }
+import ./guides { Guides, guides_of }
 import ./studio
 
 data Move { throw: Size, from: Point, to: Point }
@@ -33,7 +33,7 @@ pub view Arranger() {
   // A drag is over if its throw is no longer the selected one.
   live drag = one_drag<Move>(is_void: move => studio.selection != move.throw)
   live fountain = as_dragged(studio.fountain, @drag.held)
-  live streams = streams_of(@fountain.paths(), studio.show.crowd)
+  live guides = guides_of(streams_of(@fountain.paths(), studio.show.crowd))
 
   fn begin(event: PointerEvent) {
     throw = @pressed.take() else return
@@ -56,13 +56,14 @@ pub view Arranger() {
     on.pointercancel={@drag.cancel(event)}
   >
     <svg class="surface" viewBox="0 0 {card_width} {card_height}" role="img" aria-label="The card">
-      <Guides fountain={@fountain} streams={@streams} has_numbers={false}/>
+      <Guides fountain={@fountain} guides={@guides} has_numbers={false}/>
     </svg>
     for index, throw in @fountain.throws key index {
-      stream = @streams.find_where(it => it.members.has(index)) else continue
+      guide = @guides.first_where(it => it.index == index) else continue
       <button
         id="number-{index}"
-        class="plain handle stream-{stream % 4}"
+        class="plain handle"
+        style.--stream={guide.color}
         style.--x="{100.0 * F64(throw.path[0].x) / F64(card_width)}%"
         style.--y="{100.0 * F64(throw.path[0].y) / F64(card_height)}%"
         aria-label="Move throw {index + 1}"

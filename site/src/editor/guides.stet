@@ -9,36 +9,51 @@ import ./studio
 
 const band_width = 200
 
-// `streams` are the fountain's own.
-pub view Guides(fountain: Fountain, streams: [Stream], has_numbers: Bool) {
-  if fountain.launch == :near_throws { <Bands fountain={fountain} streams={streams}/> }
-  for number, stream in streams key number {
-    for member in stream.members {
-      throw = fountain.throws.get(member) else continue
-      <g class="guide stream-{number % 4}" class.selected={studio.selection == member}>
-        <Arrow path={throw.path}/>
-        if has_numbers { <Number path={throw.path} number={member + 1}/> }
-      </g>
+const stream_colors: [Literal; 4] = ["#ffffff", "#7ff0dc", "#ffe27a", "#ffb3d1"]
+
+// The style sheet gets this as `--stream`.
+pub fn stream_color(number: Int) -> Literal { stream_colors[number % stream_colors.size] }
+
+// The index of a throw, with what its stream gives it.
+pub data Guide { key index: Int, source: Source, color: Literal }
+
+// Later streams come later, and so are drawn on top.
+pub fn guides_of(streams: [Stream]) -> List<Guide> {
+  var guides = List<Guide>()
+  for number, stream in streams {
+    for index in stream.members {
+      guides.push(Guide { index, source: stream.course.source, color: stream_color(number) })
     }
   }
+
+  guides
 }
 
-view Bands(fountain: Fountain, streams: [Stream]) {
-  for number, stream in streams key number {
-    for member in stream.members {
-      throw = fountain.throws.get(member) else continue
-      source = stream.course.source
-      (first, last) = stretch_of(throw, fountain.distance, source, studio.show.crowd)
+// `guides` are the fountain's own. Every band lies under every arrow.
+pub view Guides(fountain: Fountain, guides: [Guide], has_numbers: Bool) {
+  if fountain.launch == :near_throws {
+    for guide in guides {
+      throw = fountain.throws.get(guide.index) else continue
+      stretch = stretch_of(throw, fountain.distance, guide.source, studio.show.crowd)
       <path
-        class="band stream-{number % 4}"
-        d={band_between(first, last, source, studio.show.crowd)}
+        class="band"
+        style.--stream={guide.color}
+        d={band_along(stretch, guide.source, studio.show.crowd)}
       />
     }
+  }
+  for guide in guides {
+    throw = fountain.throws.get(guide.index) else continue
+    <g class="guide" class.selected={studio.selection == guide.index} style.--stream={guide.color}>
+      <Arrow path={throw.path}/>
+      if has_numbers { <Number path={throw.path} number={guide.index + 1}/> }
+    </g>
   }
 }
 
 // The outline of a band that lies along the crowd's top, or just inside an edge.
-fn band_between(first: Int, last: Int, source: Source, crowd: Crowd) -> Text {
+fn band_along(stretch: (Int, Int), source: Source, crowd: Crowd) -> Text {
+  (first, last) = stretch
   places =
     List.filled_by((last - first).ceil_div(column_width), i => first + i * column_width) + [last]
   outer = places.map(place => band_spot(place, 0, source, crowd))

@@ -1,5 +1,5 @@
 import test_tabs { BrowserTab, css }
-import ../helpers { drag, open_card, open_over }
+import ../helpers { drag, in_color_of, open_card, open_over }
 import ../rules/older { arch_link, card_in }
 import ../rules/shapes { through }
 
@@ -7,7 +7,7 @@ with test_tabs
 
 // The left, top, right and bottom of the band of a stream that has just one throw.
 fn band(tab: BrowserTab, stream: Int) -> (Int, Int, Int, Int) {
-  outline = tab.attribute(css(".band.stream-{stream}"), "d") else ""
+  outline = tab.attribute(css(".band{in_color_of(stream)}"), "d") else ""
   numbers = outline
     .replace("h.01", "")
     .replace("L", " ")

@@ -3,7 +3,7 @@ import icons { Icon }
 import ../player
 import ../rules/space { card_height, card_margin, card_width, path_through }
 import ./arranger { Arranger }
-import ./guides { Guides }
+import ./guides { Guides, guides_of }
 import ./studio { Tool }
 import ./surface { Surface }
 
@@ -76,7 +76,7 @@ view DrawingLayer() {
     if studio.tool == :crowd {
       <path class="crowd-line" d={path_through(studio.card.crowd_line)}/>
     } else if @shows_guides {
-      <Guides fountain={studio.fountain} streams={studio.streams} has_numbers={true}/>
+      <Guides fountain={studio.fountain} guides={guides_of(studio.streams)} has_numbers={true}/>
     }
   </Surface>
 }

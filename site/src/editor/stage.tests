@@ -1,6 +1,7 @@
 import test_tabs { BrowserTab, css, role, wait }
 import ../helpers {
-  begin_drag, drag, has_toast, hidden_message, marked, open_card, saved_card, streams, throw,
+  begin_drag, drag, has_toast, hidden_message, in_color_of, marked, open_card, saved_card, streams,
+  throw,
 }
 import ../rules/crowd { Crowd }
 import ../rules/stock { sample_card }
@@ -17,7 +18,7 @@ test "a throw joins the stream that heads its way, and keeps the hand's timing" 
   expect streams(tab) == sample_streams
   throw(tab, 3000, 2000)
   expect streams(tab) == [sample_streams[0], "Leftward from the crowd 3 2.0 s 4 0.6 s"]
-  expect tab.texts(css(".guide.stream-1 text")) == ["3", "4"]
+  expect tab.texts(css(".guide{in_color_of(1)} text")) == ["3", "4"]
   expect not has_toast(tab, "a stream of its own")
 
   added = saved_card(tab).fountains[0].throws[3].path
@@ -130,7 +131,7 @@ test "a second finger is ignored, and an interrupted touch throws nothing" {
   tab.finger_up(finger: 2)
   tab.finger_move(surface, 2000.0, 1000.0)
   tab.finger_up()
-  expect tab.texts(css(".guide.stream-0 text")) == ["1", "2", "4"]
+  expect tab.texts(css(".guide{in_color_of(0)} text")) == ["1", "2", "4"]
 
   tab.finger_down(surface, 1000.0, 2450.0)
   tab.finger_move(surface, 2000.0, 1000.0)

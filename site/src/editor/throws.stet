@@ -4,6 +4,7 @@ import ../rules/arrange { fewest_tenths, most_tenths }
 import ../rules/sight
 import ../rules/throw { Throw }
 import ./controls { Slider }
+import ./guides { stream_color }
 import ./studio
 
 pub view ThrowList() {
@@ -14,7 +15,7 @@ pub view ThrowList() {
     }
     <ul class="streams">
       for number, stream in studio.streams key number {
-        <li class="stream-{number % 4}">
+        <li style.--stream={stream_color(number)}>
           <span class="course">{stream.description()}</span>
           <div class="members">
             for member in stream.members {

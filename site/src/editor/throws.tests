@@ -44,7 +44,7 @@ test "a stream's throws stay with its name, however many there are and however w
     names = tab.bounding_boxes(css(".streams .course"))
     expect names.size == if tosses == 8 { 1 } else { 2 }
     for number, name in names {
-      throws = tab.bounding_boxes(css(".streams .stream-{number} .throw"))
+      throws = tab.bounding_boxes(css(".streams li:nth-child({number + 1}) .throw"))
       expect throws.size == if number == 0 { tosses } else { 8 - tosses }
 
       // They're all beside the name, or else all in a block that starts right under it.
