@@ -3,8 +3,9 @@ import ../rules/blend { stretch_of }
 import ../rules/card { Fountain }
 import ../rules/crowd { Crowd, column_width }
 import ../rules/gesture { Gesture, point_along }
+import ../rules/source { Source }
 import ../rules/space { Spot, card_height, card_width, path_through }
-import ../rules/streams { Source, Stream }
+import ../rules/streams { Stream }
 import ./studio
 
 const band_width = 200

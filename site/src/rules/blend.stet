@@ -2,8 +2,8 @@
 import ./card { Distance }
 import ./crowd { Crowd }
 import ./gesture { point_along }
+import ./source { Source }
 import ./space { Point, card_height, card_width, point }
-import ./streams { Source }
 import ./throw { Throw }
 
 const most_blended = 3

@@ -3,8 +3,8 @@
 import ./card { Motion }
 import ./crowd { Crowd }
 import ./show { frames_a_second }
+import ./source { Source }
 import ./space { Point, nearest_spot, point }
-import ./streams { Source }
 
 // In each frame, a coasting copy's velocity goes this fraction of the way to the one it settles at.
 const settling = 1.0 / 30.0

@@ -9,8 +9,9 @@ import ./flutter { Flutter }
 import ./pace { slowed }
 import ./pose { Look }
 import ./show { Flight, Show, frames_a_second }
+import ./source { Source }
 import ./space { Point, card_width, nearest_spot }
-import ./streams { Source, Stream, oppose, streams_of }
+import ./streams { Stream, oppose, streams_of }
 import ./track { Track }
 
 // Stepping by this fraction leaves no part of a range empty for long, and never falls into a rut.

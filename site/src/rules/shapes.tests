@@ -3,6 +3,7 @@ import ./card { Card, CrowdLine, Fountain }
 import ./crowd { Crowd }
 import ./gesture { Gesture, Sample, record }
 import ./space { Spot, point }
+import ./streams { streams_of }
 
 pub fn through(corners: [(Int, Int)]) -> List<Spot> { corners.map(((x, y)) => Spot { x, y }) }
 
@@ -14,6 +15,11 @@ pub fn level_crowd() -> Crowd { Crowd.along(level(2400)) }
 
 pub fn over_level_crowd(fountains: List<Fountain>) -> Card {
   Card { crowd_line: level(2400), fountains }
+}
+
+// The names of the streams that these throws make over the level crowd.
+pub fn names(throws: [Gesture]) -> List<Text> {
+  streams_of(throws, level_crowd()).map(stream => stream.description())
 }
 
 // It takes a third of a second to go 500 to the right. As a flutter, it swings a copy 105 to each

@@ -2,17 +2,7 @@
 // two opposing throws goes nowhere.
 import ./crowd { Crowd }
 import ./gesture { Gesture }
-import ./space { Point, Spot, card_width, point }
-
-// Where a throw's copies come from, and the direction that leads back there.
-pub table Source | label: Str       | back_x: F64 | back_y: F64 {
-  crowd          | "from the crowd" | 0.0         | 1.0
-  top            | "from above"     | 0.0         | -1.0
-  left           | "from the left"  | -1.0        | 0.0
-  right          | "from the right" | 1.0         | 0.0
-}
-
-pub fn Source.way_back(self) -> Point { point(@back_x, @back_y) }
+import ./source { Source, source_of }
 
 pub type Side = leftward | rightward
 pub type Slope = climbing | diving
@@ -23,15 +13,6 @@ pub data Course { source: Source, side: Side?, slope: Slope?, across: Int, down:
 
 // A throw has to get at least this far from its start, in some direction, to be heading that way.
 pub const clear_drift = 300
-
-// A throw that starts within this distance above the crowd is thrown by someone in it.
-const arm_reach = 350
-
-// One that starts within this distance of a side, and heads well inward, comes from there instead.
-const edge_reach = 200
-
-// A hand may draw back by less than this before it throws.
-const backswing = 400
 
 pub fn course_of(throw: Gesture, crowd: Crowd) -> Course {
   (start, end) = (throw[0], throw[throw.size - 1])
@@ -63,48 +44,6 @@ fn slope_of(throw: Gesture) -> Slope? {
   if throw.any(spot => spot.y - throw[0].y >= clear_drift) { return :diving }
 
   none
-}
-
-// The move from a throw's start to its first spot that's too far off to be part of a backswing.
-fn heading_of(throw: Gesture) -> Spot {
-  claim any mark, spot in throw {
-    gives_heading(throw, mark)
-      and result.x == spot.x - throw[0].x
-      and result.y == spot.y - throw[0].y
-  }
-
-  // All that are far enough count alike, and in a tie `max_by` gives the first.
-  start = throw[0]
-  to = throw.max_by(spot => {
-    (across, down) = (spot.x - start.x, spot.y - start.y)
-    min(across * across + down * down, backswing * backswing)
-  }) else panic("a throw has spots")
-
-  Spot { x: to.x - start.x, y: to.y - start.y }
-}
-
-// Nothing may appear in midair, so a throw that starts there is traced straight back to whatever it
-// would meet first.
-fn source_of(throw: Gesture, crowd: Crowd) -> Source {
-  (start, heading) = (throw[0], heading_of(throw))
-  if start.x <= edge_reach and heading.x > 2 * heading.y.abs() { return :left }
-  if start.x >= card_width - edge_reach and -heading.x > 2 * heading.y.abs() { return :right }
-
-  height = crowd.top_at(start.x) - start.y
-  if height <= arm_reach and crowd.left - arm_reach <= start.x <= crowd.right + arm_reach {
-    return :crowd
-  }
-
-  // Going back, it makes for a side and for the top or the crowd, unless it's upright or level.
-  (end, depth) = if heading.y > 0 { (Source.top, start.y) } else { (Source.crowd, height) }
-  if heading.x == 0 { return end }
-  (side, inset) = if heading.x > 0 {
-    (Source.left, start.x)
-  } else {
-    (Source.right, card_width - start.x)
-  }
-
-  if heading.y == 0 or inset * heading.y.abs() < depth * heading.x.abs() { side } else { end }
 }
 
 // A climb and a dive don't oppose if both mostly go the same way, as two birds' paths might.
@@ -353,84 +292,6 @@ spec fn must_part(a: Gesture, b: Gesture, crowd: Crowd) -> Bool {
 
 proof fn courses_follow_the_rule(a: Gesture, b: Gesture, crowd: Crowd) {
   claim can_blend(course_of(a, crowd), course_of(b, crowd)) == not must_part(a, b, crowd)
-}
-
-// The rule in README.md for where a throw comes from. `mark` is the spot that gives its heading.
-pub proof fn sources_follow_the_rule(throw: Gesture, crowd: Crowd, mark: Size) {
-  require mark < throw.size and gives_heading(throw, mark)
-
-  spec (start, to) = (throw[0], throw[mark])
-  spec source = source_of(throw, crowd)
-  spec is_from_left = start.x <= 200 and to.x - start.x > 2 * (to.y - start.y).abs()
-  spec is_from_right = start.x >= 4600 and start.x - to.x > 2 * (to.y - start.y).abs()
-  claim if is_from_left { source == :left }
-  claim if is_from_right { source == :right }
-  claim if not is_from_left and not is_from_right {
-    if is_in_reach(start, crowd) or to == start {
-      source == :crowd
-    } else {
-      is_met_first(source, start, to, crowd)
-    }
-  }
-}
-
-spec fn gives_heading(throw: Gesture, mark: Int) -> Bool {
-  require 0 <= mark < throw.size
-
-  away = squared_distance(throw[0], throw[mark])
-  (every i in 0..mark { squared_distance(throw[0], throw[i]) < min(away, 400 * 400) })
-    and (away >= 400 * 400 or every spot in throw { squared_distance(throw[0], spot) <= away })
-}
-
-spec fn squared_distance(a: Spot, b: Spot) -> Int {
-  (b.x - a.x) * (b.x - a.x) + (b.y - a.y) * (b.y - a.y)
-}
-
-spec fn is_in_reach(start: Spot, crowd: Crowd) -> Bool {
-  start.y >= crowd.top_at(start.x) - 350 and crowd.left - 350 <= start.x <= crowd.right + 350
-}
-
-// A line that's traced back from `to` through `start` meets this source before any other. A tie
-// goes to the crowd or the top.
-spec fn is_met_first(source: Source, start: Spot, to: Spot, crowd: Crowd) -> Bool {
-  (gap, speed) = (gap_to(source, start, crowd), moves_from(source, start, to))
-  speed > 0 and every other: Source {
-    if other != source and moves_from(other, start, to) > 0 {
-      lead = gap_to(other, start, crowd) * speed - gap * moves_from(other, start, to)
-      lead > 0 or (lead == 0 and source is :crowd | :top)
-    }
-  }
-}
-
-spec fn gap_to(source: Source, start: Spot, crowd: Crowd) -> Int {
-  match source {
-    :crowd => crowd.top_at(start.x) - start.y
-    :top => start.y
-    :left => start.x
-    :right => 4800 - start.x
-  }
-}
-
-// How far a move goes away from a source.
-spec fn moves_from(source: Source, start: Spot, to: Spot) -> Int {
-  match source {
-    :crowd => start.y - to.y
-    :top => to.y - start.y
-    :left => to.x - start.x
-    :right => start.x - to.x
-  }
-}
-
-// The harm is that copies are seen flying against their arrow. Whatever the hand does within 400 of
-// its start, a throw doesn't come from where all the rest of it goes, unless it starts in the
-// crowd.
-pub proof fn no_throw_comes_from_ahead(throw: Gesture, crowd: Crowd) {
-  require any spot in throw { squared_distance(throw[0], spot) >= 400 * 400 }
-
-  spec source = source_of(throw, crowd)
-  claim (source == :crowd and is_in_reach(throw[0], crowd)) or any spot in throw {
-    squared_distance(throw[0], spot) >= 400 * 400 and moves_from(source, throw[0], spot) > 0
-  }
 }
 
 // The two harms, as someone who's watching would put them. The first is that swings to opposite
