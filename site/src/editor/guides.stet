@@ -23,7 +23,7 @@ pub fn guides_of(streams: [Stream]) -> List<Guide> {
   var guides = List<Guide>()
   for number, stream in streams {
     for index in stream.members {
-      guides.push(Guide { index, source: stream.course.source, color: stream_color(number) })
+      guides.push(Guide { index, source: stream.source, color: stream_color(number) })
     }
   }
 

@@ -59,7 +59,8 @@ pub live show = Frozen.of(show_of(@moving_parts))
 // Undo may take away the fountain that was chosen.
 pub live selected = min(@chosen, @card.fountains.size - 1)
 pub live fountain = @card.fountains[@selected]
-pub live streams = streams_of(@fountain.paths(), @show.crowd)
+pub live paths = @fountain.paths()
+pub live streams = streams_of(@paths, @show.crowd)
 
 // What can hide the chosen fountain's throws, besides the card's edges.
 pub live cover = @show.crowd.covering(@fountain.is_in_front)
@@ -186,8 +187,8 @@ fn add_throw(throw: Throw) -> Bool {
   if is_hidden(throw.path, @cover) {
     warn_of_hiding()
   } else if 0 < streams_before < @streams.size {
-    source = @streams[streams_before].course.source
-    has_rival = @streams[..streams_before].any(stream => stream.course.source == source)
+    source = @streams[streams_before].source
+    has_rival = @streams[..streams_before].any(stream => stream.source == source)
     reason = if has_rival { "heads another way" } else { "comes from another place" }
     toasts.show("That throw {reason}, so it has a stream of its own.")
   }

@@ -1,6 +1,7 @@
 // Lists the chosen fountain's throws, by stream.
 import icons { Icon }
 import ../rules/arrange { fewest_tenths, most_tenths }
+import ../rules/naming { name_of }
 import ../rules/sight
 import ../rules/throw { Throw }
 import ./controls { Slider }
@@ -16,7 +17,7 @@ pub view ThrowList() {
     <ul class="streams">
       for number, stream in studio.streams key number {
         <li style.--stream={stream_color(number)}>
-          <span class="course">{stream.description()}</span>
+          <span class="course">{name_of(stream, studio.paths)}</span>
           <div class="members">
             for member in stream.members {
               throw = studio.fountain.throws.get(member) else continue

@@ -3,6 +3,7 @@ import random { Rng }
 import ./blend { Toss }
 import ./card { Card, Fountain, Seconds, Throws }
 import ./coast { Cover, has_run }
+import ./course { oppose }
 import ./crowd { Crowd }
 import ./drawing { party_colors }
 import ./flutter { Flutter }
@@ -11,7 +12,7 @@ import ./pose { Look }
 import ./show { Flight, Show, frames_a_second }
 import ./source { Source }
 import ./space { Point, card_width, nearest_spot }
-import ./streams { Stream, oppose, streams_of }
+import ./streams { Stream, streams_of }
 import ./track { Track }
 
 // Stepping by this fraction leaves no part of a range empty for long, and never falls into a rut.
@@ -166,7 +167,7 @@ fn Launcher.new(
       throws: stream.members.map(member => fountain.throws[member]),
     },
     fountain_index: index,
-    source: stream.course.source,
+    source: stream.source,
     crowd,
     flutter,
     cover: Cover {
@@ -290,7 +291,7 @@ fn Launcher.look(self, path: [Point], edit rng: Rng) -> Look {
 
 // It has all of the stream's throws and no others, with the fountain's own drawing and settings.
 spec fn has_just(launcher: Launcher, stream: Stream, fountain: Fountain) -> Bool {
-  launcher.source == stream.course.source
+  launcher.source == stream.source
     and Fountain { ..launcher.fountain, throws: fountain.throws } == fountain
     and launcher.fountain.throws.size == stream.members.size
     and every i, member in stream.members {

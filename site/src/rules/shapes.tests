@@ -2,6 +2,7 @@
 import ./card { Card, CrowdLine, Fountain }
 import ./crowd { Crowd }
 import ./gesture { Gesture, Sample, record }
+import ./naming { name_of }
 import ./space { Spot, point }
 import ./streams { streams_of }
 
@@ -17,9 +18,18 @@ pub fn over_level_crowd(fountains: List<Fountain>) -> Card {
   Card { crowd_line: level(2400), fountains }
 }
 
-// The names of the streams that these throws make over the level crowd.
+// These two give the streams that some throws make over the level crowd.
+pub fn members(throws: [Gesture]) -> List<List<Int>> {
+  streams_of(throws, level_crowd()).map(stream => stream.members)
+}
+
 pub fn names(throws: [Gesture]) -> List<Text> {
-  streams_of(throws, level_crowd()).map(stream => stream.description())
+  streams_of(throws, level_crowd()).map(stream => name_of(stream, throws))
+}
+
+// A toss from the level crowd and back to it.
+pub fn hop(from: Int, to: Int) -> Gesture {
+  through([(from, 2400), ((from + to) / 2, 800), (to, 2400)])
 }
 
 // It takes a third of a second to go 500 to the right. As a flutter, it swings a copy 105 to each

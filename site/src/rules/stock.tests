@@ -1,4 +1,5 @@
 import ./launch { show_of }
+import ./naming { name_of }
 import ./shapes { level }
 import ./streams { streams_of }
 
@@ -20,9 +21,10 @@ test "each stock fountain has the streams that it was drawn for" {
     (Stock.stars, "Leftward from the crowd: 0, Rightward from the crowd: 1"),
   )
 
-  listed = streams_of(stock.fountain(crowd).paths(), crowd).map(stream => {
+  paths = stock.fountain(crowd).paths()
+  listed = streams_of(paths, crowd).map(stream => {
     members = stream.members.map(member => "{member}").join(" ")
-    "{stream.description()}: {members}"
+    "{name_of(stream, paths)}: {members}"
   })
 
   expect listed.join(", ") == expected
@@ -30,8 +32,8 @@ test "each stock fountain has the streams that it was drawn for" {
 
 test "the ready-made birds are one stream over a tall crowd too" {
   crowd = Crowd.along(level(1800))
-  expect streams_of(Stock.birds.fountain(crowd).paths(), crowd).map(it => it.description())
-    == ["Rightward from the left"]
+  paths = Stock.birds.fountain(crowd).paths()
+  expect streams_of(paths, crowd).map(it => name_of(it, paths)) == ["Rightward from the left"]
 }
 
 test "every stock fountain flies over any crowd, or none" {

@@ -1,60 +1,11 @@
 // Sorts throws into streams. Only the throws of one stream are ever blended, since the average of
 // two opposing throws goes nowhere.
+import ./course {
+  Course, can_blend, climbs, course_of, courses_follow_the_rule, must_part, side_of,
+}
 import ./crowd { Crowd }
 import ./gesture { Gesture }
 import ./source { Source, source_of }
-
-pub type Side = leftward | rightward
-pub type Slope = climbing | diving
-
-// `across` and `down` are how far a throw's end is from its start. Its side and its slope depend on
-// all of it, since a hand may let go anywhere.
-pub data Course { source: Source, side: Side?, slope: Slope?, across: Int, down: Int }
-
-// A throw has to get at least this far from its start, in some direction, to be heading that way.
-pub const clear_drift = 300
-
-pub fn course_of(throw: Gesture, crowd: Crowd) -> Course {
-  (start, end) = (throw[0], throw[throw.size - 1])
-  Course {
-    source: source_of(throw, crowd),
-    side: side_of(throw),
-    slope: slope_of(throw),
-    across: end.x - start.x,
-    down: end.y - start.y,
-  }
-}
-
-fn side_of(throw: Gesture) -> Side? {
-  claim (result == some(:leftward)) == heads_to(throw, -1)
-  claim (result == some(:rightward)) == heads_to(throw, 1)
-  claim (result is none) == every spot in throw { (spot.x - throw[0].x).abs() < 300 }
-
-  // In a tie, `max_by` gives the first.
-  farthest = try throw.max_by(spot => (spot.x - throw[0].x).abs())
-  swing = farthest.x - throw[0].x
-  if swing <= -clear_drift { return :leftward }
-  if swing >= clear_drift { return :rightward }
-
-  none
-}
-
-fn slope_of(throw: Gesture) -> Slope? {
-  if throw.any(spot => throw[0].y - spot.y >= clear_drift) { return :climbing }
-  if throw.any(spot => spot.y - throw[0].y >= clear_drift) { return :diving }
-
-  none
-}
-
-// A climb and a dive don't oppose if both mostly go the same way, as two birds' paths might.
-fn are_opposed(a: Course, b: Course) -> Bool {
-  are_opposite(a.side, b.side)
-    or (are_opposite(a.slope, b.slope) and a.across * b.across + a.down * b.down < 0)
-}
-
-fn are_opposite<T: Equal>(a: T?, b: T?) -> Bool { a is not none and b is not none and a != b }
-
-fn can_blend(a: Course, b: Course) -> Bool { a.source == b.source and not are_opposed(a, b) }
 
 // Gives the number of each throw's stream. A throw joins the first stream that it can.
 pub fn stream_numbers(courses: [Course]) -> List<Size> {
@@ -96,10 +47,8 @@ fn has_rival(course: Course, stream: Size, courses: [Course], numbers: [Size]) -
   false
 }
 
-// `members` has the indexes of the stream's throws. `course` is that of the throw that it's named
-// for, which is the first that has a side, or else the very first. `has_climb` is true if any of
-// its throws climbs.
-pub data Stream { course: Course, members: List<Int>, has_climb: Bool = false }
+// `members` has the indexes of the stream's throws, which all come from `source`.
+pub data Stream { source: Source, members: List<Int> }
 
 pub fn streams_of(throws: [Gesture], crowd: Crowd) -> List<Stream> {
   claim every stream in result {
@@ -121,7 +70,7 @@ pub fn streams_of(throws: [Gesture], crowd: Crowd) -> List<Stream> {
   claim result.sum(stream => stream.members.size) == throws.size
   claim every stream in result { not stream.members.is_empty() }
   claim every stream in result {
-    every i in stream.members { source_of(throws[i], crowd) == stream.course.source }
+    every i in stream.members { source_of(throws[i], crowd) == stream.source }
   }
 
   claim every stream in result {
@@ -137,21 +86,6 @@ pub fn streams_of(throws: [Gesture], crowd: Crowd) -> List<Stream> {
         any j in result[earlier].members { j < i and must_part(throws[i], throws[j], crowd) }
       }
     }
-  }
-
-  // A stream is named for a side just if one of its throws heads there.
-  claim every stream in result {
-    (stream.course.side == some(:leftward)) == (any i in stream.members { heads_to(throws[i], -1) })
-      and (stream.course.side == some(:rightward))
-        == (any i in stream.members { heads_to(throws[i], 1) })
-  }
-
-  claim every stream in result {
-    stream.course.side is not none or stream.course == course_of(throws[stream.members[0]], crowd)
-  }
-
-  claim every stream in result {
-    stream.has_climb == any i in stream.members { climbs(throws[i]) }
   }
 
   courses = throws.map(throw => course_of(throw, crowd))
@@ -177,26 +111,14 @@ pub fn streams_of(throws: [Gesture], crowd: Crowd) -> List<Stream> {
     }
 
     invariant every stream in streams {
-      any j in stream.members { stream.course == courses[j] }
+      any j in stream.members { stream.source == courses[j].source }
     }
 
-    invariant every j in 0..i {
-      courses[j].side is none or streams[numbers[j]].course.side == courses[j].side
+    if number == streams.size {
+      streams.push(Stream { source: courses[i].source, members: [] })
     }
 
-    invariant every stream in streams {
-      stream.course.side is not none or stream.course == courses[stream.members[0]]
-    }
-
-    invariant every stream in streams {
-      stream.has_climb == any j in stream.members { courses[j].slope == some(:climbing) }
-    }
-
-    if number == streams.size { streams.push(Stream { course: courses[i], members: [] }) }
-    edit stream = streams[number]
-    stream.members.push(i)
-    if stream.course.side is none and courses[i].side is not none { stream.course = courses[i] }
-    if courses[i].slope == some(:climbing) { stream.has_climb = true }
+    streams[number].members.push(i)
   }
 
   // This is why each throw passed over the streams before its own.
@@ -215,83 +137,6 @@ spec fn is_rising(numbers: [Int]) -> Bool {
   every j in 0..numbers.size {
     every i in 0..j { numbers[i] < numbers[j] }
   }
-}
-
-table Direction  | label: Str {
-  rightward      | "Rightward"
-  leftward       | "Leftward"
-  upward         | "Upward"
-  downward       | "Downward"
-  there_and_back | "There and back"
-}
-
-fn Stream.direction(self) -> Direction {
-  if @course.side == some(:rightward) { return :rightward }
-  if @course.side == some(:leftward) { return :leftward }
-  if @course.down <= -clear_drift { return :upward }
-  if @course.down >= clear_drift and not @has_climb { return :downward }
-
-  :there_and_back
-}
-
-pub fn Stream.description(self) -> Text { "{@direction().label} {@course.source.label}" }
-
-pub proof fn streams_are_named_truly(throws: [Gesture], crowd: Crowd, stream: Stream) {
-  require streams_of(throws, crowd).has(stream)
-
-  spec first = throws[stream.members[0]]
-  spec drop = first[first.size - 1].y - first[0].y
-  spec goes_left = any i in stream.members { heads_to(throws[i], -1) }
-  spec goes_right = any i in stream.members { heads_to(throws[i], 1) }
-  spec goes_up = any i in stream.members { climbs(throws[i]) }
-  claim (stream.direction() == :leftward) == goes_left
-  claim (stream.direction() == :rightward) == goes_right
-  claim (stream.direction() == :upward) == (drop <= -300 and not (goes_left or goes_right))
-  claim (stream.direction() == :downward)
-    == (drop >= 300 and not (goes_left or goes_right or goes_up))
-
-  // The harm is that someone reads "Downward" while they watch its copies rise.
-  claim if goes_up { not stream.description().starts_with("Downward") }
-}
-
-// The rule in README.md, stated of the throws themselves. `side` is -1 for left and 1 for right.
-spec fn heads_to(throw: Gesture, side: Int) -> Bool {
-  any i, farthest in throw {
-    side * (farthest.x - throw[0].x) >= 300 and every j, spot in throw {
-      (spot.x - throw[0].x).abs() < (farthest.x - throw[0].x).abs()
-        or ((spot.x - throw[0].x).abs() == (farthest.x - throw[0].x).abs() and j >= i)
-    }
-  }
-}
-
-spec fn climbs(throw: Gesture) -> Bool {
-  any spot in throw { spot.y <= throw[0].y - 300 }
-}
-
-spec fn dives(throw: Gesture) -> Bool {
-  not climbs(throw) and any spot in throw { spot.y >= throw[0].y + 300 }
-}
-
-spec fn are_over_a_right_angle_apart(a: Gesture, b: Gesture) -> Bool {
-  (a_end, b_end) = (a[a.size - 1], b[b.size - 1])
-  (a_end.x - a[0].x) * (b_end.x - b[0].x) + (a_end.y - a[0].y) * (b_end.y - b[0].y) < 0
-}
-
-pub spec fn oppose(a: Gesture, b: Gesture) -> Bool {
-  opaque
-
-  (heads_to(a, -1) and heads_to(b, 1))
-    or (heads_to(a, 1) and heads_to(b, -1))
-    or (((climbs(a) and dives(b)) or (dives(a) and climbs(b)))
-      and are_over_a_right_angle_apart(a, b))
-}
-
-spec fn must_part(a: Gesture, b: Gesture, crowd: Crowd) -> Bool {
-  oppose(a, b) or source_of(a, crowd) != source_of(b, crowd)
-}
-
-proof fn courses_follow_the_rule(a: Gesture, b: Gesture, crowd: Crowd) {
-  claim can_blend(course_of(a, crowd), course_of(b, crowd)) == not must_part(a, b, crowd)
 }
 
 // The two harms, as someone who's watching would put them. The first is that swings to opposite

@@ -1,20 +1,12 @@
-import ./shapes { level_crowd, names, through }
-
-fn arc(from: Int, to: Int) -> Gesture {
-  through([(from, 2400), ((from + to) / 2, 800), (to, 2400)])
-}
-
-fn members(throws: [Gesture]) -> List<List<Int>> {
-  streams_of(throws, level_crowd()).map(stream => stream.members)
-}
+import ./shapes { hop, members, names, through }
 
 test "throws that head the same way are one stream" {
-  expect members([arc(500, 1500), arc(2000, 2400), arc(3000, 4500)]) == [[0, 1, 2]]
+  expect members([hop(500, 1500), hop(2000, 2400), hop(3000, 4500)]) == [[0, 1, 2]]
   expect members([]).is_empty()
 }
 
 test "leftward and rightward throws are separate streams, in whatever order they come" {
-  throws = [arc(500, 1500), arc(4000, 3000), arc(2000, 2600), arc(2000, 1000)]
+  throws = [hop(500, 1500), hop(4000, 3000), hop(2000, 2600), hop(2000, 1000)]
   expect members(throws) == [[0, 2], [1, 3]]
   expect names(throws) == ["Rightward from the crowd", "Leftward from the crowd"]
 }
@@ -59,19 +51,7 @@ test "a throw has a side once it gets 300 from its start, even if it comes back"
   (reach, expected) = each((299, 1), (300, 2))
   side = each(-1, 1)
   toss = through([(3000, 2400), (3000 - side * reach, 900), (3000, 2400)])
-  expect members([arc(1000, 1000 + side * 800), toss]).size == expected
-}
-
-test "a throw that swings both ways goes by its farther swing, or in a tie by its first" {
-  (first, second, name) = each(
-    (-500, 501, "Rightward from the crowd"),
-    (500, -501, "Leftward from the crowd"),
-    (-500, 500, "Leftward from the crowd"),
-    (500, -500, "Rightward from the crowd"),
-  )
-
-  throw = through([(2400, 2400), (2400 + first, 900), (2400 + second, 900), (2400, 2400)])
-  expect names([throw]) == [name]
+  expect members([hop(1000, 1000 + side * 800), toss]).size == expected
 }
 
 test "a climb and a dive oppose only if they're more than a right angle apart" {
@@ -94,29 +74,8 @@ test "a throw that has climbed doesn't dive, however low it ends" {
   expect members([climb, through([(0, 1500), (250, 1201), (500, 2300)])]) == [[0], [1]]
 }
 
-test "a stream is named for its side, even if its first or last throw has none" {
-  throws = [arc(1000, 1040), arc(3500, 4300), arc(2400, 1600)]
-  expect members(throws) == [[0, 1], [2]]
-  expect names(throws) == ["Rightward from the crowd", "Leftward from the crowd"]
-  expect names([arc(1000, 1040), arc(2400, 1600), arc(3000, 3040)]) == ["Leftward from the crowd"]
-}
-
-test "a stream with no side is named for where its first throw ends" {
-  (up, down) = (through([(2400, 2400), (2400, 400)]), through([(2400, 0), (2400, 2000)]))
-  expect names([up, arc(1000, 1040), down]) == ["Upward from the crowd", "Downward from above"]
-  expect names([arc(1000, 1040), up]) == ["There and back from the crowd"]
-}
-
-test "a toss that climbs isn't called Downward, and nor is a stream that it joins" {
-  toss = through([(2400, 2400), (2400, 900), (2400, 2800)])
-  drop = through([(2000, 2100), (2000, 2950)])
-  expect names([toss]) == ["There and back from the crowd"]
-  expect names([drop]) == ["Downward from the crowd"]
-  expect names([drop, toss]) == ["There and back from the crowd"]
-}
-
 test "throws that come from different places are separate streams" {
-  expect members([arc(500, 1500), through([(100, 900), (4000, 900)])]) == [[0], [1]]
+  expect members([hop(500, 1500), through([(100, 900), (4000, 900)])]) == [[0], [1]]
 }
 
 type Across = Int where 0 <= it <= 4800
