@@ -1,8 +1,8 @@
 // What's drawn over the card to show a fountain's throws, each in its stream's color.
-import ../rules/blend { stretch_of }
 import ../rules/card { Fountain }
 import ../rules/crowd { Crowd, column_width }
 import ../rules/gesture { Gesture, point_along }
+import ../rules/places { stretch_of }
 import ../rules/source { Source }
 import ../rules/space { Spot, card_height, card_width, path_through }
 import ../rules/streams { Stream }

@@ -1,82 +1,11 @@
 // Makes a new throw, at any place, out of the drawn throws that start nearest to it.
-import ./card { Distance }
 import ./crowd { Crowd }
 import ./gesture { point_along }
 import ./source { Source }
-import ./space { Point, card_height, card_width, point }
+import ./space { Point, point }
 import ./throw { Throw }
 
 const most_blended = 3
-
-// Copies that come from a side spread up to this far above and below the throws drawn there.
-const side_spread = 320
-
-// A place is a position along a source: an x for the crowd or the top, and a y for a side.
-pub fn place_of(throw: Throw, source: Source) -> Int {
-  if source is :crowd | :top { throw.path[0].x } else { throw.path[0].y }
-}
-
-// The first and last places that a stream launches from, if it launches all along.
-pub fn launch_range(throws: [Throw], source: Source, crowd: Crowd) -> (Int, Int) {
-  require not throws.is_empty()
-
-  // No copy is launched from beyond an end of its source, where it could miss the card.
-  spec length = if source is :crowd | :top { card_width } else { card_height }
-  claim 0 <= result.0 <= result.1 <= length
-
-  // A side launches from the height of every throw that starts on it.
-  claim if source is :left | :right {
-    every throw in throws {
-      if 0 <= throw.path[0].y <= card_height { result.0 <= throw.path[0].y <= result.1 }
-    }
-  }
-
-  match source {
-    :crowd => (crowd.left, crowd.right)
-    :top => (0, card_width)
-    :left | :right => {
-      places = throws.map(throw => place_of(throw, source))
-      first = (places.min() else panic("there's a throw")) - side_spread
-      last = (places.max() else panic("there's a throw")) + side_spread
-      (first.clamp(0, card_height), last.clamp(0, card_height))
-    }
-  }
-}
-
-// The first and last places that are near a throw.
-pub fn stretch_of(throw: Throw, distance: Distance, source: Source, crowd: Crowd) -> (Int, Int) {
-  claim 0 <= result.0 <= result.1 <= card_width
-  claim every place: Int {
-    (result.0 <= place <= result.1) == is_in_stretch(place, throw, distance, source, crowd)
-  }
-
-  (low, high) = match source {
-    :crowd => (crowd.left, crowd.right)
-    :top => (0, card_width)
-    :left | :right => (0, card_height)
-  }
-
-  start = place_of(throw, source).clamp(low, high)
-  (max(start - distance, low), min(start + distance, high))
-}
-
-// The rule in README.md. A start that's beyond an end counts as at that end.
-pub spec fn is_in_stretch(
-  place: Int,
-  throw: Throw,
-  distance: Int,
-  source: Source,
-  crowd: Crowd,
-) -> Bool {
-  (start, low, high) = match source {
-    :crowd => (throw.path[0].x, crowd.left, crowd.right)
-    :top => (throw.path[0].x, 0, 4800)
-    :left | :right => (throw.path[0].y, 0, 3000)
-  }
-
-  counted = if start < low { low } else if start > high { high } else { start }
-  low <= place <= high and (place - counted).abs() <= distance
-}
 
 // `throw` is an index, and the weights of a blend's shares add up to 1.
 pub data Share { throw: Int, weight: F64 }
@@ -153,12 +82,12 @@ pub fn blended_move(throws: [Throw], shares: [Share], fraction: F64) -> Point {
   move
 }
 
-// One blend of some throws, scaled by `stretch` and spread over `frames` frames.
-pub data Toss { shares: List<Share>, start: Point, stretch: F64, frames: Size }
+// One blend of some throws, multiplied by `scale` and spread over `frames` frames.
+pub data Toss { shares: List<Share>, start: Point, scale: F64, frames: Size }
 
 // Without the limits on its scale, it could stand still, or go the opposite way to its throws.
 pub spec fn Toss.is_average_of(self, throws: [Throw]) -> Bool {
-  are_shares_of(@shares, throws.size) and make_a_whole(@shares) and 0.74 <= @stretch <= 1.26
+  are_shares_of(@shares, throws.size) and make_a_whole(@shares) and 0.74 <= @scale <= 1.26
 }
 
 pub spec fn Toss.starts_at(self, place: Int, source: Source) -> Bool {
@@ -167,7 +96,7 @@ pub spec fn Toss.starts_at(self, place: Int, source: Source) -> Bool {
 
 pub fn Toss.path(self, throws: [Throw]) -> List<Point> {
   List.filled_by(@frames + 1, frame => {
-    @start + blended_move(throws, @shares, F64(frame) / F64(@frames)) * @stretch
+    @start + blended_move(throws, @shares, F64(frame) / F64(@frames)) * @scale
   })
 }
 

@@ -41,11 +41,3 @@ test "a copy starts on the crowd's line, wherever that is" {
   start = blended_start(low_and_high(), nearest_shares([3010.0, 1010.0]), :crowd, 4010, crowd)
   expect nearest_spot(start) == Spot { x: 4010, y: 1900 }
 }
-
-test "copies launch all along the crowd or the top, but only near the throws at a side" {
-  crowd = crowd_through([(900, 2400), (3500, 2400)])
-  glide: Gesture = [Spot { x: 100, y: 700 }, Spot { x: 4000, y: 500 }]
-  expect launch_range(low_and_high(), :crowd, crowd) == (900, 3500)
-  expect launch_range(low_and_high(), :top, crowd) == (0, 4800)
-  expect launch_range([Throw(glide)], :left, crowd) == (380, 1020)
-}

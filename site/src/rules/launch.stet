@@ -8,15 +8,13 @@ import ./crowd { Crowd }
 import ./drawing { party_colors }
 import ./flutter { Flutter }
 import ./pace { slowed }
+import ./places { is_place_for, place_for, place_of, spread }
 import ./pose { Look }
 import ./show { Flight, Show, frames_a_second }
 import ./source { Source }
-import ./space { Point, card_width, nearest_spot }
+import ./space { Point, nearest_spot }
 import ./streams { Stream, streams_of }
 import ./track { Track }
-
-// Stepping by this fraction leaves no part of a range empty for long, and never falls into a rut.
-const golden_step = 0.6180339887498949
 
 // At full variety, each throw may seem up to this much farther from a copy than it is. That lets
 // copies differ even if all the throws were drawn from one place.
@@ -203,8 +201,6 @@ fn Launcher.flight(self, number: Size, loop_length: Size, crowd: Crowd) -> Fligh
   Flight { launch, track, look, is_in_front }
 }
 
-fn spread(number: Int) -> F64 { (F64(number) * golden_step).floor_mod(1.0) }
-
 fn Launcher.variety(self) -> F64 { F64(@fountain.variety) / 100.0 }
 
 // A factor that's within `most` of 1 at full variety, and is just 1 with none.
@@ -212,32 +208,10 @@ fn Launcher.wobble(self, most: F64, edit rng: Rng) -> F64 {
   1.0 + most * @variety() * (2.0 * rng.float() - 1.0)
 }
 
-// Where along its source a copy's blend starts. Near the throws, their stretches take turns, which
-// shares the copies evenly and spreads each stretch's over the loop.
 fn Launcher.place(self, number: Size) -> Int {
-  claim 0 <= result <= card_width
-  claim if @fountain.launch == :near_throws {
-    throw = @fountain.throws[turn_of(number, @fountain.throws.size)]
-    blend.is_in_stretch(result, throw, @fountain.distance, @source, @crowd)
-  }
+  claim is_place_for(result, number, @fountain, @source, @crowd)
 
-  throws = @fountain.throws
-  match @fountain.launch {
-    :all_along => place_in(blend.launch_range(throws, @source, @crowd), number + @seed)
-    :near_throws => {
-      (turn, round) = (number % throws.size, number / throws.size)
-      stretch = blend.stretch_of(throws[turn], @fountain.distance, @source, @crowd)
-
-      // Each has its own run of steps, so stretches that overlap don't launch from the same places.
-      place_in(stretch, turn * @copies.ceil_div(throws.size) + round + @seed)
-    }
-  }
-}
-
-// Any run of steps is spread along the whole range.
-fn place_in(range: (Int, Int), step: Int) -> Int {
-  (first, last) = range
-  first + (F64(last - first) * spread(step)).round().to_int_clamped(0, last - first)
+  place_for(number, @fountain, @source, @crowd, @copies, @seed)
 }
 
 // Where a copy would be in each frame, if it didn't flutter.
@@ -257,17 +231,17 @@ fn Launcher.path(self, number: Size, edit rng: Rng) -> List<Point> {
 
     doubt = widest_doubt * @variety() * rng.float()
     prove 0.0 <= doubt <= 1501.0
-    prove (blend.place_of(throw, @source) - place).abs() <= 10_000
-    distances.push(F64((blend.place_of(throw, @source) - place).abs()) + doubt)
+    prove (place_of(throw, @source) - place).abs() <= 10_000
+    distances.push(F64((place_of(throw, @source) - place).abs()) + doubt)
   }
 
   shares = blend.nearest_shares(distances)
   start = blend.blended_start(throws, shares, @source, place, @crowd)
-  stretch = @wobble(0.25, edit rng)
+  scale = @wobble(0.25, edit rng)
   pace = F64(@fountain.speed) / 100.0 * @wobble(0.2, edit rng)
   seconds = blend.blended_seconds(throws, shares) / pace
   frames = (seconds * F64(frames_a_second)).round().to_int_clamped(1, 10_000)
-  toss = Toss { shares, start, stretch, frames }
+  toss = Toss { shares, start, scale, frames }
   prove toss.is_average_of(throws) and toss.starts_at(place, @source)
   coast.completed(toss.path(throws), @source, @fountain.motion, pace, @cover)
 }
@@ -363,38 +337,6 @@ proof fn shares_add_up(launchers: [Launcher], wanted: Int, throws: Size) {
   if launchers.size > 0 {
     shares_add_up(launchers[..launchers.size - 1], wanted, throws)
   }
-}
-
-// Which throw's stretch a copy is launched from.
-spec fn turn_of(number: Int, throws: Int) -> Int {
-  require throws >= 1
-
-  number % throws
-}
-
-spec fn count_for(throw: Int, throws: Int, copies: Int) -> Int {
-  require throws >= 1
-
-  range_list(0, copies).count(number => turn_of(number, throws) == throw)
-}
-
-pub proof fn stretches_share_evenly(throws: Size, copies: Size, a: Size, b: Size) {
-  require a < throws and b < throws
-
-  claim (count_for(a, throws, copies) - count_for(b, throws, copies)).abs() <= 1
-
-  // Each has a copy from every whole round, and at most one from the last.
-  turns_add_up(a, throws, copies)
-  turns_add_up(b, throws, copies)
-}
-
-proof fn turns_add_up(throw: Size, throws: Size, copies: Size) {
-  require throw < throws
-
-  claim count_for(throw, throws, copies)
-    == copies / throws + if throw < copies % throws { 1 } else { 0 }
-
-  if copies > 0 { turns_add_up(throw, throws, copies - 1) }
 }
 
 // However the other throws are redrawn, a stream has the same launcher, and so the same copies.
