@@ -99,10 +99,10 @@ fn copies_of(fountain: Fountain, index: Int, seconds: Seconds, crowd: Crowd) -> 
   var copies = List<Flight>()
   for done, launcher in launchers {
     invariant copies.size == launchers[..done].sum(it => it.copies)
-    invariant every earlier in 0..done { has_launched(copies, launchers[earlier], seconds, crowd) }
+    invariant every earlier in 0..done { has_launched(copies, launchers[earlier], seconds) }
 
     copies.append(List.filled_by(launcher.copies, number => {
-      launcher.flight(number, seconds * frames_a_second, crowd)
+      launcher.flight(number, seconds * frames_a_second)
     }))
   }
 
@@ -111,7 +111,8 @@ fn copies_of(fountain: Fountain, index: Int, seconds: Seconds, crowd: Crowd) -> 
 
 // One stream of a fountain, ready to launch. Its `fountain` has only that stream's throws, so no
 // others can get into a blend. `seed` makes its chances the same every time. Its copies start
-// along `crowd`, even if that isn't their `cover`.
+// along `crowd`, which is the card's. They're hidden by `cover`, which has that same crowd, or
+// nobody if they fly in front of it.
 type Launcher {
   fountain: Fountain,
   fountain_index: Int,
@@ -123,6 +124,7 @@ type Launcher {
   seed: Int,
 }
   claim not @fountain.throws.is_empty() and @copies >= 1
+  claim @cover.crowd == @crowd.covering(@fountain.is_in_front)
   claim every a in @fountain.throws {
     every b in @fountain.throws { not oppose(a.path, b.path) }
   }
@@ -177,8 +179,8 @@ fn Launcher.new(
   }
 }
 
-fn Launcher.flight(self, number: Size, loop_length: Size, crowd: Crowd) -> Flight {
-  claim result.has_hidden_ends(crowd) and result.is_in_front == @fountain.is_in_front
+fn Launcher.flight(self, number: Size, loop_length: Size) -> Flight {
+  claim result.has_hidden_ends(@crowd) and result.is_in_front == @fountain.is_in_front
   claim result.look.fountain == @fountain_index
   claim 0 <= result.look.tint < party_colors.size
   claim 1 <= result.track.reach <= @fountain.reach
@@ -196,9 +198,8 @@ fn Launcher.flight(self, number: Size, loop_length: Size, crowd: Crowd) -> Fligh
   reach = (F64(@fountain.reach) * shrinking).round().to_int_clamped(1, @fountain.reach)
   moment = (F64(number) + spread(@seed)) / F64(@copies)
   launch = (moment * F64(loop_length)).floor().to_int_clamped(0, loop_length)
-  is_in_front = @fountain.is_in_front
-  track = Track.along(route, reach, crowd.covering(is_in_front))
-  Flight { launch, track, look, is_in_front }
+  track = Track.along(route, reach, @cover.crowd)
+  Flight { launch, track, look, is_in_front: @fountain.is_in_front }
 }
 
 fn Launcher.variety(self) -> F64 { F64(@fountain.variety) / 100.0 }
@@ -277,7 +278,7 @@ spec fn is_copy_of(flight: Flight, fountain: Fountain, seconds: Seconds, crowd: 
   not fountain.drawing.is_empty()
     and any launcher in launchers_of(fountain, flight.look.fountain, seconds, crowd) {
       any number in 0..launcher.copies {
-        identical(flight, launcher.flight(number, seconds * frames_a_second, crowd))
+        identical(flight, launcher.flight(number, seconds * frames_a_second))
       }
     }
 }
@@ -299,19 +300,14 @@ spec fn has_every_copy(
   opaque
 
   fountain.drawing.is_empty() or every launcher in launchers_of(fountain, index, seconds, crowd) {
-    has_launched(flights, launcher, seconds, crowd)
+    has_launched(flights, launcher, seconds)
   }
 }
 
-spec fn has_launched(
-  flights: [Flight],
-  launcher: Launcher,
-  seconds: Seconds,
-  crowd: Crowd,
-) -> Bool {
+spec fn has_launched(flights: [Flight], launcher: Launcher, seconds: Seconds) -> Bool {
   every number in 0..launcher.copies {
     any flight in flights {
-      identical(flight, launcher.flight(number, seconds * frames_a_second, crowd))
+      identical(flight, launcher.flight(number, seconds * frames_a_second))
     }
   }
 }
