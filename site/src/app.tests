@@ -1,5 +1,5 @@
 import json
-import test_tabs { BrowserTab, css, open_tab, role, wait }
+import test_tabs { BrowserTab, becomes_true, css, open_tab, role, wait }
 import ./helpers { copy_link, drag, has_toast, in_front, open_card, saved_card, streams, throw }
 import ./rules/card { Card }
 import ./rules/link
@@ -12,7 +12,9 @@ fn greeting(words: Str) -> Card { Card { ..sample_card(), greeting: words, messa
 
 fn link_to(card: Card) -> Text { "/#{link.fragment_for(card)}" }
 
-test "the hints lead from a blank card to a finished one" {
+// This is the example in README.md.
+test "the hints lead from a blank card to a finished one, with its link and its GIF" {
+  set_time_limit(120s)
   tab = open_card()
   tab.click("New")
   tab.click("Blank card")
@@ -27,6 +29,14 @@ test "the hints lead from a blank card to a finished one" {
   expect tab.has_text(css(".hint"), "scribble a flutter") and not tab.is_visible("0 in flight")
   drag(tab, "Flutter pad", [(200, 500), (800, 500), (200, 500)])
   expect tab.has_text(css(".hint"), "Drag on the card to throw")
+  tab.type("Greeting", "Well done, Sam!")
+
+  friend = open_tab("/#{copy_link(tab)}", browser: "friend")
+  expect friend.name_of(css("canvas")) == "An animated card with Caps. Well done, Sam!"
+  friend.close()
+  tab.click("Save GIF")
+  expect becomes_true(60s, () => tab.downloads().size == 1)
+  expect tab.downloads()[0].name == "graduation-card.gif" and tab.downloads()[0].body.le16(6) == 720
 }
 
 test "a copied link plays the same card in another browser" {
