@@ -160,6 +160,7 @@ A link is about 5,000 characters for the sample. If the clipboard refuses it, a 
 **Screens and input**
 
 - Drawing needs a mouse, a pen or a finger. A keyboard can add the ready-made things, arrange their throws and change every setting, but it can't draw, throw, scribble or move the crowd.
+- While a field has the focus, a slide that begins with a press on a slider's track is two steps for Undo, since leaving the field ends the first.
 - On a phone that's held sideways, the card is taller than the screen, and a swipe to scroll past it adds a throw. Pressing a number that's cut off by the screen's edge scrolls the page, which can move its throw.
 - A very wide name squeezes the other things' tabs on a phone, until they overlap.
 - Words that run right to left have their last mark, such as "!", at the wrong end.
